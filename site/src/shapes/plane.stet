@@ -1,0 +1,32 @@
+// Positions with fractions, for shaping and painting. The units and axes are those of the rules.
+import vectors
+import ../rules/geometry { Point, slide_radius }
+
+pub type Vector = vectors.Vec2<F64>
+
+pub fn at(x: F64, y: F64) -> Vector { vectors.vec2(x, y) }
+
+// An angle is in degrees, clockwise from the top, as on a clock's face.
+pub fn polar(radius: F64, degrees: F64) -> Vector {
+  at(radius * degrees.to_radians().sin(), -radius * degrees.to_radians().cos())
+}
+
+pub fn bearing(spot: Vector) -> F64 { spot.x.atan2(-spot.y).to_degrees() }
+
+pub fn distance(a: Vector, b: Vector) -> F64 { (a - b).length() }
+
+pub fn of_point(point: Point) -> Vector { at(F64(point.x), F64(point.y)) }
+
+pub fn nearest_point(spot: Vector) -> Point {
+  Point {
+    x: spot.x.round().to_int_clamped(-slide_radius, slide_radius),
+    y: spot.y.round().to_int_clamped(-slide_radius, slide_radius),
+  }
+}
+
+// The area inside a closed outline, which is negative if the outline runs counterclockwise.
+pub fn signed_area(outline: [Vector]) -> F64 {
+  var twice = 0.0
+  for i, corner in outline { twice += corner.cross(outline[(i + 1) % outline.size]) }
+  twice / 2.0
+}
