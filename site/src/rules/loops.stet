@@ -36,7 +36,7 @@ fn check_tidy(edges: [Edge]) -> Bool {
   true
 }
 
-fn edges_through(corners: [Point]) -> List<Edge> {
+pub fn edges_through(corners: [Point]) -> List<Edge> {
   List.filled_by(corners.size, i => Edge {
     from: corners[i],
     to: corners[following(i, corners.size)],

@@ -1,0 +1,41 @@
+import ./plane { at, polar }
+
+fn ring(radius: F64, laps: Int) -> List<Vector> {
+  List.filled_by(8 * laps, i => polar(radius, 45.0 * F64(i)))
+}
+
+fn crystal_through(knots: [Vector]) -> Crystal { Crystal.through(knots) else panic("no crystal") }
+
+test "knots around a circle make that circle" {
+  crystal = crystal_through(ring(2000.0, 1))
+  expect crystal.spots().all(spot => 1970.0 < spot.length() < 2030.0)
+  expect crystal.regions.map(region => region.turns) == [1]
+}
+
+test "a shaky circle comes out with no crossings" {
+  knots =
+    List.filled_by(90, i => polar(2000.0 + F64(i % 3) * 60.0, 4.0 * F64(i) + F64(i % 2) * 4.5))
+  expect crystal_through(knots).line.crossings().is_empty()
+}
+
+test "going twice around one circle is two turns, and has to cross somewhere" {
+  lap = List.filled_by(40, i => polar(2000.0, 9.0 * F64(i)))
+  crystal = Crystal.along(lap + lap) else panic("no crystal")
+  expect crystal.line.turns_around(Point { x: 0, y: 0 }) == 2
+  expect crystal.line.crossings().size >= 1
+}
+
+test "a straight line that's retraced exactly still makes a crystal" {
+  out = List.filled_by(100, i => at(90.0 * F64(i) - 4500.0, 0.0))
+  expect Crystal.along(out + out.reversed() + out + out.reversed()) is not none
+}
+
+test "a curve that leaves the slide follows its rim" {
+  expect crystal_through(ring(7000.0, 1)).spots().all(spot => 4900.0 < spot.length() < 5000.0)
+}
+
+test "two knots, one spot or too long a line make no crystal" {
+  expect Crystal.through([at(0.0, 0.0), at(900.0, 0.0)]) is none
+  expect Crystal.through(List.filled(5, at(10.0, 10.0))) is none
+  expect Crystal.through(ring(4000.0, 7)) is none
+}

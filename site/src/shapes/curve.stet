@@ -1,0 +1,78 @@
+// Shaping a closed curve, which is a list of spots whose last one leads back to its first.
+import ./plane { Vector, distance }
+
+// The distance between neighboring spots on a finished curve. It's short enough to look smooth.
+const spacing = 90.0
+
+// A smooth closed curve that passes through each knot in turn.
+pub fn through(knots: [Vector]) -> List<Vector> {
+  var spots = List<Vector>()
+  for i, from in knots {
+    to = knots[(i + 1) % knots.size]
+    span = distance(from, to)
+    leaving = from + heading_at(knots, i) * (span * 0.37)
+    arriving = to - heading_at(knots, (i + 1) % knots.size) * (span * 0.37)
+    steps = max((span / spacing).ceil().to_int_clamped(), 1)
+    for step in 0..steps {
+      spots.push(bezier(from, leaving, arriving, to, F64(step) / F64(steps)))
+    }
+  }
+
+  spots
+}
+
+// Halfway between the direction in which the curve arrives at a knot and that in which it leaves.
+fn heading_at(knots: [Vector], i: Size) -> Vector {
+  arriving = knots[i] - knots[(i + knots.size - 1) % knots.size]
+  leaving = knots[(i + 1) % knots.size] - knots[i]
+  (arriving.normalize_or_zero() + leaving.normalize_or_zero()).normalize_or_zero()
+}
+
+fn bezier(a: Vector, b: Vector, c: Vector, d: Vector, t: F64) -> Vector {
+  middle = b.mix(c, t)
+  a.mix(b, t).mix(middle, t).mix(middle.mix(c.mix(d, t), t), t)
+}
+
+// The length from the first spot to the last, without the way back.
+pub fn open_length(spots: [Vector]) -> F64 {
+  var total = 0.0
+  for i in 1..spots.size { total += distance(spots[i - 1], spots[i]) }
+  total
+}
+
+pub fn length(spots: [Vector]) -> F64 {
+  if spots.is_empty() { return 0.0 }
+  open_length(spots) + distance(spots[spots.size - 1], spots[0])
+}
+
+// The same curve, with its spots at equal distances along it.
+pub fn respaced(spots: [Vector]) -> List<Vector> {
+  total = length(spots)
+  count = (total / spacing).ceil().to_int_clamped()
+  var even = List<Vector>(), walked = 0.0
+  for i, from in spots {
+    to = spots[(i + 1) % spots.size]
+    span = distance(from, to)
+    while even.size < count and total * F64(even.size) / F64(count) < walked + span {
+      even.push(from.mix(to, (total * F64(even.size) / F64(count) - walked) / span))
+    }
+
+    walked += span
+  }
+
+  even
+}
+
+// Takes out the shake of a hand. Each pull toward the neighbors is followed by a push away from
+// them, which keeps a small loop from shrinking.
+pub fn smoothed(take spots: List<Vector>) -> List<Vector> {
+  for _ in 0..24 { spots = relaxed(relaxed(spots, 0.6), -0.5) }
+  spots
+}
+
+fn relaxed(spots: [Vector], amount: F64) -> List<Vector> {
+  List.filled_by(spots.size, i => {
+    between = spots[(i + spots.size - 1) % spots.size].mix(spots[(i + 1) % spots.size], 0.5)
+    spots[i].mix(between, amount)
+  })
+}

@@ -1,0 +1,113 @@
+import ./rules/geometry { Point }
+import ./shapes/plane { at, polar }
+
+fn Sketch.stroke(edit self, spots: [Vector]) {
+  @press(spots[0])
+  for spot in spots { @move(spot) }
+  @release()
+}
+
+// Part of a circle, which widens as it goes by `drift` for each degree.
+fn arc(from: Int, to: Int, drift: F64 = 0.0) -> List<Vector> {
+  List.filled_by((to - from) / 5 + 1, i => polar(2000.0 + drift * F64(5 * i), F64(from + 5 * i)))
+}
+
+// The turns around the middle and the number of crossings, if the line is closed.
+fn Sketch.summary(self) -> (Int, Int)? {
+  :closed(crystal) = @line else return none
+  (crystal.line.turns_around(Point { x: 0, y: 0 }), crystal.line.crossings().size)
+}
+
+fn circled() -> Sketch {
+  var sketch = Sketch()
+  sketch.stroke(arc(0, 355))
+  sketch
+}
+
+test "a stroke that comes back to its start closes" { expect circled().summary() == (1, 0) }
+
+test "overshooting the start, on either side, costs no crossing" {
+  var sketch = Sketch()
+  sketch.stroke(arc(0, each(360, 375, 400), drift: each(-0.9, 0.0, 0.9)))
+  expect sketch.summary() == (1, 0)
+}
+
+test "a line can be drawn in several strokes" {
+  var sketch = Sketch()
+  sketch.stroke(arc(0, 180))
+  expect sketch.summary() is none
+  sketch.stroke(arc(185, 355))
+  expect sketch.summary() == (1, 0)
+}
+
+test "a line can be tapped out, and a tap on its start closes it" {
+  var sketch = Sketch()
+  for degrees in [0.0, -120.0, -240.0] { sketch.stroke([polar(2000.0, degrees)]) }
+  expect sketch.summary() is none
+  sketch.stroke([polar(2100.0, 3.0)])
+  expect sketch.summary() == (-1, 0)
+}
+
+test "Close needs three knots, and is one step to undo" {
+  var sketch = Sketch()
+  for degrees in [0.0, 120.0] { sketch.stroke([polar(2000.0, degrees)]) }
+  sketch.close()
+  expect sketch.summary() is none
+  sketch.stroke([polar(2000.0, 240.0)])
+  sketch.close()
+  sketch.close()
+  expect sketch.summary() == (1, 0)
+  sketch.undo()
+  expect sketch.line is :open(knots) and knots.size == 3
+}
+
+test "a tap leaves a loop alone, and a stroke begins another that Undo takes back" {
+  var sketch = circled()
+  sketch.stroke([at(0.0, 0.0), at(50.0, 0.0)])
+  expect sketch.line == circled().line
+  sketch.stroke([at(0.0, 0.0), at(900.0, 0.0)])
+  expect sketch.line == :open([at(0.0, 0.0), at(900.0, 0.0)])
+  sketch.undo()
+  expect sketch.line == circled().line
+}
+
+test "a line that has run out can still be closed" {
+  var sketch = Sketch()
+  sketch.stroke(List.filled_by(400, i => polar(4900.0, 131.0 * F64(i))))
+  sketch.close()
+  expect sketch.summary() is not none
+}
+
+type Near = Int where -5 <= it <= 5
+type Step = press(Near, Near) | move(Near, Near) | release | cancel | close | clear | undo | redo
+
+fn Sketch.take_step(edit self, step: Step) {
+  match step {
+    :press(x, y) => @press(at(F64(x), F64(y)) * 700.0)
+    :move(x, y) => @move(at(F64(x), F64(y)) * 700.0)
+    :release => @release()
+    :cancel => @cancel()
+    :close => @close()
+    :clear => @replace(:open([]))
+    :undo => @undo()
+    :redo => @redo()
+  }
+}
+
+test "whatever is done, Undo leads back to a blank slide, and Redo back from there" (
+  steps: List<Step>,
+) {
+  var sketch = Sketch()
+  for step in steps { sketch.take_step(step) }
+  sketch.release()
+  latest = copy sketch.line
+  var undone = 0
+  while sketch.can_undo() {
+    sketch.undo()
+    undone += 1
+  }
+
+  expect sketch.is_blank()
+  for _ in 0..undone { sketch.redo() }
+  expect sketch.line == latest
+}
