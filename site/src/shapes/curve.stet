@@ -7,18 +7,26 @@ const spacing = 90.0
 // A smooth closed curve that passes through each knot in turn.
 pub fn through(knots: [Vector]) -> List<Vector> {
   var spots = List<Vector>()
-  for i, from in knots {
-    to = knots[(i + 1) % knots.size]
-    span = distance(from, to)
-    leaving = from + heading_at(knots, i) * (span * 0.37)
-    arriving = to - heading_at(knots, (i + 1) % knots.size) * (span * 0.37)
-    steps = max((span / spacing).ceil().to_int_clamped(), 1)
-    for step in 0..steps {
-      spots.push(bezier(from, leaving, arriving, to, F64(step) / F64(steps)))
-    }
-  }
-
+  for i in 0..knots.size { spots.append(span(knots, i)) }
   spots
+}
+
+// The part of that curve from the first knot to the last, without the way back.
+pub fn up_to_last(knots: [Vector]) -> List<Vector> {
+  last = knots.last() else return []
+  var spots = List<Vector>()
+  for i in 0..knots.size - 1 { spots.append(span(knots, i)) }
+  spots + [last]
+}
+
+// The part of that curve from one knot until just before the next.
+pub fn span(knots: [Vector], i: Size) -> List<Vector> {
+  (from, to) = (knots[i], knots[(i + 1) % knots.size])
+  gap = distance(from, to)
+  leaving = from + heading_at(knots, i) * (gap * 0.37)
+  arriving = to - heading_at(knots, (i + 1) % knots.size) * (gap * 0.37)
+  steps = max((gap / spacing).ceil().to_int_clamped(), 1)
+  List.filled_by(steps, step => bezier(from, leaving, arriving, to, F64(step) / F64(steps)))
 }
 
 // Halfway between the direction in which the curve arrives at a knot and that in which it leaves.
@@ -52,12 +60,12 @@ pub fn respaced(spots: [Vector]) -> List<Vector> {
   var even = List<Vector>(), walked = 0.0
   for i, from in spots {
     to = spots[(i + 1) % spots.size]
-    span = distance(from, to)
-    while even.size < count and total * F64(even.size) / F64(count) < walked + span {
-      even.push(from.mix(to, (total * F64(even.size) / F64(count) - walked) / span))
+    gap = distance(from, to)
+    while even.size < count and total * F64(even.size) / F64(count) < walked + gap {
+      even.push(from.mix(to, (total * F64(even.size) / F64(count) - walked) / gap))
     }
 
-    walked += span
+    walked += gap
   }
 
   even

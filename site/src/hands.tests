@@ -1,0 +1,34 @@
+// What the page tests share: drawing on the slide, and looking at it.
+import test_tabs { BrowserTab, TestColor, css }
+import ./shapes/plane { Vector, polar }
+
+pub fn slide() -> Text { css("#slide") }
+
+// The pixel of the canvas that shows this spot. The canvas is 11,400 of the slide's units wide.
+pub fn pixel_of(tab: BrowserTab, spot: Vector) -> Vector {
+  (spot + plane.at(5700.0, 5700.0)) * (tab.bounding_box(slide()).width / 11_400.0)
+}
+
+// Presses at the first spot and moves through the rest, without letting go.
+pub fn hold_along(tab: BrowserTab, spots: [Vector]) {
+  scale = tab.bounding_box(slide()).width / 11_400.0
+  for i, spot in spots {
+    tab.point_at(slide(), (spot.x + 5700.0) * scale, (spot.y + 5700.0) * scale)
+    if i == 0 { tab.pointer_down() }
+  }
+}
+
+pub fn draw(tab: BrowserTab, spots: [Vector]) {
+  hold_along(tab, spots)
+  tab.pointer_up()
+}
+
+// A clockwise circle, which ends where it began.
+pub fn circle(x: F64, y: F64, radius: F64) -> List<Vector> {
+  List.filled_by(13, i => plane.at(x, y) + polar(radius, 30.0 * F64(i)))
+}
+
+pub fn color_at(tab: BrowserTab, x: F64, y: F64) -> TestColor {
+  pixel = pixel_of(tab, plane.at(x, y))
+  tab.color_at(slide(), pixel.x, pixel.y)
+}

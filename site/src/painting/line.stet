@@ -1,0 +1,54 @@
+// Paints the player's line, with the marks that help in drawing it.
+import browser
+import ../light { night, white }
+import ../shapes/curve
+import ../shapes/plane { Vector }
+import ../sketch { Line, joining_reach }
+import ./jewel { gold, paint_wire }
+import ./pen { Pen, fill, halo, stroke, trace_circle, trace_closed, trace_open }
+
+// The knots so far are a solid line, and the way that it would close is dotted.
+pub fn paint_open(pen: Pen, knots: [Vector]) {
+  start = knots.first() else return
+  tip = knots.last() else return
+  if knots.size >= 3 { paint_dotted(pen, curve.span(knots, knots.size - 1)) }
+  drawn = curve.up_to_last(knots)
+  trace_open(pen, drawn)
+  paint_wire(pen)
+  paint_arrows(pen, drawn, 1.0)
+
+  is_joining = Line.open(knots).is_joining()
+  halo(pen, start, joining_reach, white, if is_joining { 0.9 } else { 0.25 })
+  trace_circle(pen, start, 130.0)
+  fill(pen, if is_joining { white } else { night })
+  stroke(pen, white, 40.0)
+  trace_circle(pen, tip, 70.0)
+  fill(pen, gold)
+}
+
+pub fn paint_dotted(pen: Pen, spots: [Vector]) {
+  pen.set_line_dash([1, 130])
+  trace_open(pen, spots)
+  stroke(pen, white, 46.0, opacity: 0.7)
+  pen.set_line_dash(List<Int>())
+}
+
+// Arrowheads along the line show which way it was drawn.
+pub fn paint_arrows(pen: Pen, spots: [Vector], opacity: F64) {
+  var until_next = 900.0
+  for i in 1..spots.size {
+    until_next -= plane.distance(spots[i - 1], spots[i])
+    if until_next > 0.0 { continue }
+    until_next = 2100.0
+    ahead = (spots[i] - spots[i - 1]).normalize_or_zero() * 120.0
+    aside = ahead.perpendicular() * 0.85
+    trace_closed(pen, [
+      spots[i] + ahead,
+      spots[i] - ahead + aside,
+      spots[i] - ahead * 0.5,
+      spots[i] - ahead - aside,
+    ])
+    stroke(pen, night, 40.0, opacity: 0.6 * opacity)
+    fill(pen, gold, opacity: opacity)
+  }
+}
