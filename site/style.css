@@ -31,11 +31,24 @@ body { background: radial-gradient(90rem 60rem at 30% 40%, #17162b, #090914 70%)
 
 .stage { grid-area: stage; align-self: start; position: sticky; top: calc(50dvh - var(--stage-size) / 2); }
 #slide { display: block; width: 100%; aspect-ratio: 1; border-radius: 50%; touch-action: none; cursor: crosshair; user-select: none; }
+#slide.aim-ring { cursor: grab; }
 
 .panel { grid-area: panel; display: flex; flex-direction: column; gap: 1rem; min-width: 0; }
 
 .tools { display: flex; flex-wrap: wrap; justify-content: space-between; }
 .tools button { padding-inline: 0.5rem; }
+
+.dial { display: flex; flex-direction: column; gap: 0.625rem; padding: 0.875rem 1rem; border: 1px solid var(--hairline); border-radius: 14px; }
+.dial .turn { display: flex; align-items: center; gap: 0.75rem; }
+.dial input { flex: 1; min-width: 0; }
+.dial .degrees { width: 2.25rem; text-align: end; font-variant-numeric: tabular-nums; }
+.dial button[aria-pressed="true"] { color: var(--gold); }
+
+.key { display: flex; align-items: center; gap: 0.75rem; }
+.key > span, .dial label { width: 3rem; flex: none; color: var(--faint); font-weight: 400; }
+.key ol { flex: 1; display: flex; gap: 3px; margin: 0; padding: 0; list-style: none; }
+.key li { flex: 1; margin: 0; }
+.swatch { display: block; border-radius: 5px; text-align: center; font-weight: 700; line-height: 1.7; }
 
 @media (max-width: 52rem), (orientation: portrait) {
   .bench {

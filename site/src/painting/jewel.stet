@@ -4,7 +4,7 @@ import ../light { Color, night, white }
 import ../rules/geometry { slide_radius }
 import ../shapes/crystal { Crystal }
 import ../shapes/plane { Vector }
-import ./pen { Pen, fill, halo, stroke, trace_circle, trace_closed }
+import ./brushes { Pen, fill, halo, stroke, trace_circle, trace_closed }
 
 pub const gold = Color { r: 244.0, g: 222.0, b: 170.0 }
 

@@ -5,7 +5,7 @@ import ../shapes/curve
 import ../shapes/plane { Vector }
 import ../sketch { Line, joining_reach }
 import ./jewel { gold, paint_wire }
-import ./pen { Pen, fill, halo, stroke, trace_circle, trace_closed, trace_open }
+import ./brushes { Pen, fill, halo, stroke, trace_circle, trace_closed, trace_open }
 
 // The knots so far are a solid line, and the way that it would close is dotted.
 pub fn paint_open(pen: Pen, knots: [Vector]) {

@@ -4,7 +4,8 @@ import ../shapes/crystal { Crystal }
 import ../sketch { Line }
 import ./jewel
 import ./line
-import ./pen { Pen, trace_closed }
+import ./ring
+import ./brushes { Pen, trace_closed }
 
 // The distance from the middle of the canvas to each side, in the slide's units.
 pub const reach = 5700.0
@@ -22,4 +23,6 @@ pub fn Scene.paint(self, pen: Pen) {
       line.paint_arrows(pen, crystal.spots(), 1.0)
     }
   }
+
+  ring.paint(pen, @filter)
 }

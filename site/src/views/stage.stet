@@ -1,39 +1,67 @@
 // The canvas, and what the pointer does on it.
 import browser
+import ../filter
 import ../game
-import ../painting/pen
+import ../painting/brushes
 import ../painting/scene { Scene, reach }
+import ../rules/geometry { slide_radius }
 import ../shapes/plane { Vector }
 
-// Only the first finger draws, so a palm or a second finger does no harm.
-var held_pointer: Int? = none
+// A press holds either the line or the filter's ring until it ends, wherever it goes meanwhile.
+type Held = line | ring(bearing: F64)
 
-live scene = Scene { line: game.line, crystal: game.crystal, base: 2, filter: 0.0 }
+// Only the first finger counts, so a palm or a second finger does no harm.
+data Grip { pointer: Int, held: Held }
+
+var grip: Grip? = none
+
+// What a press would take hold of, where the pointer is.
+type Aim = slide | ring
+
+var aim = Aim.slide
+
+live scene = Scene { line: game.line, crystal: game.crystal, base: 2, filter: filter.angle }
 
 fn spot_of(event: PointerEvent) -> Vector {
   plane.at(event.x / event.width * 2.0 - 1.0, event.y / event.height * 2.0 - 1.0) * reach
 }
 
+fn aim_at(spot: Vector) -> Aim {
+  if spot.length() > F64(slide_radius) { :ring } else { :slide }
+}
+
+fn held_by(event: PointerEvent) -> Held? {
+  if @grip is some(grip) and grip.pointer == event.id { grip.held } else { none }
+}
+
 fn press(event: PointerEvent) {
-  if event.button != 0 or @held_pointer is not none { return }
-  @held_pointer = event.id
-  game.press(spot_of(event))
+  if event.button != 0 or @grip is not none { return }
+  spot = spot_of(event)
+  if aim_at(spot) == :ring {
+    @grip = Grip { pointer: event.id, held: :ring(plane.bearing(spot)) }
+  } else {
+    @grip = Grip { pointer: event.id, held: :line }
+    game.press(spot)
+  }
 }
 
 fn move(event: PointerEvent) {
-  if @held_pointer == event.id { game.move(spot_of(event)) }
+  spot = spot_of(event)
+  match held_by(event) {
+    none => if @grip is none { @aim = aim_at(spot) }
+    some(:line) => game.move(spot)
+    some(:ring(bearing)) => {
+      filter.turn_by(plane.bearing(spot) - bearing)
+      @grip = Grip { pointer: event.id, held: :ring(plane.bearing(spot)) }
+    }
+  }
 }
 
-fn release(event: PointerEvent) {
-  if @held_pointer != event.id { return }
-  @held_pointer = none
-  game.release()
-}
-
-fn cancel(event: PointerEvent) {
-  if @held_pointer != event.id { return }
-  @held_pointer = none
-  game.cancel()
+fn let_go(event: PointerEvent, was_interrupted: Bool) {
+  held = held_by(event) else return
+  @grip = none
+  if held is not :line { return }
+  if was_interrupted { game.cancel() } else { game.release() }
 }
 
 pub view Stage() {
@@ -51,17 +79,18 @@ pub view Stage() {
 
     await next_draw()
     canvas = document.element("canvas#slide")
-    @scene.paint(pen.fresh(canvas, @pixels, reach) else return)
+    @scene.paint(brushes.fresh(canvas, @pixels, reach) else return)
   }
 
   <canvas
     id="slide"
+    class="aim-{@aim.name}"
     role="img"
     aria-label="The slide"
     on.mount={watch_size(element)}
     on.pointerdown={press(event)}
     on.pointermove={move(event)}
-    on.pointerup={release(event)}
-    on.pointercancel={cancel(event)}
+    on.pointerup={let_go(event, false)}
+    on.pointercancel={let_go(event, true)}
   ></canvas>
 }
