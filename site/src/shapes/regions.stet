@@ -9,6 +9,19 @@ import ./plane { Vector }
 // The outline runs clockwise, and `turns` is the line's net clockwise turns around the region.
 pub data Region { outline: List<Vector>, turns: Int }
 
+pub fn Region.holds(self, spot: Vector) -> Bool {
+  var is_inside = false
+  for i, a in @outline {
+    b = @outline[(i + 1) % @outline.size]
+    if (a.y > spot.y) != (b.y > spot.y)
+        and spot.x < a.x + (spot.y - a.y) / (b.y - a.y) * (b.x - a.x) {
+      is_inside = not is_inside
+    }
+  }
+
+  is_inside
+}
+
 // The line visits each crossing twice. Arc number n runs from visit n to the next one.
 data Visit { crossing: Size, edge: Size, fraction: F64, spot: Vector, other_heads_right: Bool }
 

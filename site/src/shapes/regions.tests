@@ -19,19 +19,6 @@ test "three strands through one point are refused" {
   expect turns_of([(-10, 0), (10, 0), (5, 9), (-5, -9), (5, -9), (-5, 9)]) is none
 }
 
-fn holds(region: Region, spot: Vector) -> Bool {
-  var is_inside = false
-  for i, a in region.outline {
-    b = region.outline[(i + 1) % region.outline.size]
-    if (a.y > spot.y) != (b.y > spot.y)
-        and spot.x < a.x + (spot.y - a.y) / (b.y - a.y) * (b.x - a.x) {
-      is_inside = not is_inside
-    }
-  }
-
-  is_inside
-}
-
 type Near = Int where -40 <= it <= 40
 
 fn tangle(corners: [(Near, Near)]) -> Loop? {
@@ -48,7 +35,7 @@ test "each point is in at most one region, which has the proved number of turns"
       point = Point { x, y }
       if line.edges.any(edge => edge.covers(point)) { continue }
       found =
-        regions.filter(region => holds(region, plane.of_point(point))).map(region => region.turns)
+        regions.filter(region => region.holds(plane.of_point(point))).map(region => region.turns)
       expect found == [line.turns_around(point)]
         or (found.is_empty() and line.turns_around(point) == 0)
     }

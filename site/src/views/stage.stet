@@ -5,6 +5,7 @@ import ../game
 import ../painting/brushes
 import ../painting/scene { Scene, reach }
 import ../rules/geometry { slide_radius }
+import ../shapes/gems
 import ../shapes/plane { Vector }
 
 // A press holds either the line or the filter's ring until it ends, wherever it goes meanwhile.
@@ -20,7 +21,8 @@ type Aim = slide | ring
 
 var aim = Aim.slide
 
-live scene = Scene { line: game.line, crystal: game.crystal, base: 2, filter: filter.angle }
+live cut_gems = Frozen.of(game.crystal.map(crystal => crystal.regions.map(gems.cut)) else [])
+live scene = Scene { line: game.line, gems: @cut_gems, base: 2, filter: filter.angle }
 
 fn spot_of(event: PointerEvent) -> Vector {
   plane.at(event.x / event.width * 2.0 - 1.0, event.y / event.height * 2.0 - 1.0) * reach

@@ -1,0 +1,110 @@
+// Cuts a region as a jeweler cuts a brilliant: a band of facets all around, and a flat table in the
+// middle. The facets are only for show, and the whole region has one thickness.
+import ./plane { Vector }
+import ./regions { Region }
+
+// The width of a facet, in spots of the outline.
+const facet_width = 7
+
+const widest_band = 800.0
+
+pub type Cut = girdle | kite | star
+
+// `facing` is the bearing toward which the facet slopes down.
+pub data Facet { corners: List<Vector>, cut: Cut, facing: F64 }
+
+// The heart is the roomiest place in the region, and `room` is its distance from the outline.
+pub data Gem { region: Region, facets: List<Facet>, heart: Vector, room: F64 }
+
+// A spot on the outline, and the radius of the largest circle in the region that touches it.
+data Station { position: Size, spot: Vector, inward: Vector, room: F64 }
+
+fn Station.inset(self, depth: F64) -> Vector { @spot + @inward * min(depth, @room) }
+
+pub fn cut(region: Region) -> Gem {
+  stations = station_positions(region.outline).map(position => station_at(region, position))
+  roomiest = stations.max_by(station => station.room) else panic("an outline has spots")
+  band = min(roomiest.room * 0.62, widest_band)
+  var facets = List<Facet>()
+  for i in 0..stations.size by 2 { facets.append(facets_at(region.outline, stations, i, band)) }
+
+  Gem { region, facets, heart: roomiest.inset(roomiest.room), room: roomiest.room }
+}
+
+// The facets meet the outline at the even stations, and each other inside the odd ones.
+fn facets_at(outline: [Vector], stations: [Station], i: Size, band: F64) -> List<Facet> {
+  (here, between) = (stations[i], stations[i + 1])
+  behind = stations[(i + stations.size - 1) % stations.size]
+  next = stations[(i + 2) % stations.size]
+  peak = between.inset(band * 0.5)
+  facing = plane.bearing(-between.inward)
+  [
+    Facet {
+      corners: outline_between(outline, here.position, next.position) + [peak],
+      cut: :girdle,
+      facing,
+    },
+    Facet { corners: [peak, next.inset(band), here.inset(band)], cut: :star, facing },
+    Facet {
+      corners: [here.spot, peak, here.inset(band), behind.inset(band * 0.5)],
+      cut: :kite,
+      facing: plane.bearing(-here.inward),
+    },
+  ]
+}
+
+fn outline_between(outline: [Vector], from: Size, to: Size) -> List<Vector> {
+  List.filled_by((to - from).floor_mod(outline.size) + 1, i => outline[(from + i) % outline.size])
+}
+
+// An even number of positions, spread evenly from each sharp corner to the next.
+fn station_positions(outline: [Vector]) -> List<Size> {
+  var corners = List.filled_by(outline.size, i => Size(i)).filter(i => is_sharp(outline, i))
+  if corners.is_empty() { corners.push(0) }
+  fewest_facets = 7.ceil_div(corners.size)
+  var positions = List<Size>()
+  for i, from in corners {
+    length = (corners.get(i + 1) else corners[0] + outline.size) - from
+    count = 2 * max(length / facet_width, fewest_facets)
+    for step in 0..count {
+      positions.push((from + length * step / count) % outline.size)
+    }
+  }
+
+  positions
+}
+
+fn is_sharp(outline: [Vector], position: Size) -> Bool {
+  (arriving, leaving) = headings_at(outline, position)
+  arriving.dot(leaving) < 0.85
+}
+
+fn headings_at(outline: [Vector], position: Size) -> (Vector, Vector) {
+  arriving = outline[position] - outline[(position + outline.size - 1) % outline.size]
+  leaving = outline[(position + 1) % outline.size] - outline[position]
+  (arriving.normalize_or_zero(), leaving.normalize_or_zero())
+}
+
+fn station_at(region: Region, position: Size) -> Station {
+  outline = region.outline
+  spot = outline[position]
+  (arriving, leaving) = headings_at(outline, position)
+  inward = (arriving + leaving).normalize_or_zero().perpendicular()
+  var room: F64? = none
+  for other in outline {
+    // This is the radius of the circle that touches the outline here and passes through `other`.
+    depth = (other - spot).dot(inward)
+    if depth < 1.0 { continue }
+    radius = (other - spot).length_squared() / (2.0 * depth)
+    room = min(room else radius, radius)
+  }
+
+  // Where the region is only a sliver, the circle can slip out between two spots on the far side.
+  radius = room else 0.0
+  Station {
+    position,
+    spot,
+    inward,
+    room: if region.holds(spot + inward * radius) { radius } else { 0.0 },
+  }
+}
