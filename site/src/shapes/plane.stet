@@ -30,3 +30,8 @@ pub fn signed_area(outline: [Vector]) -> F64 {
   for i, corner in outline { twice += corner.cross(outline[(i + 1) % outline.size]) }
   twice / 2.0
 }
+
+// The spot after a clockwise turn around the middle of the slide.
+pub fn turned(spot: Vector, degrees: F64) -> Vector {
+  spot.rotate(at(degrees.to_radians().cos(), degrees.to_radians().sin()))
+}
