@@ -35,6 +35,22 @@ body { background: radial-gradient(90rem 60rem at 30% 40%, #17162b, #090914 70%)
 
 .panel { grid-area: panel; display: flex; flex-direction: column; gap: 1rem; min-width: 0; }
 
+.brief p { margin: 0; }
+.brief h2 { margin: 0.125rem 0 0.25rem; font-family: var(--font-heading); font-size: 2.25rem; font-weight: 400; line-height: 1.1; }
+.eyebrow, .tally dt { color: var(--faint); font-size: 0.75rem; letter-spacing: 0.08em; text-transform: uppercase; }
+.advice { min-height: 2lh; font-size: 0.95rem; color: #d9d6e6; }
+
+.tally { display: grid; grid-template-columns: repeat(3, auto); justify-content: space-between; gap: 1rem; margin: 0; padding: 0.625rem 0; border-block: 1px solid var(--hairline); }
+.tally dd { margin: 0; font-size: 1.25rem; font-variant-numeric: tabular-nums; }
+.tally small { color: var(--faint); font-size: 0.85rem; }
+.tally .good dd { color: #6fe3a8; }
+.tally .bad dd { color: #ff8a8a; }
+
+/* Its height is fixed, so that the buttons below stay where they are as the words change. */
+.outcome { display: flex; align-items: center; gap: 0.75rem; min-height: 4.25rem; padding: 0.5rem 1rem; border-radius: 14px; background: #ffffff0d; transition: background 0.6s; }
+.outcome p { flex: 1; margin: 0; font-size: 0.95rem; }
+.outcome.won { background: #f4deaa24; color: var(--gold); }
+
 .tools { display: flex; flex-wrap: wrap; justify-content: space-between; }
 .tools button { padding-inline: 0.5rem; }
 

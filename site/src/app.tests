@@ -8,7 +8,7 @@ test "a loop tints what it circles, and Undo, Redo and Clear do as they say" {
   tab = open_tab("/")
   bare = color_at(tab, 0.0, 900.0)
   expect tab.is_disabled("Undo") and tab.is_disabled("Clear")
-  draw(tab, circle(0.0, 0.0, 2500.0))
+  draw(tab, circle(0.0, 0.0, 2500.0).reversed())
   tinted = color_at(tab, 0.0, 900.0)
   expect tinted != bare
   tab.click("Undo")

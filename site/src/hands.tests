@@ -28,6 +28,11 @@ pub fn circle(x: F64, y: F64, radius: F64) -> List<Vector> {
   List.filled_by(13, i => plane.at(x, y) + polar(radius, 30.0 * F64(i)))
 }
 
+pub fn status(tab: BrowserTab) -> Text { tab.texts(css(".outcome p")).join("") }
+
+// The base, the samples that are right, and the crossings.
+pub fn tally(tab: BrowserTab) -> List<Text> { tab.texts(css(".tally dd")) }
+
 pub fn color_at(tab: BrowserTab, x: F64, y: F64) -> TestColor {
   pixel = pixel_of(tab, plane.at(x, y))
   tab.color_at(slide(), pixel.x, pixel.y)

@@ -46,7 +46,7 @@ fn paint_gem(pen: Pen, gem: Gem, layers: Int, filter: F64) {
 // The lamp goes around as the filter turns, so that the facets flash one after another.
 fn lamp_bearing(filter: F64) -> F64 { 2.0 * filter + 140.0 }
 
-fn lit(color: Color, filter: F64) -> Color { night.mix(color, 0.4 + 0.6 * light.glow(filter)) }
+fn lit(color: Color, filter: F64) -> Color { night.mix(color, 0.5 + 0.5 * light.glow(filter)) }
 
 // How sharply each kind of facet catches the light, and how much lighter it is than the table.
 table sheen(cut: Cut) -> (F64, F64) {
@@ -59,8 +59,8 @@ fn paint_facet(pen: Pen, facet: Facet, number: Int, layers: Int, filter: F64) {
   (slope, lift) = sheen(facet.cut)
   to_lamp = (facet.facing - lamp_bearing(filter)).to_radians().cos()
   flicker = (F64(number) * 137.5 + 6.0 * filter).to_radians().sin()
-  shine = (slope * to_lamp + lift + 0.12 * flicker) * (0.3 + 0.7 * light.glow(filter))
-  tint = light.tint(layers, filter + 4.0 * flicker)
+  shine = (slope * to_lamp + lift + 0.12 * flicker) * (0.4 + 0.6 * light.glow(filter))
+  tint = light.tint(layers, filter + 4.0 * flicker * light.glow(filter))
   trace_closed(pen, facet.corners)
   fill(pen, lit(if shine > 0.0 { tint.mix(white, shine) } else { tint.mix(night, -shine) }, filter))
   stroke(pen, white, 9.0, opacity: 0.05 + 0.2 * light.glow(filter))
@@ -84,9 +84,7 @@ pub fn paint_wire(pen: Pen) {
   stroke(pen, gold, 42.0)
 }
 
-pub fn paint_thicknesses(pen: Pen, gems: [Gem], base: Int, opacity: F64) {
-  for gem in gems {
-    if gem.room < 200.0 { continue }
-    write(pen, "{base + gem.region.turns}", gem.heart, 300.0, white, opacity: 0.75 * opacity)
-  }
+pub fn paint_thickness(pen: Pen, gem: Gem, base: Int, opacity: F64) {
+  if gem.room < 200.0 { return }
+  write(pen, "{base + gem.region.turns}", gem.heart, 300.0, white, opacity: 0.75 * opacity)
 }

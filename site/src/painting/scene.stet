@@ -1,29 +1,67 @@
 // Everything that the canvas shows, and the order in which it's painted.
 import browser
+import ../light { white }
+import ../rules/puzzle { Puzzle, Verdict }
+import ../shapes/crystal { Crystal }
 import ../shapes/gems { Gem }
+import ../shapes/plane
 import ../sketch { Line }
+import ./brushes { Pen, stroke, trace_circle, trace_closed }
 import ./jewel
 import ./line
 import ./ring
-import ./brushes { Pen, trace_closed }
+import ./samples
 
 // The distance from the middle of the canvas to each side, in the slide's units.
 pub const reach = 5700.0
 
-pub data Scene { line: Line, gems: Frozen<List<Gem>>, base: Int, filter: F64 }
+pub data Scene {
+  puzzle: Puzzle,
+  line: Line,
+  gems: Frozen<List<Gem>>,
+  verdict: Verdict,
+  filter: F64,
+  is_finished: Bool,
+}
 
 pub fn Scene.paint(self, pen: Pen) {
-  jewel.paint_slide(pen, @base, @filter)
-  jewel.paint_gems(pen, @gems, @base, @filter)
-  jewel.paint_thicknesses(pen, @gems, @base, 1.0)
+  jewel.paint_slide(pen, @puzzle.base, @filter)
+  jewel.paint_gems(pen, @gems, @puzzle.base, @filter)
+  @paint_thicknesses(pen)
   match @line {
     :open(knots) => line.paint_open(pen, knots)
-    :closed(crystal) => {
-      trace_closed(pen, crystal.spots())
-      jewel.paint_wire(pen)
-      line.paint_arrows(pen, crystal.spots(), 1.0)
-    }
+    :closed(crystal) => @paint_closed(pen, crystal)
   }
 
+  for i, sample in @puzzle.samples { samples.paint(pen, sample, @verdict.readings[i], @filter) }
   ring.paint(pen, @filter)
+}
+
+// The numbers and arrows fade from a finished jewel as it lights up.
+fn Scene.guide_opacity(self) -> F64 {
+  if @is_finished { 1.0 - light.glow(@filter) } else { 1.0 }
+}
+
+// A number is left out where it would collide with a sample or its tag.
+fn Scene.paint_thicknesses(self, pen: Pen) {
+  for gem in @gems {
+    if @puzzle.samples.any(sample => plane.distance(plane.of_point(sample.at), gem.heart) < 800.0) {
+      continue
+    }
+
+    jewel.paint_thickness(pen, gem, @puzzle.base, @guide_opacity())
+  }
+}
+
+fn Scene.paint_closed(self, pen: Pen, crystal: Crystal) {
+  trace_closed(pen, crystal.spots())
+  jewel.paint_wire(pen)
+  line.paint_arrows(pen, crystal.spots(), @guide_opacity())
+
+  // A crossing that was made by accident can be too small to see, so each one is ringed.
+  if @verdict.crossings <= @puzzle.crossing_limit { return }
+  for spot in crystal.crossing_spots {
+    trace_circle(pen, spot, 170.0)
+    stroke(pen, samples.alarm, 50.0)
+  }
 }

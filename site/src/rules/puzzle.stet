@@ -59,6 +59,11 @@ pub fn Puzzle.judge(self, line: Loop) -> Verdict {
   Verdict { readings, crossings, grade }
 }
 
+// Before there's a loop, every sample has the base thickness.
+pub fn Puzzle.untouched(self) -> Verdict {
+  Verdict { readings: @samples.map(_ => :layers(@base)), crossings: 0, grade: :unsolved }
+}
+
 fn Puzzle.read(self, sample: Sample, line: Loop) -> Reading {
   if runs_over(line, sample) { :under_the_line } else { :layers(layers_at(sample.at, @base, line)) }
 }

@@ -13,11 +13,19 @@ pub const longest_line = 150_000.0
 
 const farthest_out = F64(slide_radius) - 40.0
 
-pub type Crystal { pub readonly line: Loop, pub readonly regions: List<Region> }
+pub type Crystal {
+  pub readonly line: Loop,
+  pub readonly regions: List<Region>,
+  pub readonly crossing_spots: List<Vector>,
+}
 
 pub fn Crystal.with_corners(corners: [Point]) -> Crystal? {
   line = try Loop.through(corners)
-  Crystal { regions: try regions.enclosed_by(line), line }
+  Crystal {
+    regions: try regions.enclosed_by(line),
+    crossing_spots: regions.crossing_spots(line),
+    line,
+  }
 }
 
 // The crystal for a smooth curve through the knots, or none if they don't make a loop.

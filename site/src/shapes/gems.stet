@@ -3,10 +3,9 @@
 import ./plane { Vector }
 import ./regions { Region }
 
-// The width of a facet, in spots of the outline.
-const facet_width = 7
-
-const widest_band = 800.0
+// The width of a facet, in spots of the outline. A larger gem has larger facets.
+const narrowest_facet = 7
+const widest_facet = 16
 
 pub type Cut = girdle | kite | star
 
@@ -22,9 +21,11 @@ data Station { position: Size, spot: Vector, inward: Vector, room: F64 }
 fn Station.inset(self, depth: F64) -> Vector { @spot + @inward * min(depth, @room) }
 
 pub fn cut(region: Region) -> Gem {
-  stations = station_positions(region.outline).map(position => station_at(region, position))
-  roomiest = stations.max_by(station => station.room) else panic("an outline has spots")
-  band = min(roomiest.room * 0.62, widest_band)
+  roomiest = stations_around(region, narrowest_facet).max_by(it => it.room)
+    else panic("an outline has spots")
+  facet_width = (roomiest.room / 140.0).to_int_clamped(narrowest_facet, widest_facet)
+  stations = stations_around(region, facet_width)
+  band = roomiest.room * 0.6
   var facets = List<Facet>()
   for i in 0..stations.size by 2 { facets.append(facets_at(region.outline, stations, i, band)) }
 
@@ -57,8 +58,12 @@ fn outline_between(outline: [Vector], from: Size, to: Size) -> List<Vector> {
   List.filled_by((to - from).floor_mod(outline.size) + 1, i => outline[(from + i) % outline.size])
 }
 
+fn stations_around(region: Region, facet_width: Int) -> List<Station> {
+  station_positions(region.outline, facet_width).map(position => station_at(region, position))
+}
+
 // An even number of positions, spread evenly from each sharp corner to the next.
-fn station_positions(outline: [Vector]) -> List<Size> {
+fn station_positions(outline: [Vector], facet_width: Int) -> List<Size> {
   var corners = List.filled_by(outline.size, i => Size(i)).filter(i => is_sharp(outline, i))
   if corners.is_empty() { corners.push(0) }
   fewest_facets = 7.ceil_div(corners.size)

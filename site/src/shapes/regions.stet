@@ -50,6 +50,10 @@ pub fn enclosed_by(line: Loop) -> List<Region>? {
   regions
 }
 
+pub fn crossing_spots(line: Loop) -> List<Vector> {
+  line.crossings().map(it => visit_to(0, line, it.earlier, line.edges[it.later]).spot)
+}
+
 fn inside_of(corners: [Vector]) -> Region {
   if plane.signed_area(corners) > 0.0 { return Region { outline: corners, turns: 1 } }
   Region { outline: corners.reversed(), turns: -1 }

@@ -22,7 +22,15 @@ type Aim = slide | ring
 var aim = Aim.slide
 
 live cut_gems = Frozen.of(game.crystal.map(crystal => crystal.regions.map(gems.cut)) else [])
-live scene = Scene { line: game.line, gems: @cut_gems, base: 2, filter: filter.angle }
+
+live scene = Scene {
+  puzzle: game.puzzle,
+  line: game.line,
+  gems: @cut_gems,
+  verdict: game.verdict,
+  filter: filter.angle,
+  is_finished: game.is_won,
+}
 
 fn spot_of(event: PointerEvent) -> Vector {
   plane.at(event.x / event.width * 2.0 - 1.0, event.y / event.height * 2.0 - 1.0) * reach

@@ -1,0 +1,68 @@
+import test_tabs { BrowserTab, css, open_tab, wait }
+import ./hands { circle, draw, status, tally }
+import ./puzzles/figures { by_hand }
+
+with test_tabs
+
+fn samples(tab: BrowserTab) -> List<Text> { tab.texts(css("[aria-label=Samples] li")) }
+
+test "the first puzzle is solved clockwise, and not the other way" {
+  tab = open_tab("/")
+  expect tally(tab) == ["2 layers", "0 of 1", "0 limit 0"]
+  draw(tab, circle(0.0, 0.0, 2000.0).reversed())
+  expect samples(tab) == ["At 0, 0: wants 3, and has 1"]
+  expect status(tab) == "1 sample has the wrong thickness." and not tab.is_visible("Next")
+  tab.click("Clear")
+  draw(tab, circle(0.0, 0.0, 2000.0))
+  expect tally(tab) == ["2 layers", "1 of 1", "0 limit 0"]
+  expect status(tab) == "Flawless! No loop could do it with fewer crossings."
+  tab.click("Next")
+  expect tab.texts(css("h2")) == ["Backspin"] and tally(tab) == ["5 layers", "1 of 4", "0 limit 0"]
+  expect tab.is_disabled("Undo") and tab.is_disabled("Clear")
+}
+
+test "a line that's still open doesn't win" {
+  tab = open_tab("/")
+  draw(tab, circle(0.0, 0.0, 2000.0)[..10])
+  expect status(tab) == "Bring the line back to its starting dot to close the loop."
+  expect not tab.is_visible("Next")
+  tab.click("Close loop")
+  expect tab.is_visible("Next")
+}
+
+test "a line that runs over a sample doesn't win" {
+  tab = open_tab("/")
+  draw(tab, circle(1300.0, 0.0, 1500.0))
+  expect samples(tab) == ["At 0, 0: wants 3, and is under the line"]
+  expect status(tab) == "The line runs over a sample. It has to go around."
+}
+
+test "a line with a crossing too many doesn't win" {
+  tab = open_tab("/")
+  draw(tab, by_hand([
+    (-15, 0), (0, -15), (15, -5), (30, 10), (40, 0), (30, -10), (15, 5), (0, 15), (-15, 0),
+  ]))
+  expect tally(tab) == ["2 layers", "1 of 1", "1 limit 0"]
+  expect status(tab) == "Every sample is right, but that's 1 crossing too many."
+}
+
+test "solving turns the filter, and the next puzzle begins dim" {
+  tab = open_tab("/")
+  draw(tab, circle(0.0, 0.0, 2000.0))
+  wait(2s)
+  expect tab.value("Filter") == "90"
+  tab.click("Next")
+  wait(1s)
+  expect tab.value("Filter") == "0"
+}
+
+test "turning the filter never changes the verdict" {
+  tab = open_tab("/")
+  right_way = circle(0.0, 0.0, 2000.0)
+  draw(tab, if each(true, false) { right_way } else { right_way.reversed() })
+  at_first = (status(tab), tally(tab), samples(tab))
+  for degrees in 0..=180 by 15 {
+    tab.type("Filter", "{degrees}")
+    expect (status(tab), tally(tab), samples(tab)) == at_first
+  }
+}

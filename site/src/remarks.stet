@@ -1,0 +1,56 @@
+// What the page says about the line, in words.
+import ./rules/puzzle { Puzzle, Reading, Sample, Verdict }
+import ./sketch { Line, is_out_of_line }
+
+pub fn on_line(line: Line, puzzle: Puzzle, verdict: Verdict) -> Text {
+  match line {
+    :open(knots) if knots.is_empty() => "Drag on the slide to draw, or tap from point to point."
+    :open(knots) if is_out_of_line(knots) =>
+      "That's all the line there is. Close the loop, or undo."
+    :open(_) => "Bring the line back to its starting dot to close the loop."
+    :closed(_) => on_verdict(puzzle, verdict)
+  }
+}
+
+fn on_verdict(puzzle: Puzzle, verdict: Verdict) -> Text {
+  match verdict.grade {
+    :flawless => "Flawless! No loop could do it with fewer crossings."
+    :solved =>
+      "Solved! For a flawless jewel, do it with only {crossings(puzzle.fewest_crossings())}."
+    :unsolved => on_mistake(puzzle, verdict)
+  }
+}
+
+fn on_mistake(puzzle: Puzzle, verdict: Verdict) -> Text {
+  if verdict.readings.has(:under_the_line) {
+    return "The line runs over a sample. It has to go around."
+  }
+
+  wrong = puzzle.samples.size - samples_met(puzzle, verdict)
+  if wrong > 0 {
+    return "{wrong.with_noun("sample has", "samples have")} the wrong thickness."
+  }
+
+  "Every sample is right, but that's {crossings(verdict.crossings - puzzle.crossing_limit)} too many."
+}
+
+fn crossings(count: Int) -> Text { count.with_noun("crossing", "crossings") }
+
+pub fn samples_met(puzzle: Puzzle, verdict: Verdict) -> Int {
+  var met = 0
+  for i, sample in puzzle.samples {
+    if verdict.readings[i] == :layers(sample.wanted) { met += 1 }
+  }
+
+  met
+}
+
+// This is for someone who can't see the canvas.
+pub fn on_sample(sample: Sample, reading: Reading) -> Text {
+  state = match reading {
+    :layers(layers) => "has {layers}"
+    :under_the_line => "is under the line"
+  }
+
+  "At {sample.at.x / 100}, {sample.at.y / 100}: wants {sample.wanted}, and {state}"
+}

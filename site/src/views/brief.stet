@@ -1,0 +1,42 @@
+// What the puzzle asks for, and how the line is doing.
+import icons { Icon }
+import ../game
+import ../puzzles/levels { levels }
+import ../remarks
+
+pub view Brief() {
+  <div class="brief">
+    <p class="eyebrow">"Puzzle {game.number + 1} of {levels.size}"</p>
+    <h2>{game.level.name}</h2>
+    <p class="advice">{game.level.advice}</p>
+  </div>
+  <Tally/>
+  <div class="outcome" class.won={game.is_won}>
+    <p role="status">{remarks.on_line(game.line, game.puzzle, game.verdict)}</p>
+    if game.is_won {
+      <button class="primary" on.click={game.go_on()}>
+        "Next"<Icon name={icons.arrow_right}/>
+      </button>
+    }
+  </div>
+}
+
+view Tally() {
+  live met = remarks.samples_met(game.puzzle, game.verdict)
+  live limit = game.puzzle.crossing_limit
+
+  <dl class="tally">
+    <div><dt>"Base"</dt><dd>{game.puzzle.base.with_noun("layer", "layers")}</dd></div>
+    <div class.good={@met == game.puzzle.samples.size}>
+      <dt>"Samples right"</dt><dd>"{@met} of {game.puzzle.samples.size}"</dd>
+    </div>
+    <div class.bad={game.verdict.crossings > @limit}>
+      <dt>"Crossings"</dt><dd>"{game.verdict.crossings} "<small>"limit {@limit}"</small></dd>
+    </div>
+  </dl>
+  <ul class="sr-only" aria-label="Samples">
+    for i, sample in game.puzzle.samples key i {
+      <li>{remarks.on_sample(sample, game.verdict.readings[i])}</li>
+    }
+  </ul>
+}
