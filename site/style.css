@@ -31,7 +31,7 @@ body { background: radial-gradient(90rem 60rem at 30% 40%, #17162b, #090914 70%)
 
 .stage { grid-area: stage; align-self: start; position: sticky; top: calc(50dvh - var(--stage-size) / 2); }
 #slide { display: block; width: 100%; aspect-ratio: 1; border-radius: 50%; touch-action: none; cursor: crosshair; user-select: none; }
-#slide.aim-ring { cursor: grab; }
+#slide.aim-ring, #slide.aim-line { cursor: grab; }
 
 .panel { grid-area: panel; display: flex; flex-direction: column; gap: 1rem; min-width: 0; }
 

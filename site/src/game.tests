@@ -11,7 +11,9 @@ test "the first puzzle is solved clockwise, and not the other way" {
   expect tally(tab) == ["2 layers", "0 of 1", "0 limit 0"]
   draw(tab, circle(0.0, 0.0, 2000.0).reversed())
   expect samples(tab) == ["At 0, 0: wants 3, and has 1"]
-  expect status(tab) == "1 sample has the wrong thickness." and not tab.is_visible("Next")
+  expect status(tab)
+      == "1 sample has the wrong thickness. Drag the line to reshape it, or draw a new one."
+    and not tab.is_visible("Next")
   tab.click("Clear")
   draw(tab, circle(0.0, 0.0, 2000.0))
   expect tally(tab) == ["2 layers", "1 of 1", "0 limit 0"]
@@ -30,11 +32,13 @@ test "a line that's still open doesn't win" {
   expect tab.is_visible("Next")
 }
 
-test "a line that runs over a sample doesn't win" {
+test "a line that runs over a sample doesn't win until it's dragged clear" {
   tab = open_tab("/")
   draw(tab, circle(1300.0, 0.0, 1500.0))
   expect samples(tab) == ["At 0, 0: wants 3, and is under the line"]
-  expect status(tab) == "The line runs over a sample. It has to go around."
+  expect status(tab) == "The line runs over a sample. Drag it clear."
+  draw(tab, by_hand([(-2, 0), (-8, 0), (-14, 0)]))
+  expect samples(tab) == ["At 0, 0: wants 3, and has 3"] and tab.is_visible("Next")
 }
 
 test "a line with a crossing too many doesn't win" {

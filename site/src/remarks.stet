@@ -22,13 +22,11 @@ fn on_verdict(puzzle: Puzzle, verdict: Verdict) -> Text {
 }
 
 fn on_mistake(puzzle: Puzzle, verdict: Verdict) -> Text {
-  if verdict.readings.has(:under_the_line) {
-    return "The line runs over a sample. It has to go around."
-  }
+  if verdict.readings.has(:under_the_line) { return "The line runs over a sample. Drag it clear." }
 
   wrong = puzzle.samples.size - samples_met(puzzle, verdict)
   if wrong > 0 {
-    return "{wrong.with_noun("sample has", "samples have")} the wrong thickness."
+    return "{wrong.with_noun("sample has", "samples have")} the wrong thickness. Drag the line to reshape it, or draw a new one."
   }
 
   "Every sample is right, but that's {crossings(verdict.crossings - puzzle.crossing_limit)} too many."

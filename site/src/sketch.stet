@@ -10,10 +10,13 @@ const knot_gap = 150.0
 // The ends of a line join if they come this close.
 pub const joining_reach = 480.0
 
+// A press this close to a closed line takes hold of it.
+const holding_reach = 400.0
+
 // An open line has no verdict. It's blank if it has no knots.
 pub type Line = open(knots: List<Vector>) | closed(Frozen<Crystal>)
 
-type Gesture = resting | pressing(Vector) | stroking
+type Gesture = resting | pressing(Vector) | stroking | tugging(held: Size, start: Vector)
 
 pub type Sketch {
   pub readonly line: Line,
@@ -41,12 +44,22 @@ pub fn Line.crystal(self) -> Frozen<Crystal>? {
 // Whether letting go now would close the line.
 pub fn Line.is_joining(self) -> Bool { self is :open(knots) and joined(knots) is not none }
 
+// The corner of a closed line that a press here would take hold of.
+pub fn Line.corner_near(self, spot: Vector) -> Size? {
+  :closed(crystal) = self else return none
+  spots = crystal.spots()
+  nearest = try List.filled_by(spots.size, i => Size(i)).min_by(i => distance(spots[i], spot))
+  if distance(spots[nearest], spot) <= holding_reach { nearest } else { none }
+}
+
 pub fn Sketch.press(edit self, spot: Vector) {
   @cancel()
   @before = @line
   if @line is :open(_) {
     @gesture = :stroking
     @add_knot(spot)
+  } else if @line.corner_near(spot) is some(held) {
+    @gesture = :tugging(held, spot)
   } else {
     @gesture = :pressing(spot)
   }
@@ -56,6 +69,7 @@ pub fn Sketch.move(edit self, spot: Vector) {
   match @gesture {
     :resting => {}
     :stroking => @add_knot(spot)
+    :tugging(held, start) => @tug(held, spot - start)
     // A stray tap leaves a finished loop alone, but a real stroke begins a new line.
     :pressing(start) => if distance(start, spot) >= 2.0 * knot_gap {
       @line = :open([start, spot])
@@ -93,6 +107,16 @@ pub fn Sketch.undo(edit self) {
 
 pub fn Sketch.redo(edit self) {
   if not @is_busy() { @history.redo(edit @line) }
+}
+
+// If the line can't stretch that far, it stays where it last was.
+fn Sketch.tug(edit self, held: Size, offset: Vector) {
+  :closed(crystal) = @before else return
+  if offset.length() < 20.0 {
+    @line = @before
+  } else if Crystal.along(curve.tugged(crystal.spots(), held, offset)) is some(tugged) {
+    @line = :closed(Frozen.of(tugged))
+  }
 }
 
 fn Sketch.add_knot(edit self, spot: Vector) {

@@ -71,6 +71,31 @@ test "a tap leaves a loop alone, and a stroke begins another that Undo takes bac
   expect sketch.line == circled().line
 }
 
+test "a closed line can be tugged past a point, in one step that Undo takes back" {
+  var sketch = circled()
+  sketch.stroke([at(0.0, -2100.0), at(0.0, -1000.0), at(0.0, 800.0)])
+  expect sketch.summary() == (0, 0)
+  sketch.undo()
+  expect sketch.line == circled().line
+}
+
+test "a tug leaves the far side of the loop where it was" {
+  var sketch = circled()
+  sketch.stroke([at(0.0, -2000.0), at(0.0, -3000.0)])
+  spots = (sketch.line.crystal() else panic("it's closed")).spots()
+  expect spots.any(spot => distance(spot, at(0.0, -3000.0)) < 100.0)
+  expect spots.all(spot => spot.y < 0.0 or spot.length().is_near(2000.0, 20.0))
+}
+
+test "a tap on the line, or a tug that's interrupted, changes nothing" {
+  var sketch = Sketch(line: circled().line)
+  sketch.stroke([at(0.0, -2000.0)])
+  sketch.press(at(0.0, -2000.0))
+  sketch.move(at(0.0, -3000.0))
+  sketch.cancel()
+  expect sketch.line == circled().line and not sketch.can_undo()
+}
+
 test "a line that has run out can still be closed" {
   var sketch = Sketch()
   sketch.stroke(List.filled_by(400, i => polar(4900.0, 131.0 * F64(i))))

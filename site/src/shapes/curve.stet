@@ -84,3 +84,15 @@ fn relaxed(spots: [Vector], amount: F64) -> List<Vector> {
     spots[i].mix(between, amount)
   })
 }
+
+// Pulls one spot by `offset`. Its neighbors along the curve follow, and a longer pull brings more
+// of them. A strand that merely passes nearby stays where it is.
+pub fn tugged(spots: [Vector], held: Size, offset: Vector) -> List<Vector> {
+  slack = 480.0 + 0.3 * offset.length()
+  pulled = List.filled_by(spots.size, i => {
+    apart = min((i - held).floor_mod(spots.size), (held - i).floor_mod(spots.size))
+    spots[i] + offset * (-(F64(apart) * spacing / slack).powi(2) / 2.0).exp()
+  })
+
+  respaced(through(pulled))
+}

@@ -17,7 +17,7 @@ data Grip { pointer: Int, held: Held }
 var grip: Grip? = none
 
 // What a press would take hold of, where the pointer is.
-type Aim = slide | ring
+type Aim = slide | line | ring
 
 var aim = Aim.slide
 
@@ -37,7 +37,8 @@ fn spot_of(event: PointerEvent) -> Vector {
 }
 
 fn aim_at(spot: Vector) -> Aim {
-  if spot.length() > F64(slide_radius) { :ring } else { :slide }
+  if spot.length() > F64(slide_radius) { return :ring }
+  if game.line.corner_near(spot) is none { :slide } else { :line }
 }
 
 fn held_by(event: PointerEvent) -> Held? {
