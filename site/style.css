@@ -66,6 +66,13 @@ body { background: radial-gradient(90rem 60rem at 30% 40%, #17162b, #090914 70%)
 .key li { flex: 1; margin: 0; }
 .swatch { display: block; border-radius: 5px; text-align: center; font-weight: 700; line-height: 1.7; }
 
+.case { display: grid; grid-template-columns: repeat(6, 1fr); gap: 0.625rem; }
+.setting { position: relative; display: grid; place-items: center; aspect-ratio: 1; min-width: 0; height: auto; padding: 0; border: 1px solid #ffffff2e; border-radius: 50%; color: var(--faint); background: #ffffff08; font: 1.2rem var(--font-heading); text-align: center; transition: scale 0.15s; }
+.setting:hover { scale: 1.08; }
+.setting canvas { position: absolute; inset: 0; width: 100%; height: 100%; border-radius: 50%; }
+.setting[aria-current="true"] { color: var(--gold); border-color: var(--gold); box-shadow: 0 0 0 1px var(--gold); }
+.setting.flawless::after { content: ""; position: absolute; top: -3px; right: -3px; width: 18px; height: 18px; background: var(--gold); clip-path: polygon(50% 0, 62% 38%, 100% 50%, 62% 62%, 50% 100%, 38% 62%, 0 50%, 38% 38%); }
+
 @media (max-width: 52rem), (orientation: portrait) {
   .bench {
     grid-template: "title" auto "stage" auto "panel" 1fr / minmax(0, 40rem);

@@ -1,21 +1,23 @@
 // Loops Between the Filters: a puzzle in which one closed line grows a crystal.
+import widgets/tooltips
 import ./filter
 import ./game
 import ./views/brief { Brief }
 import ./views/dial { Dial }
+import ./views/jewel_case { JewelCase }
 import ./views/stage { Stage }
 import ./views/tools { Tools }
 
 // Each puzzle begins in dim light, and solving it turns the filter.
 task dim_for_a_new_puzzle {
-  restart on game.number
+  restart on game.place
 
   if not game.is_won { filter.dim() }
 }
 
 task light_up_a_solution {
   run while game.is_won
-  restart on game.number
+  restart on game.place
 
   filter.light_up()
 }
@@ -24,6 +26,7 @@ view Page() {
   <main class="bench dark">
     <header><h1>"Loops Between the Filters"</h1></header>
     <div class="stage"><Stage/></div>
-    <div class="panel"><Brief/><Tools/><Dial/></div>
+    <div class="panel"><Brief/><Tools/><Dial/><JewelCase/></div>
+    <tooltips.Tooltips/>
   </main>
 }

@@ -1,13 +1,21 @@
 // The state of play: the puzzle, the line on the slide, and the only functions that change them.
-import ./puzzles/levels { levels }
+// Nothing here can see the filter.
+import storage
+import ./notebook { LevelNumber, Notebook, Place }
+import ./puzzles/levels { Level, levels }
 import ./shapes/plane { Vector }
-import ./sketch { Sketch }
+import ./sketch { Line, Sketch }
 
-pub var number: Size = 0
-pub live level = levels[@number]
+live last_place = storage.slot("place", Place.level(1))
+live drafts = storage.slot("drafts", Notebook {})
+live saved_jewels = storage.slot("jewels", Notebook {})
+
+// Each tab has a place and a line of its own, which only start from what was saved.
+pub var place = @last_place.value
+pub var sketch = sketch_at(@place)
+
+pub live level = level_at(@place)
 pub live puzzle = @level.puzzle
-
-pub var sketch = Sketch()
 pub live line = @sketch.line
 pub live crystal = @line.crystal()
 pub live can_close = @line is :open(_) and @crystal is not none
@@ -16,16 +24,53 @@ pub live can_close = @line is :open(_) and @crystal is not none
 pub live verdict = @crystal.map(it => @puzzle.judge(it.line)) else @puzzle.untouched()
 pub live is_won = @line is :closed(_) and @verdict.grade != :unsolved
 
+// The best solution to each puzzle.
+pub live jewels = @saved_jewels.value
+pub live best = @jewels.lines.get(@level.name)?.jewel(@puzzle)
+
+fn level_at(somewhere: Place) -> Level {
+  match somewhere {
+    :level(number) => levels[number - 1]
+  }
+}
+
+fn sketch_at(somewhere: Place) -> Sketch {
+  Sketch(line: @drafts.value.read(level_at(somewhere).name) else :open([]))
+}
+
+pub fn go_to(destination: Place) {
+  if destination == @place { return }
+  @place = destination
+  @sketch = sketch_at(destination)
+  @last_place.set(destination)
+}
+
 pub fn go_on() {
-  @number = (@number + 1) % levels.size
-  @sketch = Sketch()
+  match @place {
+    :level(number) => go_to(:level(LevelNumber.of(number + 1) else 1))
+  }
 }
 
 pub fn press(spot: Vector) { @sketch.press(spot) }
 pub fn move(spot: Vector) { @sketch.move(spot) }
-pub fn release() { @sketch.release() }
 pub fn cancel() { @sketch.cancel() }
-pub fn close() { @sketch.close() }
-pub fn clear() { @sketch.replace(:open([])) }
-pub fn undo() { @sketch.undo() }
-pub fn redo() { @sketch.redo() }
+pub fn release() { change_and_save(it => it.release()) }
+pub fn close() { change_and_save(it => it.close()) }
+pub fn clear() { change_and_save(it => it.replace(:open([]))) }
+pub fn undo() { change_and_save(it => it.undo()) }
+pub fn redo() { change_and_save(it => it.redo()) }
+
+pub fn bring_back_best() {
+  jewel = @best else return
+  change_and_save(it => it.replace(:closed(jewel)))
+}
+
+fn change_and_save(change: fn(edit Sketch)) {
+  change(edit @sketch)
+  if @sketch.is_busy() { return }
+  (name, asked, drawn) = (@level.name, @puzzle, @line)
+  @drafts.change(it => it.write(name, drawn))
+  if @is_won and drawn is :closed(solution) {
+    @saved_jewels.change(it => it.keep_best(name, asked, solution))
+  }
+}

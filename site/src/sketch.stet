@@ -1,6 +1,6 @@
 // What the player has drawn, and what pressing, moving and letting go do to it.
 import extra/undo
-import ./shapes/crystal { Crystal, longest_line }
+import ./shapes/crystal { Crystal, longest_line, on_slide }
 import ./shapes/curve
 import ./shapes/plane { Vector, distance }
 
@@ -72,7 +72,7 @@ pub fn Sketch.move(edit self, spot: Vector) {
     :tugging(held, start) => @tug(held, spot - start)
     // A stray tap leaves a finished loop alone, but a real stroke begins a new line.
     :pressing(start) => if distance(start, spot) >= 2.0 * knot_gap {
-      @line = :open([start, spot])
+      @line = :open([start, on_slide(spot)])
       @gesture = :stroking
     }
   }
@@ -119,7 +119,9 @@ fn Sketch.tug(edit self, held: Size, offset: Vector) {
   }
 }
 
-fn Sketch.add_knot(edit self, spot: Vector) {
+// A pointer that strays off the slide draws along its rim.
+fn Sketch.add_knot(edit self, pointer: Vector) {
+  spot = on_slide(pointer)
   if edit @line is :open(knots) {
     is_new = knots.last().map(tip => distance(tip, spot) >= knot_gap) else true
     if is_new and not is_out_of_line(knots) { knots.push(spot) }

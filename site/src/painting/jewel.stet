@@ -2,11 +2,20 @@
 import browser
 import ../light { Color, night, white }
 import ../rules/geometry { slide_radius }
+import ../shapes/crystal { Crystal }
 import ../shapes/gems { Cut, Facet, Gem }
 import ../shapes/plane { Vector, at }
 import ./brushes { Pen, fill, halo, stroke, trace_circle, trace_closed, trace_open, write }
 
 pub const gold = Color { r: 244.0, g: 222.0, b: 170.0 }
+
+// The jewel by itself, with none of the marks that help in solving.
+pub fn paint_whole(pen: Pen, crystal: Crystal, base: Int, filter: F64) {
+  paint_slide(pen, base, filter)
+  paint_gems(pen, crystal.regions.map(gems.cut), base, filter)
+  trace_closed(pen, crystal.spots())
+  paint_wire(pen)
+}
 
 // Everything outside the loop has the base thickness. It's kept dark so that the jewel stands out.
 pub fn paint_slide(pen: Pen, base: Int, filter: F64) {
@@ -16,18 +25,18 @@ pub fn paint_slide(pen: Pen, base: Int, filter: F64) {
   halo(pen, Vector.zero(), F64(slide_radius), tint, 0.14)
 }
 
-pub fn paint_gems(pen: Pen, gems: [Gem], base: Int, filter: F64) {
+pub fn paint_gems(pen: Pen, stones: [Gem], base: Int, filter: F64) {
   pen.save()
   trace_circle(pen, Vector.zero(), F64(slide_radius))
   pen.clip()
-  for gem in gems {
+  for gem in stones {
     if gem.room < 200.0 { continue }
     tint = light.tint(base + gem.region.turns, filter)
     halo(pen, gem.heart, gem.room * 1.5 + 1200.0, tint, 0.5 * light.glow(filter))
   }
 
   pen.restore()
-  for gem in gems { paint_gem(pen, gem, base + gem.region.turns, filter) }
+  for gem in stones { paint_gem(pen, gem, base + gem.region.turns, filter) }
 }
 
 fn paint_gem(pen: Pen, gem: Gem, layers: Int, filter: F64) {

@@ -59,7 +59,7 @@ fn corners_to_nudge(corners: [Point]) -> List<Size> {
   if touching.is_empty() { positions } else { touching }
 }
 
-fn on_slide(spot: Vector) -> Vector {
+pub fn on_slide(spot: Vector) -> Vector {
   if spot.length() <= farthest_out { spot } else { spot * (farthest_out / spot.length()) }
 }
 

@@ -6,7 +6,11 @@ import ../remarks
 
 pub view Brief() {
   <div class="brief">
-    <p class="eyebrow">"Puzzle {game.number + 1} of {levels.size}"</p>
+    <p class="eyebrow">
+      match game.place {
+        :level(number) => "Puzzle {number} of {levels.size}"
+      }
+    </p>
     <h2>{game.level.name}</h2>
     <p class="advice">{game.level.advice}</p>
   </div>
@@ -17,6 +21,8 @@ pub view Brief() {
       <button class="primary" on.click={game.go_on()}>
         "Next"<Icon name={icons.arrow_right}/>
       </button>
+    } else if game.best is not none {
+      <button class="small" on.click={game.bring_back_best()}>"My best"</button>
     }
   </div>
 }

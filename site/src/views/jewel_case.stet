@@ -1,0 +1,47 @@
+// A button for each puzzle, which shows the best jewel that has been made of it.
+import browser
+import ../game
+import ../light { crossed }
+import ../notebook { LevelNumber }
+import ../painting/brushes
+import ../painting/jewel
+import ../puzzles/levels { levels }
+import ../rules/geometry { slide_radius }
+import ../rules/puzzle { Grade }
+import ../shapes/crystal { Crystal }
+
+pub view JewelCase() {
+  <nav class="case" aria-label="Puzzles">
+    for number in 1..=levels.size { <Setting number={number}/> }
+  </nav>
+}
+
+view Setting(number: LevelNumber) {
+  live level = levels[number - 1]
+  live saved = game.jewels.lines.get(@level.name)
+  live best = @saved?.jewel(@level.puzzle)
+  live grade = @best.map(it => @level.puzzle.judge(it.line).grade) else Grade.unsolved
+  live label = "{number}. {@level.name}, {@grade.name}"
+
+  <button
+    class="plain setting {@grade.name}"
+    aria-label={@label}
+    data-tip={@label}
+    aria-current={game.place == :level(number)}
+    on.click={game.go_to(:level(number))}
+  >
+    if @best is some(crystal) {
+      <canvas
+        key={crystal.line.corners()}
+        on.mount={paint_small(element, crystal, @level.puzzle.base)}
+      ></canvas>
+    } else {
+      "{number}"
+    }
+  </button>
+}
+
+fn paint_small(canvas: HTMLCanvasElement, crystal: Crystal, base: Int) {
+  pen = brushes.fresh(canvas, 160, F64(slide_radius)) else return
+  jewel.paint_whole(pen, crystal, base, crossed)
+}

@@ -1,0 +1,61 @@
+import test_tabs { css, open_blank_tab, open_tab }
+import ../hands { circle, draw, status, tally }
+
+with test_tabs
+
+test "a solved puzzle's jewel goes in the case, and is still there after a reload" {
+  tab = open_tab("/")
+  expect tab.count(css(".case canvas")) == 0
+  draw(tab, circle(0.0, 0.0, 3000.0))
+  tab.click("5. Trefoil, unsolved")
+  draw(tab, levels[4].answer[..].chunks(4).map(knots => knots[0]) + [levels[4].answer[0]])
+  expect status(tab) == "Solved! For a flawless jewel, do it with only 1 crossing."
+  tab.reload()
+  expect tab.texts(css("h2")) == ["Trefoil"] and tally(tab) == ["3 layers", "7 of 7", "3 limit 3"]
+  expect tab.is_visible("1. First Light, flawless") and tab.is_visible("5. Trefoil, solved")
+  expect tab.count(css(".case canvas")) == 2
+
+  // Three layers are ruby red between crossed filters.
+  color = tab.color_at(css(".flawless canvas"), 27.0, 27.0)
+  expect color.r > 200 and color.g < 110 and color.b < 150
+}
+
+test "an unfinished line waits while another puzzle is visited" {
+  tab = open_tab("/")
+  draw(tab, circle(0.0, 0.0, 2000.0)[..10])
+  tab.click("3. Twins, unsolved")
+  expect tab.is_disabled("Clear") and tab.is_disabled("Undo")
+  tab.click("1. First Light, unsolved")
+  tab.click("Close loop")
+  expect tab.is_visible("1. First Light, flawless")
+}
+
+test "clearing the slide keeps the jewel, and My best brings it back" {
+  tab = open_tab("/")
+  expect not tab.is_visible("My best")
+  draw(tab, circle(0.0, 0.0, 2000.0))
+  tab.click("Clear")
+  tab.reload()
+  expect tab.is_visible("1. First Light, flawless") and not tab.is_visible("Next")
+  tab.click("My best")
+  expect tab.is_visible("Next")
+}
+
+test "two tabs each keep their own slide, and both their jewels are saved" {
+  (first, second) = (open_tab("/"), open_tab("/"))
+  second.click("2. Backspin, unsolved")
+  draw(second, levels[1].answer + [levels[1].answer[0]])
+  draw(first, circle(0.0, 0.0, 2000.0))
+  expect first.texts(css("h2")) == ["First Light"] and second.texts(css("h2")) == ["Backspin"]
+  expect first.count(css(".flawless")) == 2 and second.count(css(".flawless")) == 2
+}
+
+test "the game can be played when what was saved is nonsense" {
+  tab = open_blank_tab()
+  tab.store(:local, "place", `{"level": 99}`)
+  tab.store(:local, "drafts", `{"lines": {"First Light": {"is_closed": true, "spots": [[1, 1]]}}}`)
+  tab.store(:local, "jewels", "[")
+  tab.visit("/")
+  draw(tab, circle(0.0, 0.0, 2000.0))
+  expect tab.is_visible("1. First Light, flawless")
+}
