@@ -37,6 +37,8 @@ body { background: radial-gradient(90rem 60rem at 30% 40%, #17162b, #090914 70%)
 
 .brief p { margin: 0; }
 .brief h2 { margin: 0.125rem 0 0.25rem; font-family: var(--font-heading); font-size: 2.25rem; font-weight: 400; line-height: 1.1; }
+.topline { display: flex; align-items: center; justify-content: space-between; min-height: 1.75rem; }
+.topline button { margin-inline-end: -0.5rem; }
 .eyebrow, .tally dt { color: var(--faint); font-size: 0.75rem; letter-spacing: 0.08em; text-transform: uppercase; }
 .advice { min-height: 2lh; font-size: 0.95rem; color: #d9d6e6; }
 
@@ -58,7 +60,7 @@ body { background: radial-gradient(90rem 60rem at 30% 40%, #17162b, #090914 70%)
 .dial .turn { display: flex; align-items: center; gap: 0.75rem; }
 .dial input { flex: 1; min-width: 0; }
 .dial .degrees { width: 2.25rem; text-align: end; font-variant-numeric: tabular-nums; }
-.dial button[aria-pressed="true"] { color: var(--gold); }
+.panel button[aria-pressed="true"] { color: var(--gold); }
 
 .key { display: flex; align-items: center; gap: 0.75rem; }
 .key > span, .dial label { width: 3rem; flex: none; color: var(--faint); font-weight: 400; }
@@ -72,6 +74,8 @@ body { background: radial-gradient(90rem 60rem at 30% 40%, #17162b, #090914 70%)
 .setting canvas { position: absolute; inset: 0; width: 100%; height: 100%; border-radius: 50%; }
 .setting[aria-current="true"] { color: var(--gold); border-color: var(--gold); box-shadow: 0 0 0 1px var(--gold); }
 .setting.flawless::after { content: ""; position: absolute; top: -3px; right: -3px; width: 18px; height: 18px; background: var(--gold); clip-path: polygon(50% 0, 62% 38%, 100% 50%, 62% 62%, 50% 100%, 38% 62%, 0 50%, 38% 38%); }
+.elsewhere { grid-column: span 3; }
+.elsewhere[aria-current="true"] { color: var(--gold); border-color: var(--gold); }
 
 @media (max-width: 52rem), (orientation: portrait) {
   .bench {

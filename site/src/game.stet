@@ -1,21 +1,24 @@
 // The state of play: the puzzle, the line on the slide, and the only functions that change them.
 // Nothing here can see the filter.
 import storage
-import ./notebook { LevelNumber, Notebook, Place }
+import ./notebook { LevelNumber, Notebook, Place, WildNumber }
 import ./puzzles/levels { Level, levels }
+import ./puzzles/wild
 import ./shapes/plane { Vector }
 import ./sketch { Line, Sketch }
 
 live last_place = storage.slot("place", Place.level(1))
+live last_wild = storage.slot("wild", WildNumber(1))
 live drafts = storage.slot("drafts", Notebook {})
 live saved_jewels = storage.slot("jewels", Notebook {})
 
 // Each tab has a place and a line of its own, which only start from what was saved.
 pub var place = @last_place.value
-pub var sketch = sketch_at(@place)
-
 pub live level = level_at(@place)
 pub live puzzle = @level.puzzle
+pub var shows_answer = false
+
+pub var sketch = saved_sketch()
 pub live line = @sketch.line
 pub live crystal = @line.crystal()
 pub live can_close = @line is :open(_) and @crystal is not none
@@ -31,25 +34,40 @@ pub live best = @jewels.lines.get(@level.name)?.jewel(@puzzle)
 fn level_at(somewhere: Place) -> Level {
   match somewhere {
     :level(number) => levels[number - 1]
+    :wild(number) => wild.level(number)
   }
 }
 
-fn sketch_at(somewhere: Place) -> Sketch {
-  Sketch(line: @drafts.value.read(level_at(somewhere).name) else :open([]))
-}
+fn saved_sketch() -> Sketch { Sketch(line: @drafts.value.read(@level.name) else :open([])) }
 
 pub fn go_to(destination: Place) {
   if destination == @place { return }
   @place = destination
-  @sketch = sketch_at(destination)
+  @sketch = saved_sketch()
+  @shows_answer = false
   @last_place.set(destination)
+  if destination is :wild(number) { @last_wild.set(number) }
 }
+
+pub fn go_wild() { go_to(:wild(@last_wild.value)) }
 
 pub fn go_on() {
   match @place {
-    :level(number) => go_to(:level(LevelNumber.of(number + 1) else 1))
+    :level(number) => if LevelNumber.of(number + 1) is some(next) {
+      go_to(:level(next))
+    } else {
+      go_wild()
+    }
+    :wild(number) => {
+      // There's no way back to a wild puzzle, so its line needn't take up storage.
+      name = @level.name
+      @drafts.change(it => it.erase(name))
+      go_to(:wild(WildNumber.of(number + 1) else 1))
+    }
   }
 }
+
+pub fn toggle_answer() { @shows_answer = not @shows_answer }
 
 pub fn press(spot: Vector) { @sketch.press(spot) }
 pub fn move(spot: Vector) { @sketch.move(spot) }
@@ -70,7 +88,8 @@ fn change_and_save(change: fn(edit Sketch)) {
   if @sketch.is_busy() { return }
   (name, asked, drawn) = (@level.name, @puzzle, @line)
   @drafts.change(it => it.write(name, drawn))
-  if @is_won and drawn is :closed(solution) {
+  if @is_won { @shows_answer = false }
+  if @is_won and @place is :level(_) and drawn is :closed(solution) {
     @saved_jewels.change(it => it.keep_best(name, asked, solution))
   }
 }

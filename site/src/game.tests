@@ -1,5 +1,5 @@
 import test_tabs { BrowserTab, css, open_tab, wait }
-import ./hands { circle, draw, status, tally }
+import ./hands { circle, color_at, draw, status, tally }
 import ./puzzles/figures { by_hand }
 
 with test_tabs
@@ -69,4 +69,28 @@ test "turning the filter never changes the verdict" {
     tab.type("Filter", "{degrees}")
     expect (status(tab), tally(tab), samples(tab)) == at_first
   }
+}
+
+test "the answer shows as a track until it's put away, and solves nothing by itself" {
+  tab = open_tab("/")
+  bare = color_at(tab, 2400.0, 0.0)
+  tab.click("Show an answer")
+  expect color_at(tab, 2400.0, 0.0).r > bare.r + 30 and not tab.is_visible("Next")
+  tab.click("Show an answer")
+  expect color_at(tab, 2400.0, 0.0) == bare
+  tab.click("Show an answer")
+  tab.click("3. Twins, unsolved")
+  expect tab.attribute("Show an answer", "aria-pressed") == "false"
+}
+
+test "the endless puzzles carry on from the last one that was reached" {
+  tab = open_tab("/")
+  tab.click("Endless puzzles")
+  expect tab.texts(css("h2")) == ["Wild Crystal 1"]
+  tab.click("Skip")
+  second = samples(tab)
+  tab.click("1. First Light, unsolved")
+  tab.reload()
+  tab.click("Endless puzzles")
+  expect tab.texts(css("h2")) == ["Wild Crystal 2"] and samples(tab) == second
 }

@@ -10,8 +10,10 @@ import ./sketch { Line }
 
 pub type LevelNumber = Int where 1 <= it <= 12
 
+pub type WildNumber = Int where 1 <= it <= 999_999
+
 // What's on the slide.
-pub type Place = level(LevelNumber)
+pub type Place = level(LevelNumber) | wild(WildNumber)
 Place is Json
 
 // The spots are an open line's knots, or a closed one's exact corners.
@@ -34,6 +36,8 @@ pub fn Notebook.write(edit self, name: Str, line: Line) {
 
   @lines[name] = SavedLine { is_closed: line is :closed(_), spots: points.map(it => (it.x, it.y)) }
 }
+
+pub fn Notebook.erase(edit self, name: Str) { _ = @lines.swap_remove(name) }
 
 pub fn Notebook.read(self, name: Str) -> Line? { (try @lines.get(name)).line() }
 

@@ -26,7 +26,15 @@ pub fn paint_open(pen: Pen, knots: [Vector]) {
   fill(pen, gold)
 }
 
-pub fn paint_dotted(pen: Pen, spots: [Vector]) {
+// A wide, pale track for the player to trace.
+pub fn paint_answer(pen: Pen, knots: [Vector]) {
+  track = curve.through(knots)
+  trace_closed(pen, track)
+  stroke(pen, white, 170.0, opacity: 0.2)
+  paint_arrows(pen, track, 0.7)
+}
+
+fn paint_dotted(pen: Pen, spots: [Vector]) {
   pen.set_line_dash([1, 130])
   trace_open(pen, spots)
   stroke(pen, white, 46.0, opacity: 0.7)

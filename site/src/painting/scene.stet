@@ -4,7 +4,7 @@ import ../light { white }
 import ../rules/puzzle { Puzzle, Verdict }
 import ../shapes/crystal { Crystal }
 import ../shapes/gems { Gem }
-import ../shapes/plane
+import ../shapes/plane { Vector }
 import ../sketch { Line }
 import ./brushes { Pen, stroke, trace_circle, trace_closed }
 import ./jewel
@@ -22,12 +22,15 @@ pub data Scene {
   verdict: Verdict,
   filter: F64,
   is_finished: Bool,
+  // These are the knots of the answer, if the player has asked to see it.
+  answer: List<Vector>,
 }
 
 pub fn Scene.paint(self, pen: Pen) {
   jewel.paint_slide(pen, @puzzle.base, @filter)
   jewel.paint_gems(pen, @gems, @puzzle.base, @filter)
   @paint_thicknesses(pen)
+  line.paint_answer(pen, @answer)
   match @line {
     :open(knots) => line.paint_open(pen, knots)
     :closed(crystal) => @paint_closed(pen, crystal)

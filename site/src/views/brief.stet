@@ -6,11 +6,17 @@ import ../remarks
 
 pub view Brief() {
   <div class="brief">
-    <p class="eyebrow">
-      match game.place {
-        :level(number) => "Puzzle {number} of {levels.size}"
-      }
-    </p>
+    <div class="topline">
+      <p class="eyebrow">
+        match game.place {
+          :level(number) => "Puzzle {number} of {levels.size}"
+          :wild(_) => "Endless"
+        }
+      </p>
+      <button class="ghost small" aria-pressed={game.shows_answer} on.click={game.toggle_answer()}>
+        <Icon name={icons.lightbulb}/>"Show an answer"
+      </button>
+    </div>
     <h2>{game.level.name}</h2>
     <p class="advice">{game.level.advice}</p>
   </div>
@@ -23,6 +29,8 @@ pub view Brief() {
       </button>
     } else if game.best is not none {
       <button class="small" on.click={game.bring_back_best()}>"My best"</button>
+    } else if game.place is :wild(_) {
+      <button class="small" on.click={game.go_on()}>"Skip"</button>
     }
   </div>
 }

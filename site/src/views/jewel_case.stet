@@ -1,5 +1,6 @@
 // A button for each puzzle, which shows the best jewel that has been made of it.
 import browser
+import icons { Icon }
 import ../game
 import ../light { crossed }
 import ../notebook { LevelNumber }
@@ -13,6 +14,9 @@ import ../shapes/crystal { Crystal }
 pub view JewelCase() {
   <nav class="case" aria-label="Puzzles">
     for number in 1..=levels.size { <Setting number={number}/> }
+    <button class="elsewhere" aria-current={game.place is :wild(_)} on.click={game.go_wild()}>
+      <Icon name={icons.infinity}/>"Endless puzzles"
+    </button>
   </nav>
 }
 
@@ -42,6 +46,7 @@ view Setting(number: LevelNumber) {
 }
 
 fn paint_small(canvas: HTMLCanvasElement, crystal: Crystal, base: Int) {
-  pen = brushes.fresh(canvas, 160, F64(slide_radius)) else return
+  extent = crystal.spots().map(spot => spot.length()).max() else 0.0
+  pen = brushes.fresh(canvas, 160, min(extent * 1.15, F64(slide_radius))) else return
   jewel.paint_whole(pen, crystal, base, crossed)
 }

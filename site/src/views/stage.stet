@@ -30,6 +30,7 @@ live scene = Scene {
   verdict: game.verdict,
   filter: filter.angle,
   is_finished: game.is_won,
+  answer: if game.shows_answer { game.level.answer } else { [] },
 }
 
 fn spot_of(event: PointerEvent) -> Vector {
