@@ -53,6 +53,9 @@ body { background: radial-gradient(90rem 60rem at 30% 40%, #17162b, #090914 70%)
 .outcome p { flex: 1; margin: 0; font-size: 0.95rem; }
 .outcome.won { background: #f4deaa24; color: var(--gold); }
 
+.folds { display: flex; align-items: center; justify-content: space-between; min-height: 3.9rem; border-block: 1px solid var(--hairline); }
+.folds button { min-width: 2.25rem; padding-inline: 0; }
+
 .tools { display: flex; flex-wrap: wrap; justify-content: space-between; }
 .tools button { padding-inline: 0.5rem; }
 

@@ -2,9 +2,10 @@
 // Nothing here can see the filter.
 import storage
 import ./notebook { LevelNumber, Notebook, Place, WildNumber }
-import ./puzzles/levels { Level, levels }
+import ./puzzles/levels { Level, levels, studio }
 import ./puzzles/wild
 import ./shapes/plane { Vector }
+import ./shapes/symmetry { Folds }
 import ./sketch { Line, Sketch }
 
 live last_place = storage.slot("place", Place.level(1))
@@ -16,16 +17,18 @@ live saved_jewels = storage.slot("jewels", Notebook {})
 pub var place = @last_place.value
 pub live level = level_at(@place)
 pub live puzzle = @level.puzzle
+pub live is_puzzle = @place is :level(_) | :wild(_)
 pub var shows_answer = false
 
 pub var sketch = saved_sketch()
 pub live line = @sketch.line
-pub live crystal = @line.crystal()
+pub live folds = @sketch.folds
+pub live crystal = @line.crystal(@folds)
 pub live can_close = @line is :open(_) and @crystal is not none
 
 // While the line is open, this says what closing it now would give.
 pub live verdict = @crystal.map(it => @puzzle.judge(it.line)) else @puzzle.untouched()
-pub live is_won = @line is :closed(_) and @verdict.grade != :unsolved
+pub live is_won = @is_puzzle and @line is :closed(_) and @verdict.grade != :unsolved
 
 // The best solution to each puzzle.
 pub live jewels = @saved_jewels.value
@@ -35,10 +38,16 @@ fn level_at(somewhere: Place) -> Level {
   match somewhere {
     :level(number) => levels[number - 1]
     :wild(number) => wild.level(number)
+    :studio => studio
   }
 }
 
-fn saved_sketch() -> Sketch { Sketch(line: @drafts.value.read(@level.name) else :open([])) }
+fn saved_sketch() -> Sketch {
+  Sketch(
+    line: @drafts.value.read(@level.name) else :open([]),
+    folds: if @is_puzzle { 1 } else { 5 },
+  )
+}
 
 pub fn go_to(destination: Place) {
   if destination == @place { return }
@@ -64,11 +73,13 @@ pub fn go_on() {
       @drafts.change(it => it.erase(name))
       go_to(:wild(WildNumber.of(number + 1) else 1))
     }
+    :studio => {}
   }
 }
 
 pub fn toggle_answer() { @shows_answer = not @shows_answer }
 
+pub fn set_folds(count: Folds) { @sketch.folds = count }
 pub fn press(spot: Vector) { @sketch.press(spot) }
 pub fn move(spot: Vector) { @sketch.move(spot) }
 pub fn cancel() { @sketch.cancel() }

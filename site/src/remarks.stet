@@ -1,18 +1,21 @@
 // What the page says about the line, in words.
 import ./rules/puzzle { Puzzle, Reading, Sample, Verdict }
-import ./sketch { Line, is_out_of_line }
+import ./sketch { Sketch }
 
-pub fn on_line(line: Line, puzzle: Puzzle, verdict: Verdict) -> Text {
-  match line {
-    :open(knots) if knots.is_empty() => "Drag on the slide to draw, or tap from point to point."
-    :open(knots) if is_out_of_line(knots) =>
-      "That's all the line there is. Close the loop, or undo."
-    :open(_) => "Bring the line back to its starting dot to close the loop."
-    :closed(_) => on_verdict(puzzle, verdict)
+// This is none once the line is closed.
+pub fn on_open_line(sketch: Sketch) -> Text? {
+  if sketch.line is :closed(_) { return none }
+  if sketch.is_blank() {
+    return "Drag on the slide to draw, or tap from point to point."
   }
+
+  if sketch.is_joining() { return "Let go to close the loop." }
+  if sketch.is_running_out() { return "The line is running out. Close the loop, or undo." }
+  if sketch.folds > 1 { return "Add more points, or choose Close loop." }
+  "Bring the line back to its starting dot to close the loop."
 }
 
-fn on_verdict(puzzle: Puzzle, verdict: Verdict) -> Text {
+pub fn on_verdict(puzzle: Puzzle, verdict: Verdict) -> Text {
   match verdict.grade {
     :flawless => "Flawless! No loop could do it with fewer crossings."
     :solved =>

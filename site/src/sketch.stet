@@ -2,13 +2,12 @@
 import extra/undo
 import ./shapes/crystal { Crystal, longest_line, on_slide }
 import ./shapes/curve
+import ./shapes/joining { joined }
 import ./shapes/plane { Vector, distance }
+import ./shapes/symmetry { Folds, has_folds, repeated }
 
 // A stroke leaves a knot each time that it has gone this far, and anything shorter is a tap.
 const knot_gap = 150.0
-
-// The ends of a line join if they come this close.
-pub const joining_reach = 480.0
 
 // A press this close to a closed line takes hold of it.
 const holding_reach = 400.0
@@ -20,13 +19,17 @@ type Gesture = resting | pressing(Vector) | stroking | tugging(held: Size, start
 
 pub type Sketch {
   pub readonly line: Line,
+  // With more than one fold, whatever is drawn is repeated around the slide, to make one line.
+  pub folds: Folds,
   // The line as it was when the gesture began.
   before: Line,
   gesture: Gesture = :resting,
   history: undo.History<Line> = undo.History<Line>.new(max_steps: 200),
 }
 
-pub fn Sketch.new(line: Line = :open([])) -> Sketch { Sketch { line, before: line } }
+pub fn Sketch.new(line: Line = :open([]), folds: Folds = 1) -> Sketch {
+  Sketch { line, folds, before: line }
+}
 
 pub fn Sketch.is_busy(self) -> Bool { @gesture is not :resting }
 pub fn Sketch.is_blank(self) -> Bool { @line is :open(knots) and knots.is_empty() }
@@ -34,15 +37,22 @@ pub fn Sketch.can_undo(self) -> Bool { @history.can_undo() }
 pub fn Sketch.can_redo(self) -> Bool { @history.can_redo() }
 
 // The crystal that the line makes, or would make if it were closed now.
-pub fn Line.crystal(self) -> Frozen<Crystal>? {
+pub fn Line.crystal(self, folds: Folds) -> Frozen<Crystal>? {
   match self {
     :closed(crystal) => crystal
+    :open(knots) if folds > 1 => Frozen.of(try Crystal.through(knots, folds: folds))
     :open(knots) => Frozen.of(try Crystal.through(joined(knots) else knots))
   }
 }
 
-// Whether letting go now would close the line.
-pub fn Line.is_joining(self) -> Bool { self is :open(knots) and joined(knots) is not none }
+// Whether letting go now would close the line. With several folds, any stroke that's more than a
+// tap does, since its copies carry it the rest of the way.
+pub fn Sketch.is_joining(self) -> Bool {
+  :open(knots) = @line else return false
+  if @gesture is not :stroking { return false }
+  if @folds == 1 { return joined(knots) is not none }
+  knots.size >= 3 + if @before is :open(earlier) { earlier.size } else { 0 }
+}
 
 // The corner of a closed line that a press here would take hold of.
 pub fn Line.corner_near(self, spot: Vector) -> Size? {
@@ -80,7 +90,7 @@ pub fn Sketch.move(edit self, spot: Vector) {
 
 pub fn Sketch.release(edit self) {
   if not @is_busy() { return }
-  if @line.is_joining() and @line.crystal() is some(crystal) { @line = :closed(crystal) }
+  if @is_joining() and @line.crystal(@folds) is some(crystal) { @line = :closed(crystal) }
   @gesture = :resting
   if @line != @before { @history.record(@before) }
 }
@@ -92,7 +102,7 @@ pub fn Sketch.cancel(edit self) {
 }
 
 pub fn Sketch.close(edit self) {
-  if not @is_busy() and @line.crystal() is some(crystal) { @replace(:closed(crystal)) }
+  if not @is_busy() and @line.crystal(@folds) is some(crystal) { @replace(:closed(crystal)) }
 }
 
 pub fn Sketch.replace(edit self, line: Line) {
@@ -112,9 +122,10 @@ pub fn Sketch.redo(edit self) {
 // If the line can't stretch that far, it stays where it last was.
 fn Sketch.tug(edit self, held: Size, offset: Vector) {
   :closed(crystal) = @before else return
+  folds = if has_folds(crystal.spots(), @folds) { @folds } else { 1 }
   if offset.length() < 20.0 {
     @line = @before
-  } else if Crystal.along(curve.tugged(crystal.spots(), held, offset)) is some(tugged) {
+  } else if Crystal.along(curve.tugged(crystal.spots(), held, offset, folds)) is some(tugged) {
     @line = :closed(Frozen.of(tugged))
   }
 }
@@ -124,42 +135,15 @@ fn Sketch.add_knot(edit self, pointer: Vector) {
   spot = on_slide(pointer)
   if edit @line is :open(knots) {
     is_new = knots.last().map(tip => distance(tip, spot) >= knot_gap) else true
-    if is_new and not is_out_of_line(knots) { knots.push(spot) }
+    if is_new and share_of_line(knots + [spot], @folds) <= 0.75 { knots.push(spot) }
   }
 }
 
-// Some line is kept back for the last knot and the way home, so that the loop can still be closed.
-pub fn is_out_of_line(knots: [Vector]) -> Bool { curve.open_length(knots) > 0.6 * longest_line }
-
-// If the line's two ends meet, this is the line between the places where they do. A hand usually
-// overshoots its start, and the tails that are cut off here would cost it a crossing.
-fn joined(knots: [Vector]) -> List<Vector>? {
-  total = curve.open_length(knots)
-  if total < 4.0 * joining_reach { return none }
-  slack = min(total / 5.0, 1500.0)
-  var nearest = joining_reach, ends: (Size, Size)? = none
-  for first in 0..count_within(knots, slack) {
-    for last in knots.size - count_within(knots.reversed(), slack)..knots.size {
-      gap = distance(knots[first], knots[last])
-      if gap < nearest { (nearest, ends) = (gap, (first, last)) }
-    }
-  }
-
-  (first, last) = try ends
-  var kept: List<Vector> = knots[first..last]
-
-  // With some room before the join, the curve eases into it and doesn't kink.
-  while kept.size > 8 and distance(kept[kept.size - 1], kept[0]) < 2.5 * nearest { _ = kept.pop() }
-  if kept.size < 3 { none } else { kept }
+pub fn Sketch.is_running_out(self) -> Bool {
+  @line is :open(knots) and share_of_line(knots, @folds) > 0.68
 }
 
-// How many of the knots are within this length of line from the first.
-fn count_within(knots: [Vector], length: F64) -> Size {
-  var walked = 0.0
-  for i in 1..knots.size {
-    walked += distance(knots[i - 1], knots[i])
-    if walked > length { return i }
-  }
-
-  knots.size
+// This measures straight from knot to knot. The curve is longer, so it can't be allowed to reach 1.
+fn share_of_line(knots: [Vector], folds: Folds) -> F64 {
+  curve.length(repeated(knots, folds)) / longest_line
 }

@@ -82,7 +82,7 @@ test "a closed line can be tugged past a point, in one step that Undo takes back
 test "a tug leaves the far side of the loop where it was" {
   var sketch = circled()
   sketch.stroke([at(0.0, -2000.0), at(0.0, -3000.0)])
-  spots = (sketch.line.crystal() else panic("it's closed")).spots()
+  spots = (sketch.line.crystal(1) else panic("it's closed")).spots()
   expect spots.any(spot => distance(spot, at(0.0, -3000.0)) < 100.0)
   expect spots.all(spot => spot.y < 0.0 or spot.length().is_near(2000.0, 20.0))
 }
@@ -103,8 +103,41 @@ test "a line that has run out can still be closed" {
   expect sketch.summary() is not none
 }
 
+fn rosette() -> Sketch {
+  var sketch = Sketch(folds: 5)
+  sketch.stroke([
+    polar(1500.0, 0.0), polar(3500.0, 40.0), polar(3500.0, 80.0), polar(1500.0, 120.0),
+  ])
+  sketch
+}
+
+fn Sketch.has_five_folds(self) -> Bool {
+  @line is :closed(crystal) and has_folds(crystal.spots(), 5)
+}
+
+test "with five folds, one stroke makes a closed line that repeats five times" {
+  expect rosette().has_five_folds()
+  expect rosette().summary().map(it => it.1 > 0 and it.1 % 5 == 0) == true
+}
+
+test "a tug on a symmetric line pulls every fold" {
+  var sketch = rosette()
+  sketch.stroke([polar(3500.0, 40.0), polar(4200.0, 30.0)])
+  expect sketch.line != rosette().line and sketch.has_five_folds()
+}
+
 type Near = Int where -5 <= it <= 5
-type Step = press(Near, Near) | move(Near, Near) | release | cancel | close | clear | undo | redo
+
+type Step =
+  | press(Near, Near)
+  | move(Near, Near)
+  | release
+  | cancel
+  | close
+  | clear
+  | fold(Folds)
+  | undo
+  | redo
 
 fn Sketch.take_step(edit self, step: Step) {
   match step {
@@ -114,6 +147,7 @@ fn Sketch.take_step(edit self, step: Step) {
     :cancel => @cancel()
     :close => @close()
     :clear => @replace(:open([]))
+    :fold(folds) => @folds = folds
     :undo => @undo()
     :redo => @redo()
   }

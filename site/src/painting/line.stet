@@ -2,22 +2,31 @@
 import browser
 import ../light { night, white }
 import ../shapes/curve
+import ../shapes/joining { joining_reach }
 import ../shapes/plane { Vector }
-import ../sketch { Line, joining_reach }
+import ../shapes/symmetry { Folds, repeated }
 import ./jewel { gold, paint_wire }
 import ./brushes { Pen, fill, halo, stroke, trace_circle, trace_closed, trace_open }
 
 // The knots so far are a solid line, and the way that it would close is dotted.
-pub fn paint_open(pen: Pen, knots: [Vector]) {
+pub fn paint_open(pen: Pen, knots: [Vector], folds: Folds) {
+  all = repeated(knots, folds)
+  if knots.is_empty() { return }
+  for fold in 0..folds {
+    (first, last) = (fold * knots.size, (fold + 1) * knots.size - 1)
+    if all.size >= 3 { paint_dotted(pen, curve.span(all, last)) }
+    var drawn = List<Vector>()
+    for i in first..last { drawn.append(curve.span(all, i)) }
+    trace_open(pen, drawn + [all[last]])
+    paint_wire(pen)
+    paint_arrows(pen, drawn, 1.0)
+  }
+}
+
+// The start lights up when letting go would close the line.
+pub fn paint_ends(pen: Pen, knots: [Vector], is_joining: Bool) {
   start = knots.first() else return
   tip = knots.last() else return
-  if knots.size >= 3 { paint_dotted(pen, curve.span(knots, knots.size - 1)) }
-  drawn = curve.up_to_last(knots)
-  trace_open(pen, drawn)
-  paint_wire(pen)
-  paint_arrows(pen, drawn, 1.0)
-
-  is_joining = Line.open(knots).is_joining()
   halo(pen, start, joining_reach, white, if is_joining { 0.9 } else { 0.25 })
   trace_circle(pen, start, 130.0)
   fill(pen, if is_joining { white } else { night })

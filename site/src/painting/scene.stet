@@ -5,6 +5,7 @@ import ../rules/puzzle { Puzzle, Verdict }
 import ../shapes/crystal { Crystal }
 import ../shapes/gems { Gem }
 import ../shapes/plane { Vector }
+import ../shapes/symmetry { Folds }
 import ../sketch { Line }
 import ./brushes { Pen, stroke, trace_circle, trace_closed }
 import ./jewel
@@ -18,6 +19,8 @@ pub const reach = 5700.0
 pub data Scene {
   puzzle: Puzzle,
   line: Line,
+  folds: Folds,
+  is_joining: Bool,
   gems: Frozen<List<Gem>>,
   verdict: Verdict,
   filter: F64,
@@ -32,7 +35,10 @@ pub fn Scene.paint(self, pen: Pen) {
   @paint_thicknesses(pen)
   line.paint_answer(pen, @answer)
   match @line {
-    :open(knots) => line.paint_open(pen, knots)
+    :open(knots) => {
+      line.paint_open(pen, knots, @folds)
+      line.paint_ends(pen, knots, @is_joining)
+    }
     :closed(crystal) => @paint_closed(pen, crystal)
   }
 

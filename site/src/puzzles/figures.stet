@@ -19,13 +19,3 @@ pub fn spirograph(arms: [Arm]) -> List<Vector> {
 pub fn by_hand(knots: [(Int, Int)]) -> List<Vector> {
   knots.map(((x, y)) => at(F64(x), F64(y)) * 100.0)
 }
-
-// The knots, and then copies of them that are turned clockwise, until they've gone all around.
-pub fn repeated(knots: [Vector], folds: Int) -> List<Vector> {
-  var all = List<Vector>()
-  for fold in 0..folds {
-    all.append(knots.map(knot => plane.turned(knot, 360.0 * F64(fold) / F64(folds))))
-  }
-
-  all
-}

@@ -1,7 +1,8 @@
 // The puzzles that were made by hand, in the order in which they're played.
 import ../rules/puzzle { Layers, Puzzle, Sample }
 import ../shapes/plane { Vector, polar }
-import ./figures { arm, by_hand, repeated, spirograph }
+import ../shapes/symmetry { Folds, repeated }
+import ./figures { arm, by_hand, spirograph }
 
 // `answer` has the knots of one solution, which the player can ask to see.
 pub data Level { name: Text, advice: Text, puzzle: Puzzle, answer: List<Vector> }
@@ -11,13 +12,21 @@ fn wanting(wanted: Layers, spots: [(Int, Int)]) -> List<Sample> {
   by_hand(spots).map(spot => Sample { at: plane.nearest_point(spot), wanted })
 }
 
-fn ring_wanting(wanted: Layers, count: Size, radius: F64, start: F64 = 0.0) -> List<Sample> {
+fn ring_wanting(wanted: Layers, count: Folds, radius: F64, start: F64 = 0.0) -> List<Sample> {
   repeated([polar(radius, start)], count)
     .map(spot => Sample { at: plane.nearest_point(spot), wanted })
 }
 
 // A lobe that starts and ends in the middle, and then its twin across from it, drawn the other way.
 fn with_twin(lobe: [Vector]) -> List<Vector> { lobe + lobe.reversed().map(knot => -knot) }
+
+// The studio asks for nothing, and its limit is more than any line could reach.
+pub const studio = Level {
+  name: "The Studio",
+  advice: "No samples and no limit. With several folds, a single stroke becomes a rosette.",
+  puzzle: Puzzle { base: 2, samples: [], crossing_limit: 1_000_000_000 },
+  answer: [],
+}
 
 pub const levels: List<Level> = [
   Level {

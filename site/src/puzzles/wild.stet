@@ -5,7 +5,8 @@ import ../rules/puzzle { Layers, Puzzle, Sample }
 import ../shapes/crystal { Crystal }
 import ../shapes/gems
 import ../shapes/plane { Vector, distance, polar }
-import ./figures { Arm, repeated, spirograph }
+import ../shapes/symmetry { Folds, repeated }
+import ./figures { Arm, spirograph }
 import ./levels { Level }
 
 const most_crossings = 9
@@ -37,7 +38,7 @@ pub fn level(number: Int) -> Level {
 }
 
 // If the arms' laps all differ by multiples of `folds`, the figure has that symmetry.
-fn random_figure(edit rng: Rng, folds: Int) -> List<Vector> {
+fn random_figure(edit rng: Rng, folds: Folds) -> List<Vector> {
   laps = rng.choice([-2, -1, 1, 2]) else 1
   var arms: List<Arm> = [Arm { length: 1.0, laps }]
   for largest in [1.1, 0.45] {
@@ -77,7 +78,7 @@ fn is_easy_to_trace(crystal: Crystal) -> Bool {
 }
 
 // Each region's heart is tried first, so that every part of the figure matters.
-fn pin_spots(edit rng: Rng, crystal: Crystal, folds: Int, most: Int) -> List<Vector> {
+fn pin_spots(edit rng: Rng, crystal: Crystal, folds: Folds, most: Int) -> List<Vector> {
   var candidates = crystal.regions.map(region => gems.cut(region).heart)
   for _ in 0..60 {
     candidates.push(polar(from_the_middle * rng.float().sqrt(), 360.0 * rng.float()))

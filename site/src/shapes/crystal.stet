@@ -6,6 +6,7 @@ import ../rules/loops { Loop }
 import ./curve
 import ./plane { Vector }
 import ./regions { Region }
+import ./symmetry { Folds, repeated }
 
 // The work of finding crossings grows with the square of the length, so the line has to end
 // somewhere. This is fifteen times across the slide.
@@ -29,9 +30,9 @@ pub fn Crystal.with_corners(corners: [Point]) -> Crystal? {
 }
 
 // The crystal for a smooth curve through the knots, or none if they don't make a loop.
-pub fn Crystal.through(knots: [Vector]) -> Crystal? {
-  if knots.size < 3 { return none }
-  Crystal.along(curve.smoothed(curve.respaced(curve.through(knots))))
+pub fn Crystal.through(knots: [Vector], folds: Folds = 1) -> Crystal? {
+  if knots.size * folds < 3 { return none }
+  Crystal.along(curve.smoothed(curve.respaced(curve.through(repeated(knots, folds)), folds)))
 }
 
 // Where a curve happens to touch itself exactly, its corners are nudged by less than a pixel, until

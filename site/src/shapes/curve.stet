@@ -1,5 +1,6 @@
 // Shaping a closed curve, which is a list of spots whose last one leads back to its first.
 import ./plane { Vector, distance }
+import ./symmetry { Folds }
 
 // The distance between neighboring spots on a finished curve. It's short enough to look smooth.
 const spacing = 90.0
@@ -9,14 +10,6 @@ pub fn through(knots: [Vector]) -> List<Vector> {
   var spots = List<Vector>()
   for i in 0..knots.size { spots.append(span(knots, i)) }
   spots
-}
-
-// The part of that curve from the first knot to the last, without the way back.
-pub fn up_to_last(knots: [Vector]) -> List<Vector> {
-  last = knots.last() else return []
-  var spots = List<Vector>()
-  for i in 0..knots.size - 1 { spots.append(span(knots, i)) }
-  spots + [last]
 }
 
 // The part of that curve from one knot until just before the next.
@@ -53,10 +46,10 @@ pub fn length(spots: [Vector]) -> F64 {
   open_length(spots) + distance(spots[spots.size - 1], spots[0])
 }
 
-// The same curve, with its spots at equal distances along it.
-pub fn respaced(spots: [Vector]) -> List<Vector> {
+// The same curve, with its spots at equal distances along it, and as many in each fold.
+pub fn respaced(spots: [Vector], folds: Folds) -> List<Vector> {
   total = length(spots)
-  count = (total / spacing).ceil().to_int_clamped()
+  count = (total / spacing / F64(folds)).ceil().to_int_clamped() * folds
   var even = List<Vector>(), walked = 0.0
   for i, from in spots {
     to = spots[(i + 1) % spots.size]
@@ -85,14 +78,19 @@ fn relaxed(spots: [Vector], amount: F64) -> List<Vector> {
   })
 }
 
-// Pulls one spot by `offset`. Its neighbors along the curve follow, and a longer pull brings more
-// of them. A strand that merely passes nearby stays where it is.
-pub fn tugged(spots: [Vector], held: Size, offset: Vector) -> List<Vector> {
+// Pulls one spot by `offset`, and its copy in each other fold likewise. Its neighbors along the
+// curve follow, and a longer pull brings more of them. A strand that merely passes nearby stays
+// where it is.
+pub fn tugged(spots: [Vector], held: Size, offset: Vector, folds: Folds) -> List<Vector> {
   slack = 480.0 + 0.3 * offset.length()
-  pulled = List.filled_by(spots.size, i => {
-    apart = min((i - held).floor_mod(spots.size), (held - i).floor_mod(spots.size))
-    spots[i] + offset * (-(F64(apart) * spacing / slack).powi(2) / 2.0).exp()
-  })
+  var pulled: List<Vector> = spots
+  for fold, pull in symmetry.repeated([offset], folds) {
+    center = held + fold * spots.size / folds
+    for i in 0..spots.size {
+      apart = min((i - center).floor_mod(spots.size), (center - i).floor_mod(spots.size))
+      pulled[i] += pull * (-(F64(apart) * spacing / slack).powi(2) / 2.0).exp()
+    }
+  }
 
-  respaced(through(pulled))
+  respaced(through(pulled), folds)
 }

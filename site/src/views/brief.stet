@@ -8,10 +8,7 @@ pub view Brief() {
   <div class="brief">
     <div class="topline">
       <p class="eyebrow">
-        match game.place {
-          :level(number) => "Puzzle {number} of {levels.size}"
-          :wild(_) => "Endless"
-        }
+        if game.place is :level(number) { "Puzzle {number} of {levels.size}" } else { "Endless" }
       </p>
       <button class="ghost small" aria-pressed={game.shows_answer} on.click={game.toggle_answer()}>
         <Icon name={icons.lightbulb}/>"Show an answer"
@@ -22,7 +19,9 @@ pub view Brief() {
   </div>
   <Tally/>
   <div class="outcome" class.won={game.is_won}>
-    <p role="status">{remarks.on_line(game.line, game.puzzle, game.verdict)}</p>
+    <p role="status">
+      {remarks.on_open_line(game.sketch) else remarks.on_verdict(game.puzzle, game.verdict)}
+    </p>
     if game.is_won {
       <button class="primary" on.click={game.go_on()}>
         "Next"<Icon name={icons.arrow_right}/>

@@ -17,6 +17,9 @@ pub view JewelCase() {
     <button class="elsewhere" aria-current={game.place is :wild(_)} on.click={game.go_wild()}>
       <Icon name={icons.infinity}/>"Endless puzzles"
     </button>
+    <button class="elsewhere" aria-current={game.place is :studio} on.click={game.go_to(:studio)}>
+      <Icon name={icons.flower}/>"Free drawing"
+    </button>
   </nav>
 }
 

@@ -26,10 +26,12 @@ live cut_gems = Frozen.of(game.crystal.map(crystal => crystal.regions.map(gems.c
 live scene = Scene {
   puzzle: game.puzzle,
   line: game.line,
+  folds: game.folds,
+  is_joining: game.sketch.is_joining(),
   gems: @cut_gems,
   verdict: game.verdict,
   filter: filter.angle,
-  is_finished: game.is_won,
+  is_finished: game.is_won or not game.is_puzzle,
   answer: if game.shows_answer { game.level.answer } else { [] },
 }
 

@@ -1,0 +1,31 @@
+import test_tabs { css, open_tab }
+import ../hands { circle, draw, status }
+import ../shapes/plane { polar }
+
+with test_tabs
+
+test "in five folds, one stroke makes a star of five points, which is there after a reload" {
+  tab = open_tab("/")
+  tab.click("Free drawing")
+  draw(tab, [polar(1500.0, -40.0), polar(4000.0, 0.0), polar(1500.0, 40.0)])
+  expect status(tab).starts_with("6 regions and 5 crossings.")
+  tab.reload()
+  expect status(tab).starts_with("6 regions and 5 crossings.")
+}
+
+test "with one fold a loop is drawn as in a puzzle, and wins nothing" {
+  tab = open_tab("/")
+  tab.click("Free drawing")
+  tab.click("1 fold")
+  draw(tab, circle(1000.0, 0.0, 2000.0))
+  expect status(tab).starts_with("1 region and 0 crossings.")
+  expect not tab.is_visible("Next") and tab.count(css(".case canvas")) == 0
+}
+
+test "the studio's folds don't carry over to a puzzle" {
+  tab = open_tab("/")
+  tab.click("Free drawing")
+  tab.click("1. First Light, unsolved")
+  draw(tab, circle(0.0, 0.0, 2000.0)[..4])
+  expect status(tab) == "Bring the line back to its starting dot to close the loop."
+}
