@@ -27,7 +27,7 @@ body { background: radial-gradient(90rem 60rem at 30% 40%, #17162b, #090914 70%)
 }
 
 .bench > header { grid-area: title; display: flex; align-items: center; justify-content: space-between; }
-.bench h1 { margin: 0; font-size: 1.2rem; font-weight: 400; font-style: italic; color: var(--gold); }
+.bench h1 { margin: 0 auto 0 0; font-size: 1.2rem; font-weight: 400; font-style: italic; color: var(--gold); }
 
 .stage { grid-area: stage; align-self: start; position: sticky; top: calc(50dvh - var(--stage-size) / 2); }
 #slide { display: block; width: 100%; aspect-ratio: 1; border-radius: 50%; touch-action: none; cursor: crosshair; user-select: none; }
@@ -41,6 +41,15 @@ body { background: radial-gradient(90rem 60rem at 30% 40%, #17162b, #090914 70%)
 .topline button { margin-inline-end: -0.5rem; }
 .eyebrow, .tally dt { color: var(--faint); font-size: 0.75rem; letter-spacing: 0.08em; text-transform: uppercase; }
 .advice { min-height: 2lh; font-size: 0.95rem; color: #d9d6e6; }
+
+.rules { display: grid; gap: 0.375rem; margin: 0; padding: 0; list-style: none; font-size: 0.95rem; }
+.rules li { display: flex; align-items: center; gap: 0.75rem; margin: 0; }
+.rules svg { flex: none; width: 1.125rem; height: 1.125rem; color: var(--gold); }
+.start { min-height: 2.75rem; font-size: 1rem; }
+
+.help { width: min(34rem, 100vw - 2rem); background: #17162b; }
+.help .rules { margin-block: 1rem; }
+.help h2 { font-family: var(--font-heading); font-size: 1.6rem; font-weight: 400; }
 
 .tally { display: grid; grid-template-columns: repeat(3, auto); justify-content: space-between; gap: 1rem; margin: 0; padding: 0.625rem 0; border-block: 1px solid var(--hairline); }
 .tally dd { margin: 0; font-size: 1.25rem; font-variant-numeric: tabular-nums; }

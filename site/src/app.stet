@@ -1,9 +1,12 @@
 // Loops Between the Filters: a puzzle in which one closed line grows a crystal.
+import icons { Icon }
 import widgets/tooltips
+import ./commands
 import ./filter
 import ./game
 import ./views/brief { Brief }
 import ./views/dial { Dial }
+import ./views/help { Help, Welcome }
 import ./views/jewel_case { JewelCase }
 import ./views/stage { Stage }
 import ./views/studio { Studio }
@@ -24,15 +27,30 @@ task light_up_a_jewel {
 }
 
 view Page() {
-  <main class="bench dark">
-    <header><h1>"Loops Between the Filters"</h1></header>
+  <main class="bench dark" on.keydown={commands.hear(event)}>
+    <header>
+      <h1>"Loops Between the Filters"</h1>
+      <button
+        class="ghost icon"
+        aria-label="How to play"
+        data-tip="How to play"
+        on.click={commands.set_help(true)}
+      >
+        <Icon name={icons.circle_question_mark}/>
+      </button>
+    </header>
     <div class="stage"><Stage/></div>
     <div class="panel">
-      if game.is_puzzle { <Brief/> } else { <Studio/> }
+      match game.place {
+        :welcome => <Welcome/>
+        :studio => <Studio/>
+        :level(_) | :wild(_) => <Brief/>
+      }
       <Tools/>
       <Dial/>
       <JewelCase/>
     </div>
+    if commands.shows_help { <Help on.close={commands.set_help(false)}/> }
     <tooltips.Tooltips/>
   </main>
 }

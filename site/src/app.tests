@@ -1,11 +1,11 @@
 import test_tabs { open_tab }
-import ./hands { circle, color_at, draw, hold_along, pixel_of, slide }
+import ./hands { circle, color_at, draw, hold_along, pixel_of, slide, open_first_puzzle }
 import ./shapes/plane { at }
 
 with test_tabs
 
 test "a loop tints what it circles, and Undo, Redo and Clear do as they say" {
-  tab = open_tab("/")
+  tab = open_first_puzzle()
   bare = color_at(tab, 0.0, 900.0)
   expect tab.is_disabled("Undo") and tab.is_disabled("Clear")
   draw(tab, circle(0.0, 0.0, 2500.0).reversed())
@@ -20,7 +20,7 @@ test "a loop tints what it circles, and Undo, Redo and Clear do as they say" {
 }
 
 test "a line that's left open can be closed with a button" {
-  tab = open_tab("/")
+  tab = open_first_puzzle()
   expect tab.is_disabled("Close loop")
   draw(tab, circle(0.0, 0.0, 2500.0)[..9])
   tab.click("Close loop")
@@ -28,7 +28,7 @@ test "a line that's left open can be closed with a button" {
 }
 
 test "a touch that's interrupted leaves nothing behind, and the next one draws" {
-  tab = open_tab("/")
+  tab = open_first_puzzle()
   (from, to) = (pixel_of(tab, at(-2000.0, 0.0)), pixel_of(tab, at(2000.0, 1000.0)))
   tab.finger_down(slide(), from.x, from.y)
   tab.finger_move(slide(), to.x, to.y)

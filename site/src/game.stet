@@ -2,13 +2,16 @@
 // Nothing here can see the filter.
 import storage
 import ./notebook { LevelNumber, Notebook, Place, WildNumber }
-import ./puzzles/levels { Level, levels, studio }
+import ./puzzles/levels { Level, levels, showpiece, studio, welcome }
 import ./puzzles/wild
+import ./shapes/crystal { Crystal }
 import ./shapes/plane { Vector }
 import ./shapes/symmetry { Folds }
 import ./sketch { Line, Sketch }
 
-live last_place = storage.slot("place", Place.level(1))
+const usual_folds = 5
+
+live last_place = storage.slot("place", Place.welcome)
 live last_wild = storage.slot("wild", WildNumber(1))
 live drafts = storage.slot("drafts", Notebook {})
 live saved_jewels = storage.slot("jewels", Notebook {})
@@ -39,13 +42,21 @@ fn level_at(somewhere: Place) -> Level {
     :level(number) => levels[number - 1]
     :wild(number) => wild.level(number)
     :studio => studio
+    :welcome => welcome
   }
 }
 
 fn saved_sketch() -> Sketch {
   Sketch(
-    line: @drafts.value.read(@level.name) else :open([]),
-    folds: if @is_puzzle { 1 } else { 5 },
+    line: @drafts.value.read(@level.name) else first_line(),
+    folds: if @is_puzzle { 1 } else { usual_folds },
+  )
+}
+
+fn first_line() -> Line {
+  if @place is not :welcome { return :open([]) }
+  :closed(
+    Frozen.of(Crystal.through(showpiece, folds: usual_folds) else panic("the showpiece is a loop"))
   )
 }
 
@@ -73,7 +84,7 @@ pub fn go_on() {
       @drafts.change(it => it.erase(name))
       go_to(:wild(WildNumber.of(number + 1) else 1))
     }
-    :studio => {}
+    :studio | :welcome => {}
   }
 }
 

@@ -1,5 +1,5 @@
 import test_tabs { BrowserTab, css, open_tab, wait }
-import ./hands { circle, color_at, draw, status, tally }
+import ./hands { circle, color_at, draw, status, tally, open_first_puzzle }
 import ./puzzles/figures { by_hand }
 
 with test_tabs
@@ -7,7 +7,7 @@ with test_tabs
 fn samples(tab: BrowserTab) -> List<Text> { tab.texts(css("[aria-label=Samples] li")) }
 
 test "the first puzzle is solved clockwise, and not the other way" {
-  tab = open_tab("/")
+  tab = open_first_puzzle()
   expect tally(tab) == ["2 layers", "0 of 1", "0 limit 0"]
   draw(tab, circle(0.0, 0.0, 2000.0).reversed())
   expect samples(tab) == ["At 0, 0: wants 3, and has 1"]
@@ -24,7 +24,7 @@ test "the first puzzle is solved clockwise, and not the other way" {
 }
 
 test "a line that's still open doesn't win" {
-  tab = open_tab("/")
+  tab = open_first_puzzle()
   draw(tab, circle(0.0, 0.0, 2000.0)[..10])
   expect status(tab) == "Bring the line back to its starting dot to close the loop."
   expect not tab.is_visible("Next")
@@ -33,7 +33,7 @@ test "a line that's still open doesn't win" {
 }
 
 test "a line that runs over a sample doesn't win until it's dragged clear" {
-  tab = open_tab("/")
+  tab = open_first_puzzle()
   draw(tab, circle(1300.0, 0.0, 1500.0))
   expect samples(tab) == ["At 0, 0: wants 3, and is under the line"]
   expect status(tab) == "The line runs over a sample. Drag it clear."
@@ -42,7 +42,7 @@ test "a line that runs over a sample doesn't win until it's dragged clear" {
 }
 
 test "a line with a crossing too many doesn't win" {
-  tab = open_tab("/")
+  tab = open_first_puzzle()
   draw(tab, by_hand([
     (-15, 0), (0, -15), (15, -5), (30, 10), (40, 0), (30, -10), (15, 5), (0, 15), (-15, 0),
   ]))
@@ -51,7 +51,9 @@ test "a line with a crossing too many doesn't win" {
 }
 
 test "solving turns the filter, and the next puzzle begins dim" {
-  tab = open_tab("/")
+  tab = open_first_puzzle()
+  tab.set_reduced_motion(false)
+  tab.set_frame_rate(10)
   draw(tab, circle(0.0, 0.0, 2000.0))
   wait(2s)
   expect tab.value("Filter") == "90"
@@ -61,7 +63,7 @@ test "solving turns the filter, and the next puzzle begins dim" {
 }
 
 test "turning the filter never changes the verdict" {
-  tab = open_tab("/")
+  tab = open_first_puzzle()
   right_way = circle(0.0, 0.0, 2000.0)
   draw(tab, if each(true, false) { right_way } else { right_way.reversed() })
   at_first = (status(tab), tally(tab), samples(tab))
@@ -72,7 +74,7 @@ test "turning the filter never changes the verdict" {
 }
 
 test "the answer shows as a track until it's put away, and solves nothing by itself" {
-  tab = open_tab("/")
+  tab = open_first_puzzle()
   bare = color_at(tab, 2400.0, 0.0)
   tab.click("Show an answer")
   expect color_at(tab, 2400.0, 0.0).r > bare.r + 30 and not tab.is_visible("Next")
@@ -84,7 +86,7 @@ test "the answer shows as a track until it's put away, and solves nothing by its
 }
 
 test "the endless puzzles carry on from the last one that was reached" {
-  tab = open_tab("/")
+  tab = open_first_puzzle()
   tab.click("Endless puzzles")
   expect tab.texts(css("h2")) == ["Wild Crystal 1"]
   tab.click("Skip")

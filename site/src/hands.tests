@@ -1,6 +1,13 @@
 // What the page tests share: drawing on the slide, and looking at it.
-import test_tabs { BrowserTab, TestColor, css }
+import test_tabs { BrowserTab, TestColor, css, open_tab }
 import ./shapes/plane { Vector, polar }
+
+pub fn open_first_puzzle() -> BrowserTab {
+  tab = open_tab("/")
+  tab.set_reduced_motion(true)
+  tab.click("1. First Light, unsolved")
+  tab
+}
 
 pub fn slide() -> Text { css("#slide") }
 

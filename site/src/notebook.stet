@@ -13,7 +13,7 @@ pub type LevelNumber = Int where 1 <= it <= 12
 pub type WildNumber = Int where 1 <= it <= 999_999
 
 // What's on the slide.
-pub type Place = level(LevelNumber) | wild(WildNumber) | studio
+pub type Place = welcome | level(LevelNumber) | wild(WildNumber) | studio
 Place is Json
 
 // The spots are an open line's knots, or a closed one's exact corners.

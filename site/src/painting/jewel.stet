@@ -32,7 +32,7 @@ pub fn paint_gems(pen: Pen, stones: [Gem], base: Int, filter: F64) {
   for gem in stones {
     if gem.room < 200.0 { continue }
     tint = light.tint(base + gem.region.turns, filter)
-    halo(pen, gem.heart, gem.room * 1.5 + 1200.0, tint, 0.5 * light.glow(filter))
+    halo(pen, gem.heart, gem.room * 1.5 + 1200.0, tint, 0.35 * light.glow(filter))
   }
 
   pen.restore()

@@ -28,6 +28,12 @@ pub const studio = Level {
   answer: [],
 }
 
+// The first screen is a studio too, with a jewel already on the slide. This is one of its five
+// folds.
+pub const welcome = Level { ..studio, name: "Welcome", puzzle: Puzzle { ..studio.puzzle, base: 0 } }
+
+pub const showpiece: List<Vector> = spirograph([arm(2050.0, 1), arm(2600.0, 6)])[..36]
+
 pub const levels: List<Level> = [
   Level {
     name: "First Light",

@@ -1,10 +1,10 @@
 import test_tabs { css, open_blank_tab, open_tab }
-import ../hands { circle, draw, status, tally }
+import ../hands { circle, draw, status, tally, open_first_puzzle }
 
 with test_tabs
 
 test "a solved puzzle's jewel goes in the case, and is still there after a reload" {
-  tab = open_tab("/")
+  tab = open_first_puzzle()
   expect tab.count(css(".case canvas")) == 0
   draw(tab, circle(0.0, 0.0, 3000.0))
   tab.click("5. Trefoil, unsolved")
@@ -21,7 +21,7 @@ test "a solved puzzle's jewel goes in the case, and is still there after a reloa
 }
 
 test "an unfinished line waits while another puzzle is visited" {
-  tab = open_tab("/")
+  tab = open_first_puzzle()
   draw(tab, circle(0.0, 0.0, 2000.0)[..10])
   tab.click("3. Twins, unsolved")
   expect tab.is_disabled("Clear") and tab.is_disabled("Undo")
@@ -31,7 +31,7 @@ test "an unfinished line waits while another puzzle is visited" {
 }
 
 test "clearing the slide keeps the jewel, and My best brings it back" {
-  tab = open_tab("/")
+  tab = open_first_puzzle()
   expect not tab.is_visible("My best")
   draw(tab, circle(0.0, 0.0, 2000.0))
   tab.click("Clear")
@@ -42,7 +42,7 @@ test "clearing the slide keeps the jewel, and My best brings it back" {
 }
 
 test "two tabs each keep their own slide, and both their jewels are saved" {
-  (first, second) = (open_tab("/"), open_tab("/"))
+  (first, second) = (open_first_puzzle(), open_first_puzzle())
   second.click("2. Backspin, unsolved")
   draw(second, levels[1].answer + [levels[1].answer[0]])
   draw(first, circle(0.0, 0.0, 2000.0))
@@ -56,6 +56,7 @@ test "the game can be played when what was saved is nonsense" {
   tab.store(:local, "drafts", `{"lines": {"First Light": {"is_closed": true, "spots": [[1, 1]]}}}`)
   tab.store(:local, "jewels", "[")
   tab.visit("/")
+  tab.click("Play the first puzzle")
   draw(tab, circle(0.0, 0.0, 2000.0))
   expect tab.is_visible("1. First Light, flawless")
 }

@@ -1,0 +1,43 @@
+import test_tabs { css, open_tab, role, wait }
+import ../hands { circle, color_at, draw, open_first_puzzle }
+
+with test_tabs
+
+test "a newcomer sees a jewel light up, and doesn't see the welcome again after starting" {
+  tab = open_tab("/")
+  tab.set_frame_rate(5)
+  wait(3s)
+  middle = color_at(tab, 0.0, 0.0)
+  expect tab.value("Filter") == "90" and max(middle.r, max(middle.g, middle.b)) > 180
+  tab.click("Play the first puzzle")
+  tab.reload()
+  expect tab.texts(css("h2")) == ["First Light"] and tab.is_disabled("Clear")
+}
+
+test "the help opens by its button or its key, and keeps the keys from the slide" {
+  tab = open_first_puzzle()
+  draw(tab, circle(0.0, 0.0, 2000.0))
+  tab.click("How to play")
+  tab.press("x")
+  tab.click("Got it")
+  expect not tab.is_visible(role(:dialog)) and tab.is_visible("Next")
+  tab.press("?")
+  expect tab.is_visible(role(:dialog))
+}
+
+test "each shortcut does what the help says" {
+  tab = open_first_puzzle()
+  tab.press("]")
+  tab.press("]")
+  tab.press("[")
+  expect tab.value("Filter") == "10"
+  draw(tab, circle(0.0, 0.0, 2000.0)[..10])
+  tab.press("c")
+  expect tab.is_visible("Next")
+  tab.press("x")
+  expect tab.is_disabled("Clear")
+  tab.press("ctrl+z")
+  expect tab.is_visible("Next")
+  tab.press("ctrl+shift+z")
+  expect tab.is_disabled("Clear")
+}
