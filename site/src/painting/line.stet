@@ -43,6 +43,14 @@ pub fn paint_answer(pen: Pen, knots: [Vector]) {
   paint_arrows(pen, track, 0.7)
 }
 
+pub fn paint_cursor(pen: Pen, spot: Vector) {
+  for bearing in [0.0, 90.0, 180.0, 270.0] {
+    trace_open(pen, [spot + plane.polar(110.0, bearing), spot + plane.polar(330.0, bearing)])
+    stroke(pen, night, 100.0)
+    stroke(pen, white, 45.0)
+  }
+}
+
 fn paint_dotted(pen: Pen, spots: [Vector]) {
   pen.set_line_dash([1, 130])
   trace_open(pen, spots)

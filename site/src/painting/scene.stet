@@ -19,6 +19,8 @@ pub const reach = 5700.0
 pub data Scene {
   puzzle: Puzzle,
   line: Line,
+  // This is where the keyboard's pen is, while it's in use.
+  cursor: Vector?,
   folds: Folds,
   is_joining: Bool,
   gems: Frozen<List<Gem>>,
@@ -43,6 +45,7 @@ pub fn Scene.paint(self, pen: Pen) {
   }
 
   for i, sample in @puzzle.samples { samples.paint(pen, sample, @verdict.readings[i], @filter) }
+  if @cursor is some(spot) { line.paint_cursor(pen, spot) }
   ring.paint(pen, @filter)
 }
 

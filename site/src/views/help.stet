@@ -51,6 +51,9 @@ pub view Help(on.close) {
       "Drag to draw, or tap from point to point, and come back to the starting dot to close the loop. "
       "After that, drag the line to reshape it, or drag elsewhere to start again."
     </p>
+    <p>
+      "Without a pointer, Tab to the slide. The arrow keys move a pen, more finely with Shift, and Space presses it."
+    </p>
     <shortcuts.Sheet commands={commands.all}/>
     <footer><button class="primary" on.click={on.close()}>"Got it"</button></footer>
   </dialog.Dialog>
