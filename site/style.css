@@ -18,16 +18,16 @@ body { background: radial-gradient(90rem 60rem at 30% 40%, #17162b, #090914 70%)
 .bench {
   --stage-size: min(100dvh - 2rem, 100vw - 29rem);
   display: grid;
-  grid-template: "stage title" auto "stage panel" 1fr / var(--stage-size) 23.5rem;
+  grid-template: "stage ." 1fr "stage title" auto "stage panel" auto "stage ." 1fr / var(--stage-size) 23.5rem;
   justify-content: center;
-  gap: 0.75rem 2.5rem;
+  gap: 0 2.5rem;
   min-height: 100dvh;
   padding: 1rem;
   background: none;
 }
 
-.bench > header { grid-area: title; display: flex; align-items: center; justify-content: space-between; }
-.bench h1 { margin: 0 auto 0 0; font-size: 1.2rem; font-weight: 400; font-style: italic; color: var(--gold); }
+.bench > header { grid-area: title; margin-bottom: 0.5rem; display: flex; align-items: center; justify-content: space-between; }
+.bench h1 { scroll-margin-top: 2rem; margin: 0 auto 0 0; font-size: 1.2rem; font-weight: 400; font-style: italic; color: var(--gold); }
 
 .stage { grid-area: stage; align-self: start; position: sticky; top: calc(50dvh - var(--stage-size) / 2); }
 #slide { display: block; width: 100%; aspect-ratio: 1; border-radius: 50%; touch-action: none; cursor: crosshair; user-select: none; }
@@ -63,7 +63,8 @@ body { background: radial-gradient(90rem 60rem at 30% 40%, #17162b, #090914 70%)
 .outcome.won { background: #f4deaa24; color: var(--gold); }
 
 .folds { display: flex; align-items: center; justify-content: space-between; min-height: 3.9rem; border-block: 1px solid var(--hairline); }
-.folds button { min-width: 2.25rem; padding-inline: 0; }
+.folds .segmented { flex: 0 1 18rem; min-width: 0; margin-inline-start: 0.75rem; }
+.folds button { flex: 1; min-width: 0; padding-inline: 0; }
 
 .tools { display: flex; flex-wrap: wrap; justify-content: space-between; }
 .tools button { padding-inline: 0.5rem; }
@@ -95,5 +96,13 @@ body { background: radial-gradient(90rem 60rem at 30% 40%, #17162b, #090914 70%)
     padding: 0.5rem 0.875rem 1.5rem;
   }
 
-  .stage { position: static; margin-inline: -0.75rem; }
+  .stage { position: static; margin: -0.25rem -0.75rem 0.5rem; }
+
+  /* What's needed while drawing comes first, so that it's in view along with the slide. */
+  .panel { gap: 0.75rem; }
+  .panel > :is(.welcome, .start) { order: -3; }
+  .panel > .rules { order: -2; }
+  .outcome { order: -1; }
+  .tools { order: -2; }
+  .brief h2 { font-size: 1.75rem; }
 }

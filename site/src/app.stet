@@ -8,6 +8,7 @@ import ./views/brief { Brief }
 import ./views/dial { Dial }
 import ./views/help { Help, Welcome }
 import ./views/jewel_case { JewelCase }
+import ./views/picture { SavePicture }
 import ./views/stage { Stage }
 import ./views/studio { Studio }
 import ./views/tools { Tools }
@@ -17,6 +18,13 @@ task dim_for_a_new_puzzle {
   restart on game.place
 
   if game.is_puzzle and not game.is_won { filter.dim() }
+}
+
+// On a phone, the buttons that lead to a puzzle are a long way below the slide.
+task bring_the_slide_into_view {
+  restart on game.place
+
+  Window.scroll_into_view("title")
 }
 
 task light_up_a_jewel {
@@ -29,7 +37,8 @@ task light_up_a_jewel {
 view Page() {
   <main class="bench dark" on.keydown={commands.hear(event)}>
     <header>
-      <h1>"Loops Between the Filters"</h1>
+      <h1 id="title">"Loops Between the Filters"</h1>
+      <SavePicture/>
       <button
         class="ghost icon"
         aria-label="How to play"

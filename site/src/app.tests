@@ -1,4 +1,4 @@
-import test_tabs { open_tab }
+import test_tabs { css, open_tab, wait }
 import ./hands { circle, color_at, draw, hold_along, pixel_of, slide, open_first_puzzle }
 import ./shapes/plane { at }
 
@@ -37,4 +37,14 @@ test "a touch that's interrupted leaves nothing behind, and the next one draws" 
   expect tab.is_disabled("Clear") and tab.is_disabled("Undo")
   draw(tab, circle(0.0, 0.0, 2500.0))
   expect tab.is_enabled("Undo")
+}
+
+test "the page fits a phone, and choosing a puzzle brings the slide back into view" {
+  tab = open_first_puzzle()
+  tab.resize(340, 600)
+  for place in ["Free drawing", "12. Galaxy, unsolved"] {
+    tab.click(place)
+    expect not tab.overflows_horizontally(css("html"))
+    expect tab.bounding_box(slide()).y >= 0.0
+  }
 }

@@ -31,12 +31,12 @@ pub fn paint_gems(pen: Pen, stones: [Gem], base: Int, filter: F64) {
   pen.clip()
   for gem in stones {
     if gem.room < 200.0 { continue }
-    tint = light.tint(base + gem.region.turns, filter)
+    tint = light.tint(gem.layers(base), filter)
     halo(pen, gem.heart, gem.room * 1.5 + 1200.0, tint, 0.35 * light.glow(filter))
   }
 
   pen.restore()
-  for gem in stones { paint_gem(pen, gem, base + gem.region.turns, filter) }
+  for gem in stones { paint_gem(pen, gem, gem.layers(base), filter) }
 }
 
 fn paint_gem(pen: Pen, gem: Gem, layers: Int, filter: F64) {
@@ -48,14 +48,24 @@ fn paint_gem(pen: Pen, gem: Gem, layers: Int, filter: F64) {
   gleam = gem.heart + plane.polar(gem.room * 0.5, lamp_bearing(filter))
   halo(pen, gleam, gem.room, white, 0.3 * light.glow(filter))
   for i, facet in gem.facets { paint_facet(pen, facet, i, layers, filter) }
+  paint_edge_light(pen, gem, tint, 1.0 - light.glow(filter))
   if layers < 0 { paint_hatching(pen) }
   pen.restore()
+}
+
+// Unlit crystal is nearly clear, and shows its color at its edges, as a sheet of glass does.
+fn paint_edge_light(pen: Pen, gem: Gem, tint: Color, strength: F64) {
+  if strength == 0.0 { return }
+  trace_closed(pen, gem.region.outline)
+  for (width, opacity) in [(620.0, 0.14), (400.0, 0.24), (220.0, 0.75)] {
+    stroke(pen, tint, width, opacity: opacity * strength)
+  }
 }
 
 // The lamp goes around as the filter turns, so that the facets flash one after another.
 fn lamp_bearing(filter: F64) -> F64 { 2.0 * filter + 140.0 }
 
-fn lit(color: Color, filter: F64) -> Color { night.mix(color, 0.5 + 0.5 * light.glow(filter)) }
+fn lit(color: Color, filter: F64) -> Color { night.mix(color, 0.3 + 0.7 * light.glow(filter)) }
 
 // How sharply each kind of facet catches the light, and how much lighter it is than the table.
 table sheen(cut: Cut) -> (F64, F64) {
@@ -72,7 +82,7 @@ fn paint_facet(pen: Pen, facet: Facet, number: Int, layers: Int, filter: F64) {
   tint = light.tint(layers, filter + 4.0 * flicker * light.glow(filter))
   trace_closed(pen, facet.corners)
   fill(pen, lit(if shine > 0.0 { tint.mix(white, shine) } else { tint.mix(night, -shine) }, filter))
-  stroke(pen, white, 9.0, opacity: 0.05 + 0.2 * light.glow(filter))
+  stroke(pen, white, 9.0, opacity: 0.08 + 0.17 * light.glow(filter))
 }
 
 // This marks a region from which the line has taken more layers than there were.
@@ -95,5 +105,5 @@ pub fn paint_wire(pen: Pen) {
 
 pub fn paint_thickness(pen: Pen, gem: Gem, base: Int, opacity: F64) {
   if gem.room < 200.0 { return }
-  write(pen, "{base + gem.region.turns}", gem.heart, 300.0, white, opacity: 0.75 * opacity)
+  write(pen, "{gem.layers(base)}", gem.heart, 300.0, white, opacity: 0.75 * opacity)
 }

@@ -12,22 +12,29 @@ const radius = F64(sample_radius)
 pub fn paint(pen: Pen, sample: Sample, reading: Reading, filter: F64) {
   center = plane.of_point(sample.at)
   tint = light.tint(sample.wanted, filter)
-  is_met = reading == :layers(sample.wanted)
-  if is_met { paint_blaze(pen, center, tint, filter) }
+  edge = if reading == :under_the_line { alarm } else { white }
+  if reading == :layers(sample.wanted) { paint_blaze(pen, center, tint, filter) }
   trace_circle(pen, center, radius - 18.0)
   stroke(pen, night, 80.0, opacity: 0.5)
   fill(pen, tint)
-  stroke(pen, if reading == :under_the_line { alarm } else { white }, 36.0)
+  stroke(pen, edge, 36.0)
   write(pen, "{sample.wanted}", center, 350.0, tint.ink())
+  if tag_for(sample.wanted, reading) is some(tag) { paint_tag(pen, center, tag, edge) }
+}
+
+// The tag says how many layers the sample still has to gain or lose.
+fn tag_for(wanted: Int, reading: Reading) -> Text? {
   match reading {
-    :under_the_line => paint_tag(pen, center, "!", alarm)
-    :layers(layers) if layers < sample.wanted =>
-      paint_tag(pen, center, "+{sample.wanted - layers}", white)
-    :layers(layers) if layers > sample.wanted =>
-      paint_tag(pen, center, "−{layers - sample.wanted}", white)
-    :layers(_) => {}
+    :under_the_line => "!"
+    :layers(layers) if layers < wanted => "+{wanted - layers}"
+    :layers(layers) if layers > wanted => "−{layers - wanted}"
+    :layers(_) => none
   }
 }
+
+expect tag_for(5, :layers(3)) == "+2"
+expect tag_for(1, :layers(4)) == "−3"
+expect tag_for(2, :layers(2)) is none
 
 // A sample that has its thickness shines like a star.
 fn paint_blaze(pen: Pen, center: Vector, tint: Color, filter: F64) {
@@ -45,7 +52,6 @@ fn paint_blaze(pen: Pen, center: Vector, tint: Color, filter: F64) {
   }
 }
 
-// The tag says how many layers the sample still has to gain or lose.
 fn paint_tag(pen: Pen, center: Vector, words: Str, color: Color) {
   tag = center + at(400.0, -330.0)
   trace_open(pen, [tag - at(90.0, 0.0), tag + at(90.0, 0.0)])

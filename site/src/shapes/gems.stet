@@ -15,6 +15,8 @@ pub data Facet { corners: List<Vector>, cut: Cut, facing: F64 }
 // The heart is the roomiest place in the region, and `room` is its distance from the outline.
 pub data Gem { region: Region, facets: List<Facet>, heart: Vector, room: F64 }
 
+pub fn Gem.layers(self, base: Int) -> Int { base + @region.turns }
+
 // A spot on the outline, and the radius of the largest circle in the region that touches it.
 data Station { position: Size, spot: Vector, inward: Vector, room: F64 }
 
