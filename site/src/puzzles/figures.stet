@@ -19,3 +19,8 @@ pub fn spirograph(arms: [Arm]) -> List<Vector> {
 pub fn by_hand(knots: [(Int, Int)]) -> List<Vector> {
   knots.map(((x, y)) => at(F64(x), F64(y)) * 100.0)
 }
+
+// Each of these knots is a distance from the middle, in hundreds, and a bearing.
+pub fn by_bearing(knots: [(Int, Int)]) -> List<Vector> {
+  knots.map(((radius, bearing)) => polar(F64(radius) * 100.0, F64(bearing)))
+}

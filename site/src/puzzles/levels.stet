@@ -2,7 +2,7 @@
 import ../rules/puzzle { Layers, Puzzle, Sample }
 import ../shapes/plane { Vector, polar }
 import ../shapes/symmetry { Folds, repeated }
-import ./figures { arm, by_hand, spirograph }
+import ./figures { arm, by_bearing, by_hand, spirograph }
 
 // `answer` has the knots of one solution, which the player can ask to see.
 pub data Level { name: Text, advice: Text, puzzle: Puzzle, answer: List<Vector> }
@@ -169,14 +169,15 @@ pub const levels: List<Level> = [
     puzzle: Puzzle {
       base: 3,
       crossing_limit: 3,
-      samples: wanting(4, [(4, -18), (30, -13)])
-        + wanting(5, [(26, 22)])
-        + wanting(2, [(-4, 18), (-30, 13)])
-        + wanting(1, [(-26, -22)]),
+      samples: wanting(4, [(3, -13), (20, 2), (6, 27)])
+        + wanting(5, [(-37, 13)])
+        + wanting(2, [(-3, 13), (-20, -2), (-6, -27)])
+        + wanting(1, [(37, -13)]),
     },
-    answer: with_twin(by_hand([
-      (-6, -8), (-5, -24), (13, -34), (35, -25), (46, -2), (42, 20), (28, 36), (14, 33), (14, 19),
-      (25, 11), (35, 20), (28, 30), (18, 22), (21, 4), (18, -8), (7, -6),
+    answer: with_twin(by_bearing([
+      (8, -60), (16, -15), (21, 35), (26, 95), (31, 145), (39, 195), (46, 230), (47, 252),
+      (42, 264), (34, 261), (32, 249), (38, 240), (44, 247), (43, 257), (36, 264), (29, 260),
+      (28, 235), (24, 195), (20, 145), (14, 95), (7, 50),
     ])),
   },
 ]

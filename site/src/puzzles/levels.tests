@@ -16,15 +16,10 @@ fn arc(radius: F64, from: Int, to: Int) -> List<Vector> {
   List.filled_by(steps + 1, i => polar(radius * 100.0, F64(from + (to - from) * i / steps)))
 }
 
-// Knots by their radius in hundreds, and their bearing.
-fn via(knots: [(Int, Int)]) -> List<Vector> {
-  knots.map(((radius, bearing)) => polar(F64(radius * 100), F64(bearing)))
-}
-
 // These are kept from the player, who is only shown an ordinary answer.
 fn flawless_answer(level: Level) -> List<Vector> {
   match level.name {
-    "Trefoil" => via([
+    "Trefoil" => by_bearing([
       (24, 195), (42, 240), (24, 285), (24, 315), (42, 0), (24, 45), (24, 75), (42, 120), (24, 165),
     ]) + arc(10.0, 230, 490)
     "Ribbon" => with_twin(by_hand([
@@ -33,7 +28,8 @@ fn flawless_answer(level: Level) -> List<Vector> {
     ]))
     "Daisy" =>
       arc(43.0, 55, 375) + arc(22.0, 15, -120) + arc(9.0, -190, -460) + arc(22.0, -170, -300)
-    "Four Pearls" => arc(38.0, 35, 370) + arc(28.0, 38, 335) + arc(15.0, 335, 30) + via([(24, 16)])
+    "Four Pearls" =>
+      arc(38.0, 35, 370) + arc(28.0, 38, 335) + arc(15.0, 335, 30) + by_bearing([(24, 16)])
     "Harlequin" => arc(43.0, 210, 520)
       + arc(32.0, 160, 55)
       + arc(6.0, 90, 360)
@@ -43,13 +39,13 @@ fn flawless_answer(level: Level) -> List<Vector> {
       + arc(29.5, 12, -105)
       + arc(32.0, -130, -150)
     "Three Tears" => arc(45.0, 50, 375)
-      + via([
+      + by_bearing([
         (39, 60), (27, 100), (27, 140), (39, 180), (27, 220), (27, 260), (39, 300), (27, 340),
         (27, 10),
       ])
       + arc(21.0, 55, 372)
       + arc(9.0, 375, 60)
-      + via([(20, 35), (36, 33)])
+      + by_bearing([(20, 35), (36, 33)])
     else => level.answer
   }
 }
