@@ -25,7 +25,8 @@ pub var aim = Aim.slide
 pub var pen: Vector? = none
 
 pub fn pointer_down(event: PointerEvent) {
-  if event.button != 0 or @grip is not none { return }
+  // On a Mac, a click with Ctrl opens a menu, and its end is never heard.
+  if event.button != 0 or event.ctrl or @grip is not none { return }
   @pen = none
   press(:pointer(event.id), spot_of(event))
 }

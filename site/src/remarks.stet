@@ -9,8 +9,8 @@ pub fn on_open_line(sketch: Sketch) -> Text? {
     return "Drag on the slide to draw, or tap from point to point."
   }
 
-  if sketch.is_joining() { return "Let go to close the loop." }
   if sketch.is_running_out() { return "The line is running out. Close the loop, or undo." }
+  if sketch.is_joining() { return "Let go to close the loop." }
   if sketch.folds > 1 { return "Add more points, or choose Close loop." }
   "Bring the line back to its starting dot to close the loop."
 }

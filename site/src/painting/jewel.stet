@@ -41,9 +41,10 @@ pub fn paint_gems(pen: Pen, stones: [Gem], base: Int, filter: F64) {
 
 fn paint_gem(pen: Pen, gem: Gem, layers: Int, filter: F64) {
   tint = light.tint(layers, filter)
-  pen.save()
   trace_closed(pen, gem.region.outline)
   fill(pen, lit(tint, filter))
+  if gem.facets.is_empty() { return }
+  pen.save()
   pen.clip()
   gleam = gem.heart + plane.polar(gem.room * 0.5, lamp_bearing(filter))
   halo(pen, gleam, gem.room, white, 0.3 * light.glow(filter))

@@ -7,6 +7,10 @@ import ./regions { Region }
 const narrowest_facet = 7
 const widest_facet = 16
 
+// A gem with less room than this is left plain. Its facets couldn't be seen, and a scribble makes
+// thousands of such gems.
+const least_room = 110.0
+
 pub type Cut = girdle | kite | star
 
 // `facing` is the bearing toward which the facet slopes down.
@@ -25,13 +29,15 @@ fn Station.inset(self, depth: F64) -> Vector { @spot + @inward * min(depth, @roo
 pub fn cut(region: Region) -> Gem {
   roomiest = stations_around(region, narrowest_facet).max_by(it => it.room)
     else panic("an outline has spots")
-  facet_width = (roomiest.room / 140.0).to_int_clamped(narrowest_facet, widest_facet)
+  (heart, room) = (roomiest.inset(roomiest.room), roomiest.room)
+  if room < least_room { return Gem { region, facets: [], heart, room } }
+  facet_width = (room / 140.0).to_int_clamped(narrowest_facet, widest_facet)
   stations = stations_around(region, facet_width)
-  band = roomiest.room * 0.6
+  band = room * 0.6
   var facets = List<Facet>()
   for i in 0..stations.size by 2 { facets.append(facets_at(region.outline, stations, i, band)) }
 
-  Gem { region, facets, heart: roomiest.inset(roomiest.room), room: roomiest.room }
+  Gem { region, facets, heart, room }
 }
 
 // The facets meet the outline at the even stations, and each other inside the odd ones.

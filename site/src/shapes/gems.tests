@@ -22,3 +22,8 @@ test "a sliver has no room" {
   crystal = Crystal.through(knots) else panic("no crystal")
   expect crystal.regions.all(region => cut(region).room < 150.0)
 }
+
+test "a gem that's too small for facets has none" {
+  gem = cut(Region { outline: List.filled_by(8, i => polar(100.0, 45.0 * F64(i))), turns: 1 })
+  expect gem.facets.is_empty()
+}
