@@ -48,3 +48,11 @@ test "the page fits a phone, and choosing a puzzle brings the slide back into vi
     expect tab.bounding_box(slide()).y >= 0.0
   }
 }
+
+test "the page survives being used at random" {
+  set_time_limit(120s)
+  tab = open_first_puzzle()
+  tab.set_frame_rate(2)
+  draw(tab, circle(0.0, 0.0, 2500.0))
+  tab.run_random_steps(60)
+}

@@ -1,0 +1,81 @@
+// These read the canvas back, and compare it with colors and shapes that were worked out by hand.
+import test_tabs { BrowserTab, TestColor, css }
+import ../hands { color_at, draw, open_first_puzzle }
+import ../puzzles/figures { by_hand }
+
+with test_tabs
+
+// Between crossed filters, these are the hues of 0 to 6 layers, in degrees around the color wheel.
+const hues: List<F64> = [152.0, 48.0, 25.0, 342.0, 275.0, 224.0, 187.0]
+
+// The thickness whose hue is nearest. Facets make a color lighter or darker, but barely change
+// that.
+fn layers_of(color: TestColor) -> Int {
+  (r, g, b) = (F64(color.r), F64(color.g), F64(color.b))
+  hue = (3.0.sqrt() * (g - b)).atan2(2.0 * r - g - b).to_degrees()
+  List
+      .filled_by(7, i => Int(i))
+      .min_by(i => ((hues[i] - hue + 180.0).floor_mod(360.0) - 180.0).abs())
+    else -1
+}
+
+// The spots are in hundreds.
+fn layers_seen(tab: BrowserTab, spots: [(Int, Int)]) -> List<Int> {
+  by_hand(spots).map(spot => layers_of(color_at(tab, spot.x, spot.y)))
+}
+
+// On the left is a clockwise lobe with a clockwise curl in it, and on the right is a lobe that runs
+// the other way.
+const curled_eight: List<(Int, Int)> = [
+  (-8, 12), (-22, 30), (-40, 20), (-45, 0), (-38, -22), (-26, -30), (-16, -20), (-25, -9),
+  (-34, -20), (-22, -34), (-8, -20), (8, 12), (24, 30), (42, 0), (24, -30), (8, -12), (-8, 12),
+]
+
+test "each region has the color of the base plus its turns, and the filter moves them all along" {
+  tab = open_first_puzzle()
+  tab.click("3. Twins, unsolved")
+  draw(tab, by_hand(curled_eight))
+  spots: List<(Int, Int)> = [(-26, 14), (-25, -19), (24, 14)]
+  tab.type("Filter", "90")
+  expect layers_seen(tab, spots) == [5, 6, 3]
+
+  // Two sevenths of a half turn gives each thickness the color that two layers fewer had.
+  tab.type("Filter", "141")
+  expect layers_seen(tab, spots) == [3, 4, 1]
+}
+
+test "a sample is painted in the color that it wants, whatever it has" {
+  tab = open_first_puzzle()
+  tab.click("3. Twins, unsolved")
+  tab.type("Filter", "90")
+  expect [-2570.0, 2230.0].map(x => layers_of(color_at(tab, x, 0.0))) == [5, 3]
+}
+
+test "the key gives each thickness the color that the canvas does" {
+  tab = open_first_puzzle()
+  tab.type("Filter", "90")
+  expect tab.texts(css(".swatch")) == ["0", "1", "2", "3", "4", "5", "6"]
+  expect (tab.attribute(css(".swatch", text: "3"), "style") else "").contains("rgb(228, 24, 84)")
+}
+
+test "turning the filter lights a region, and leaves the outside dark" {
+  tab = open_first_puzzle()
+  draw(tab, hands.circle(0.0, 0.0, 2500.0).reversed())
+  expect brightness(color_at(tab, 0.0, 900.0)) < 110
+  tab.type("Filter", "90")
+  expect brightness(color_at(tab, 0.0, 900.0)) > 240 and brightness(color_at(tab, 0.0, 4000.0)) < 70
+}
+
+fn brightness(color: TestColor) -> Int { max(color.r, max(color.g, color.b)) }
+
+test "the crossings are ringed only when there are too many" {
+  tab = open_first_puzzle()
+  is_over = each(true, false)
+  tab.click(if is_over { "2. Backspin, unsolved" } else { "3. Twins, unsolved" })
+  draw(tab, by_hand([
+    (-10, 10), (-25, 17), (-40, 0), (-25, -17), (-10, -10), (10, 10), (25, 17), (40, 0), (25, -17),
+    (10, -10), (-10, 10),
+  ]))
+  below = color_at(tab, 0.0, 170.0)
+  expect (below.r > 200 and below.g < 140) == is_over
+}
