@@ -96,3 +96,16 @@ test "the endless puzzles carry on from the last one that was reached" {
   tab.click("Endless puzzles")
   expect tab.texts(css("h2")) == ["Wild Crystal 2"] and samples(tab) == second
 }
+
+test "the last puzzle leads to the endless ones, which can be won too" {
+  set_time_limit(120s)
+  tab = open_first_puzzle()
+  tab.click("12. Galaxy, unsolved")
+  draw(tab, levels[11].answer + [levels[11].answer[0]])
+  tab.click("Next")
+  expect tab.texts(css("h2")) == ["Wild Crystal 1"]
+  answer = wild.level(1).answer
+  draw(tab, answer.chunks(4).map(knots => knots[0]) + [answer[0]])
+  tab.click("Next")
+  expect tab.texts(css("h2")) == ["Wild Crystal 2"] and tab.is_disabled("Clear")
+}

@@ -65,15 +65,18 @@ pub fn paint_arrows(pen: Pen, spots: [Vector], opacity: F64) {
     until_next -= plane.distance(spots[i - 1], spots[i])
     if until_next > 0.0 { continue }
     until_next = 2100.0
-    ahead = (spots[i] - spots[i - 1]).normalize_or_zero() * 120.0
-    aside = ahead.perpendicular() * 0.85
-    trace_closed(pen, [
-      spots[i] + ahead,
-      spots[i] - ahead + aside,
-      spots[i] - ahead * 0.5,
-      spots[i] - ahead - aside,
-    ])
+    trace_closed(pen, arrowhead(spots[i - 1], spots[i]))
     stroke(pen, night, 40.0, opacity: 0.6 * opacity)
     fill(pen, gold, opacity: opacity)
   }
 }
+
+// The corners of an arrowhead around `to`, beginning with its point.
+fn arrowhead(from: Vector, to: Vector) -> List<Vector> {
+  ahead = (to - from).normalize_or_zero() * 120.0
+  aside = ahead.perpendicular() * 0.85
+  [to + ahead, to - ahead + aside, to - ahead * 0.5, to - ahead - aside]
+}
+
+expect arrowhead(Vector.zero(), plane.at(1000.0, 0.0)).map(it => it.x)
+  == [1120.0, 880.0, 940.0, 880.0]

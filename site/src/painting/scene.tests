@@ -79,3 +79,14 @@ test "the crossings are ringed only when there are too many" {
   below = color_at(tab, 0.0, 170.0)
   expect (below.r > 200 and below.g < 140) == is_over
 }
+
+test "a region is striped only if it has fewer than no layers" {
+  tab = open_first_puzzle()
+  is_overdrawn = each(true, false)
+  tab.click(if is_overdrawn { "6. Ribbon, unsolved" } else { "1. First Light, unsolved" })
+  twice_backward = figures.spirograph([figures.arm(1200.0, -1), figures.arm(3200.0, -2)])
+  draw(tab, twice_backward.chunks(10).map(knots => knots[0]) + [twice_backward[0]])
+  tab.type("Filter", "90")
+  across = List.filled_by(8, i => brightness(color_at(tab, 25.0 * F64(i), 1100.0)))
+  expect ((across.max() else 0) - (across.min() else 0) > 60) == is_overdrawn
+}
