@@ -16,7 +16,7 @@ test "the first puzzle is solved clockwise, and not the other way" {
     and not tab.is_visible("Next")
   tab.click("Clear")
   draw(tab, circle(0.0, 0.0, 2000.0))
-  expect tally(tab) == ["2 layers", "1 of 1", "0 limit 0"]
+  expect tally(tab) == ["2 layers", "1 of 1", "0 limit 0"] and tab.count(css(".bad")) == 0
   expect status(tab) == "Flawless! No loop could do it with fewer crossings."
   tab.click("Next")
   expect tab.texts(css("h2")) == ["Backspin"] and tally(tab) == ["5 layers", "1 of 4", "0 limit 0"]
@@ -47,6 +47,7 @@ test "a line with a crossing too many doesn't win" {
     (-15, 0), (0, -15), (15, -5), (30, 10), (40, 0), (30, -10), (15, 5), (0, 15), (-15, 0),
   ]))
   expect tally(tab) == ["2 layers", "1 of 1", "1 limit 0"]
+    and tab.texts(css(".bad dt")) == ["Crossings"]
   expect status(tab) == "Every sample is right, but that's 1 crossing too many."
 }
 
