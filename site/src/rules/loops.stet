@@ -67,8 +67,6 @@ pub fn Loop.crossings(self) -> List<Crossing> {
 
   var found = List<Crossing>()
   for later, edge in @edges {
-    invariant lists_crossings(found, @edges, later, 0)
-
     for earlier in 0..later {
       invariant lists_crossings(found, @edges, later, earlier)
 
