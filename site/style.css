@@ -49,7 +49,7 @@ body { background: radial-gradient(90rem 60rem at 30% 40%, #17162b, #090914 70%)
 
 .help { width: min(34rem, 100vw - 2rem); background: #17162b; }
 .help .rules { margin-block: 1rem; }
-.help h2 { font-family: var(--font-heading); font-size: 1.6rem; font-weight: 400; }
+.help h2 { outline: none; font-family: var(--font-heading); font-size: 1.6rem; font-weight: 400; }
 
 .tally { display: grid; grid-template-columns: repeat(3, auto); justify-content: space-between; gap: 1rem; margin: 0; padding: 0.625rem 0; border-block: 1px solid var(--hairline); }
 .tally dd { margin: 0; font-size: 1.25rem; font-variant-numeric: tabular-nums; }

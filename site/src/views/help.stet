@@ -41,7 +41,8 @@ view Rules() {
 
 pub view Help(on.close) {
   <dialog.Dialog class="help" aria-label="How to play" on.close={on.close()}>
-    <h2>"How to play"</h2>
+    // If the focus began on the button at the end, a phone would open the help scrolled down to it.
+    <h2 tabindex="-1" autofocus>"How to play"</h2>
     <Rules/>
     <p>
       "The number on a sample is the thickness that it wants, and its tag says how many layers it still has to gain or lose. "

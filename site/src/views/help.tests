@@ -41,3 +41,10 @@ test "each shortcut does what the help says" {
   tab.press("ctrl+shift+z")
   expect tab.is_disabled("Clear")
 }
+
+test "on a phone, the help opens at its top" {
+  tab = open_first_puzzle()
+  tab.resize(390, 600)
+  tab.click("How to play")
+  expect tab.bounding_box(css(".help h2")).y > 0.0
+}
