@@ -1,7 +1,8 @@
 // Paints the pinned samples, each in the color that it wants to be.
 import browser
 import ../light { Color, night, white }
-import ../rules/puzzle { Reading, Sample, sample_radius }
+import ../rules/disks { sample_radius }
+import ../rules/puzzle { Reading, Sample }
 import ../shapes/plane { Vector, at, polar }
 import ./brushes { Pen, fill, halo, stroke, trace_circle, trace_closed, trace_open, write }
 

@@ -1,10 +1,8 @@
 // What a puzzle asks for, and whether a loop gives it. The filter's angle appears nowhere in this
 // folder, so it can't affect a verdict.
-import ./geometry { Edge, Point }
+import ./disks { enters_disk, runs_over }
+import ./geometry { Point }
 import ./loops { Loop }
-
-// A sample is a small disk, and the line has to keep off it.
-pub const sample_radius = 270
 
 // A thickness that a puzzle can start from or ask for.
 pub type Layers = Int where 0 <= it <= 9
@@ -24,20 +22,24 @@ pub type Grade = unsolved | solved | flawless
 
 pub data Verdict { readings: List<Reading>, crossings: Size, grade: Grade }
 
-pub fn Puzzle.judge(self, line: Loop) -> Verdict {
-  spec is_solution = line.crossings().size <= @crossing_limit and every sample in @samples {
-    not runs_over(line, sample) and @base + line.turns_around(sample.at) == sample.wanted
+// What it is to solve a puzzle. This is the yardstick for `judge`, so it uses none of its helpers.
+pub spec fn Puzzle.is_solved_by(self, line: Loop) -> Bool {
+  line.crossings().size <= @crossing_limit and every sample in @samples {
+    not enters_disk(line, sample.at) and @base + line.turns_around(sample.at) == sample.wanted
   }
+}
 
-  claim (result.grade != :unsolved) == is_solution
-  claim (result.grade == :flawless) == (is_solution and result.crossings <= @fewest_crossings())
+pub fn Puzzle.judge(self, line: Loop) -> Verdict {
+  claim (result.grade != :unsolved) == @is_solved_by(line)
+  claim (result.grade == :flawless)
+    == (@is_solved_by(line) and result.crossings <= @fewest_crossings())
   claim result.crossings == line.crossings().size
   claim result.readings.size == @samples.size
   claim every i, sample in @samples {
     match result.readings[i] {
       :layers(count) =>
-        count == @base + line.turns_around(sample.at) and not runs_over(line, sample)
-      :under_the_line => runs_over(line, sample)
+        count == @base + line.turns_around(sample.at) and not enters_disk(line, sample.at)
+      :under_the_line => enters_disk(line, sample.at)
     }
   }
 
@@ -65,7 +67,11 @@ pub fn Puzzle.untouched(self) -> Verdict {
 }
 
 fn Puzzle.read(self, sample: Sample, line: Loop) -> Reading {
-  if runs_over(line, sample) { :under_the_line } else { :layers(layers_at(sample.at, @base, line)) }
+  if runs_over(line, sample.at) {
+    :under_the_line
+  } else {
+    :layers(layers_at(sample.at, @base, line))
+  }
 }
 
 // Each step between the thinnest region and the thickest needs a ring of its own, and it takes a
@@ -74,33 +80,4 @@ pub fn Puzzle.fewest_crossings(self) -> Size {
   wanted = @samples.map(sample => sample.wanted) + [@base]
   rings = (wanted.max() else @base) - (wanted.min() else @base)
   max(rings - 1, 0)
-}
-
-fn runs_over(line: Loop, sample: Sample) -> Bool {
-  line.edges.any(edge => comes_near(edge, sample.at))
-}
-
-// Whether some part of the edge is less than a sample's radius from the point.
-fn comes_near(edge: Edge, point: Point) -> Bool {
-  // A sample that lies right on the line is never given a thickness.
-  claim if edge.covers(point) { result }
-
-  reach = sample_radius * sample_radius
-  if progress_along(edge, point) <= 0 { return distance_squared(edge.from, point) < reach }
-  length_squared = distance_squared(edge.from, edge.to)
-  if progress_along(edge, point) >= length_squared {
-    return distance_squared(edge.to, point) < reach
-  }
-
-  edge.side_of(point) * edge.side_of(point) < reach * length_squared
-}
-
-// How far along the edge the point is, times the edge's length.
-fn progress_along(edge: Edge, point: Point) -> Int {
-  (edge.to.x - edge.from.x) * (point.x - edge.from.x)
-    + (edge.to.y - edge.from.y) * (point.y - edge.from.y)
-}
-
-fn distance_squared(a: Point, b: Point) -> Int {
-  (a.x - b.x) * (a.x - b.x) + (a.y - b.y) * (a.y - b.y)
 }

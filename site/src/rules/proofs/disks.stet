@@ -1,0 +1,97 @@
+// The proof that it's enough to measure from the nearest place on an edge.
+part of disks
+
+// The nearest place is one of the edge's ends, or else the foot of the perpendicular.
+proof fn the_nearest_place_decides(edge: Edge, point: Point) {
+  spec start = distance_squared(edge.from, point)
+  spec progress = progress_along(edge, point)
+  spec length = distance_squared(edge.from, edge.to)
+  spec reach = sample_radius * sample_radius
+  claim edge_enters_disk(edge, point)
+    == if progress <= 0 {
+      start < reach
+    } else if progress >= length {
+      distance_squared(edge.to, point) < reach
+    } else {
+      edge.side_of(point) * edge.side_of(point) < reach * length
+    }
+
+  prove distance_squared(edge.to, point) == start - 2 * progress + length
+  prove edge.side_of(point) * edge.side_of(point) == start * length - progress * progress
+  prove every share: Share {
+    if is_in_disk(edge, share, point) { dips(start, progress, length) }
+  } by {
+    as_a_parabola(edge, share, point)
+    if_anywhere_then_at_the_lowest(start, progress, length, share.part, share.whole)
+  }
+
+  as_a_parabola(edge, lowest(progress, length), point)
+  at_the_lowest(start, progress, length)
+}
+
+// The square of the distance is a parabola in the share. Here `start` and `length` are squares too.
+spec fn is_under(start: Int, progress: Int, length: Int, part: Int, whole: Int) -> Bool {
+  start * whole * whole - 2 * progress * part * whole + length * part * part
+    < sample_radius * sample_radius * whole * whole
+}
+
+spec fn lowest(progress: Int, length: Int) -> Share {
+  if progress <= 0 { return Share { part: 0, whole: 1 } }
+  if progress >= length { return Share { part: 1, whole: 1 } }
+  Share { part: progress, whole: length }
+}
+
+spec fn dips(start: Int, progress: Int, length: Int) -> Bool {
+  reach = sample_radius * sample_radius
+  if progress <= 0 { return start < reach }
+  if progress >= length { return start - 2 * progress + length < reach }
+  start * length - progress * progress < reach * length
+}
+
+proof fn as_a_parabola(edge: Edge, share: Share, point: Point) {
+  claim is_in_disk(edge, share, point)
+    == (0 <= share.part <= share.whole
+      and is_under(
+        distance_squared(edge.from, point),
+        progress_along(edge, point),
+        distance_squared(edge.from, edge.to),
+        share.part,
+        share.whole,
+      ))
+}
+
+proof fn at_the_lowest(start: Int, progress: Int, length: Int) {
+  spec share = lowest(progress, length)
+  claim dips(start, progress, length) == is_under(start, progress, length, share.part, share.whole)
+}
+
+proof fn if_anywhere_then_at_the_lowest(
+  start: Int,
+  progress: Int,
+  length: Int,
+  part: Int,
+  whole: Int,
+) {
+  require 0 <= part <= whole, length >= 0, is_under(start, progress, length, part, whole)
+  claim dips(start, progress, length)
+
+  reach = sample_radius * sample_radius
+  if progress <= 0 {
+    prove progress * part * whole <= 0
+    prove length * part * part >= 0
+    prove (start - reach) * (whole * whole) < 0
+  } else if progress >= length {
+    prove 2 * progress * whole - length * (whole + part) >= 0
+    mul_nonnegative(whole - part, 2 * progress * whole - length * (whole + part))
+    prove (start - 2 * progress + length - reach) * (whole * whole) < 0
+  } else {
+    miss = length * part - progress * whole
+    prove miss * miss >= 0
+    mul_monotonic(
+      start * whole * whole - 2 * progress * part * whole + length * part * part + 1,
+      reach * whole * whole,
+      length,
+    )
+    prove (start * length - progress * progress - reach * length) * (whole * whole) < 0
+  }
+}
