@@ -64,17 +64,31 @@ pub data Crossing { earlier: Size, later: Size }
 // Every pair of edges that cross. Three strands through one point make three crossings.
 pub fn Loop.crossings(self) -> List<Crossing> {
   claim lists_crossings(result, @edges, @edges.size, 0)
+  claim result.size == crossings_among(@edges)
 
   var found = List<Crossing>()
   for later, edge in @edges {
+    invariant found.size == crossings_among(@edges[..later])
+
     for earlier in 0..later {
       invariant lists_crossings(found, @edges, later, earlier)
+      invariant found.size
+        == crossings_among(@edges[..later]) + @edges[..earlier].count(it => it.crosses(edge))
 
       if @edges[earlier].crosses(edge) { found.push(Crossing { earlier, later }) }
     }
   }
 
   found
+}
+
+// How many pairs of the edges cross.
+pub spec fn crossings_among(edges: [Edge]) -> Int {
+  claim result >= 0
+
+  last = edges.last() else return 0
+  earlier = edges[..edges.size - 1]
+  crossings_among(earlier) + earlier.count(edge => edge.crosses(last))
 }
 
 // Of the pairs that come before (`later`, `earlier`), the list has each one that crosses, once, and

@@ -2,7 +2,8 @@
 // folder, so it can't affect a verdict.
 import ./disks { enters_disk, runs_over }
 import ./geometry { Point }
-import ./loops { Loop }
+import ./loops { Loop, crossings_among }
+import ./spread { depth_costs_crossings }
 
 // A thickness that a puzzle can start from or ask for.
 pub type Layers = Int where 0 <= it <= 9
@@ -24,16 +25,15 @@ pub data Verdict { readings: List<Reading>, crossings: Size, grade: Grade }
 
 // What it is to solve a puzzle. This is the yardstick for `judge`, so it uses none of its helpers.
 pub spec fn Puzzle.is_solved_by(self, line: Loop) -> Bool {
-  line.crossings().size <= @crossing_limit and every sample in @samples {
+  crossings_among(line.edges) <= @crossing_limit and every sample in @samples {
     not enters_disk(line, sample.at) and @base + line.turns_around(sample.at) == sample.wanted
   }
 }
 
 pub fn Puzzle.judge(self, line: Loop) -> Verdict {
   claim (result.grade != :unsolved) == @is_solved_by(line)
-  claim (result.grade == :flawless)
-    == (@is_solved_by(line) and result.crossings <= @fewest_crossings())
-  claim result.crossings == line.crossings().size
+  claim (result.grade == :flawless) == (@is_solved_by(line) and @calls_for(result.crossings))
+  claim result.crossings == crossings_among(line.edges)
   claim result.readings.size == @samples.size
   claim every i, sample in @samples {
     match result.readings[i] {
@@ -46,6 +46,13 @@ pub fn Puzzle.judge(self, line: Loop) -> Verdict {
   // Nobody wins while a sample is shown with a thickness that it didn't ask for.
   claim result.grade == :unsolved
     or every i, sample in @samples { result.readings[i] == :layers(sample.wanted) }
+
+  // The page tells the player that no loop could do it with fewer crossings.
+  claim if result.grade == :flawless {
+    every other: Loop {
+      if @is_solved_by(other) { result.crossings <= crossings_among(other.edges) }
+    }
+  }
 
   readings = @samples.map(sample => @read(sample, line))
   crossings = line.crossings().size
@@ -77,7 +84,51 @@ fn Puzzle.read(self, sample: Sample, line: Loop) -> Reading {
 // Each step between the thinnest region and the thickest needs a ring of its own, and it takes a
 // crossing to join each ring to the next.
 pub fn Puzzle.fewest_crossings(self) -> Size {
-  wanted = @samples.map(sample => sample.wanted) + [@base]
-  rings = (wanted.max() else @base) - (wanted.min() else @base)
-  max(rings - 1, 0)
+  claim every crossings: Size { (crossings <= result) == @calls_for(crossings) }
+  claim every line: Loop {
+    if @is_solved_by(line) { result <= crossings_among(line.edges) }
+  }
+
+  var thinnest = @base, thickest = @base
+  for done, sample in @samples {
+    invariant @has_thickness(thinnest), @has_thickness(thickest), thinnest <= @base <= thickest
+    invariant every earlier in @samples[..done] { thinnest <= earlier.wanted <= thickest }
+
+    thinnest = min(thinnest, sample.wanted)
+    thickest = max(thickest, sample.wanted)
+  }
+
+  prove every line: Loop {
+    if @is_solved_by(line) { thickest - thinnest <= crossings_among(line.edges) + 1 }
+  } by {
+    solution_has_the_depth(self, line, thinnest, thickest)
+  }
+
+  max(thickest - thinnest - 1, 0)
+}
+
+// A solution has this thickness somewhere, at a sample or else outside the loop.
+spec fn Puzzle.has_thickness(self, layers: Int) -> Bool {
+  layers == @base or any sample in @samples { sample.wanted == layers }
+}
+
+// There are no crossings, or two of the puzzle's thicknesses differ by more than their number.
+pub spec fn Puzzle.calls_for(self, crossings: Int) -> Bool {
+  crossings == 0 or any thin: Layers {
+    any thick: Layers {
+      @has_thickness(thin) and @has_thickness(thick) and thick - thin > crossings
+    }
+  }
+}
+
+proof fn solution_has_the_depth(puzzle: Puzzle, line: Loop, thin: Layers, thick: Layers) {
+  require puzzle.is_solved_by(line), puzzle.has_thickness(thin), puzzle.has_thickness(thick)
+  claim thick - thin <= crossings_among(line.edges) + 1
+
+  // The base is at no sample, and any point will do in its place.
+  anywhere = Point { x: 0, y: 0 }
+  high = puzzle.samples.first_where(sample => sample.wanted == thick)?.at else anywhere
+  low = puzzle.samples.first_where(sample => sample.wanted == thin)?.at else anywhere
+  depth_costs_crossings(line, high, low)
+  depth_costs_crossings(line, low, high)
 }

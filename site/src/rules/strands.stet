@@ -9,7 +9,7 @@ pub spec fn is_clear(line: Loop, step: Edge) -> Bool {
   every edge in line.edges { is_clear_of(edge, step) }
 }
 
-spec fn is_clear_of(edge: Edge, step: Edge) -> Bool {
+pub spec fn is_clear_of(edge: Edge, step: Edge) -> Bool {
   not (edge.covers(step.from)
     or edge.covers(step.to)
     or step.covers(edge.from)
@@ -55,14 +55,14 @@ pub proof fn no_turns_outside(line: Loop, point: Point) {
 
 // The step casts a shadow to its right. This is 1 or -1 for a corner in that shadow, by whether the
 // step goes down or up, and otherwise 0.
-spec fn shadow(step: Edge, corner: Point) -> Int {
+pub spec fn shadow(step: Edge, corner: Point) -> Int {
   if step.from.y < corner.y <= step.to.y and step.side_of(corner) < 0 { return 1 }
   if step.to.y < corner.y <= step.from.y and step.side_of(corner) > 0 { return -1 }
   0
 }
 
 // An edge can only enter or leave the shadow by its top, by its bottom or across the step.
-proof fn along_one_edge(edge: Edge, step: Edge) {
+pub proof fn along_one_edge(edge: Edge, step: Edge) {
   require is_clear_of(edge, step)
   claim edge.turn_around(step.to) - edge.turn_around(step.from)
     == passage(edge, step) + shadow(step, edge.from) - shadow(step, edge.to)
