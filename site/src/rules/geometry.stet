@@ -1,6 +1,8 @@
 // Points and straight edges, in whole numbers, so that no verdict depends on rounding.
 // The origin is the middle of the slide, and y points down, as it does on a screen.
 
+part proofs/crossing
+
 pub const slide_radius = 5000
 
 pub type Coordinate = Int where -slide_radius <= it <= slide_radius
