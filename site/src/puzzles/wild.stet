@@ -61,6 +61,7 @@ fn looks_promising(knots: [Vector], least_depth: Int) -> Bool {
   turns = rough.regions.map(region => region.turns) + [0]
   rough.crossing_spots.size <= most_crossings
     and (turns.max() else 0) - (turns.min() else 0) > least_depth
+    and rough.slivers == 0
     and rough.regions.all(region => plane.signed_area(region.outline) > 800_000.0)
 }
 

@@ -47,6 +47,33 @@ pub proof fn one_strand_is_one_turn(line: Loop, step: Edge) {
   with_few_crossed(line.edges, step)
 }
 
+// A way from one point to another in clear steps, which can follow a region around its bends.
+pub spec fn is_route(line: Loop, steps: [Edge], from: Point, to: Point) -> Bool {
+  steps.size >= 1
+    and steps[0].from == from
+    and steps[steps.size - 1].to == to
+    and (every i in 1..steps.size { steps[i - 1].to == steps[i].from })
+    and (every step in steps { is_clear(line, step) })
+}
+
+pub spec fn strands_crossed(line: Loop, steps: [Edge]) -> Int {
+  claim result >= 0
+
+  steps.sum(step => line.edges.count(edge => edge.crosses(step)))
+}
+
+pub proof fn along_a_route(line: Loop, steps: [Edge], from: Point, to: Point) {
+  require is_route(line, steps, from, to), strands_crossed(line, steps) <= 1
+  claim (line.turns_around(to) - line.turns_around(from)).abs() == strands_crossed(line, steps)
+
+  last = steps[steps.size - 1]
+  turns_change_by_the_strands_crossed(line, last)
+  with_few_crossed(line.edges, last)
+  if steps.size > 1 {
+    along_a_route(line, steps[..steps.size - 1], from, last.from)
+  }
+}
+
 pub proof fn no_turns_outside(line: Loop, point: Point) {
   require (every edge in line.edges { point.y < edge.from.y })
     or (every edge in line.edges { point.y > edge.from.y })

@@ -1,8 +1,9 @@
 // A crystal is a loop together with its regions. This is where a curve, which is only roughly
 // anywhere, becomes something exact that can be judged.
 import random
-import ../rules/geometry { Point, slide_radius }
-import ../rules/loops { Loop }
+import ../rules/geometry { Edge, Point, slide_radius }
+import ../rules/loops { Loop, crossings_among }
+import ../rules/strands { is_route, strands_crossed }
 import ./curve
 import ./plane { Vector }
 import ./regions { Region }
@@ -17,16 +18,44 @@ const farthest_out = F64(slide_radius) - 40.0
 pub type Crystal {
   pub readonly line: Loop,
   pub readonly regions: List<Region>,
+  // How many more regions there are, which are too thin to be seen or to hold a point.
+  pub readonly slivers: Size,
   pub readonly crossing_spots: List<Vector>,
+}
+  claim every region in @regions { region.is_counted_by(@line) }
+  claim @crossing_spots.size == crossings_among(@line.edges)
+
+// The first rule: a region's count is the line's turns around any point that can be reached from
+// inside it without crossing the line.
+pub proof fn a_count_holds_throughout(crystal: Crystal, i: Size, point: Point, steps: [Edge]) {
+  require i < crystal.regions.size
+  require is_route(crystal.line, steps, crystal.regions[i].inside, point)
+  require strands_crossed(crystal.line, steps) == 0
+  claim crystal.regions[i].turns == crystal.line.turns_around(point)
+
+  strands.along_a_route(crystal.line, steps, crystal.regions[i].inside, point)
+}
+
+// The second rule: regions that have one strand between them differ by one.
+pub proof fn neighbors_differ_by_one(crystal: Crystal, i: Size, j: Size, steps: [Edge]) {
+  require i < crystal.regions.size, j < crystal.regions.size
+  require is_route(crystal.line, steps, crystal.regions[i].inside, crystal.regions[j].inside)
+  require strands_crossed(crystal.line, steps) == 1
+  claim (crystal.regions[i].turns - crystal.regions[j].turns).abs() == 1
+
+  strands.along_a_route(crystal.line, steps, crystal.regions[i].inside, crystal.regions[j].inside)
 }
 
 pub fn Crystal.with_corners(corners: [Point]) -> Crystal? {
   line = try Loop.through(corners)
-  Crystal {
-    regions: try regions.enclosed_by(line),
-    crossing_spots: regions.crossing_spots(line),
-    line,
+  crossings = line.crossings()
+  var found = List<Region>(), slivers = 0
+  for outline in take (try regions.outlines(line, crossings)) {
+    if Region.within(outline, line) is some(region) { found.push(region) } else { slivers += 1 }
   }
+
+  crossing_spots = crossings.map(crossing => regions.crossing_spot(line, crossing))
+  Crystal { line, regions: found, slivers, crossing_spots }
 }
 
 // The crystal for a smooth curve through the knots, or none if they don't make a loop.

@@ -118,6 +118,6 @@ fn station_at(region: Region, position: Size) -> Station {
     position,
     spot,
     inward,
-    room: if region.holds(spot + inward * radius) { radius } else { 0.0 },
+    room: if regions.holds(outline, spot + inward * radius) { radius } else { 0.0 },
   }
 }

@@ -1,8 +1,13 @@
 import ./crystal { Crystal }
 import ./plane { polar }
 
+fn round_region(radius: F64, spots: Size) -> Region {
+  outline = List.filled_by(spots, i => polar(radius, 360.0 * F64(i) / F64(spots)))
+  Region { outline, inside: plane.nearest_point(Vector.zero()), turns: 1 }
+}
+
 test "a round gem's heart is its middle" {
-  gem = cut(Region { outline: List.filled_by(100, i => polar(1500.0, 3.6 * F64(i))), turns: 1 })
+  gem = cut(round_region(1500.0, 100))
   expect gem.heart.length() < 1.0 and gem.room.is_near(1500.0, 1.0)
 }
 
@@ -24,6 +29,6 @@ test "a sliver has no room" {
 }
 
 test "a gem that's too small for facets has none" {
-  gem = cut(Region { outline: List.filled_by(8, i => polar(100.0, 45.0 * F64(i))), turns: 1 })
+  gem = cut(round_region(100.0, 8))
   expect gem.facets.is_empty()
 }

@@ -35,7 +35,7 @@ pub view Studio() {
 }
 
 fn summary(crystal: Crystal) -> Text {
-  regions = crystal.regions.size.with_noun("region", "regions")
+  regions = (crystal.regions.size + crystal.slivers).with_noun("region", "regions")
   crossings = crystal.crossing_spots.size.with_noun("crossing", "crossings")
   "{regions} and {crossings}. Drag the line to reshape it, or draw a new one."
 }
