@@ -11,6 +11,10 @@ pub const gold = Color { r: 244.0, g: 222.0, b: 170.0 }
 
 // The jewel by itself, with none of the marks that help in solving.
 pub fn paint_whole(pen: Pen, crystal: Crystal, base: Int, filter: F64) {
+  claim before paint_gem(_, gem, layers, _) {
+    layers == base + crystal.line.turns_around(gem.region.inside)
+  }
+
   paint_slide(pen, base, filter)
   paint_gems(pen, crystal.regions.map(gems.cut), base, filter)
   trace_closed(pen, crystal.spots())
@@ -26,6 +30,8 @@ pub fn paint_slide(pen: Pen, base: Int, filter: F64) {
 }
 
 pub fn paint_gems(pen: Pen, stones: [Gem], base: Int, filter: F64) {
+  claim before paint_gem(_, gem, layers, _) { layers == base + gem.region.turns }
+
   pen.save()
   trace_circle(pen, Vector.zero(), F64(slide_radius))
   pen.clip()
@@ -40,6 +46,8 @@ pub fn paint_gems(pen: Pen, stones: [Gem], base: Int, filter: F64) {
 }
 
 fn paint_gem(pen: Pen, gem: Gem, layers: Int, filter: F64) {
+  claim before light.tint(thickness, _) { thickness == layers }
+
   tint = light.tint(layers, filter)
   trace_closed(pen, gem.region.outline)
   fill(pen, lit(tint, filter))
@@ -105,6 +113,10 @@ pub fn paint_wire(pen: Pen) {
 }
 
 pub fn paint_thickness(pen: Pen, gem: Gem, base: Int, opacity: F64) {
+  claim before write(_, figures, center) {
+    figures == "{base + gem.region.turns}" and identical(center, gem.heart)
+  }
+
   if gem.room < 200.0 { return }
   write(pen, "{gem.layers(base)}", gem.heart, 300.0, white, opacity: 0.75 * opacity)
 }

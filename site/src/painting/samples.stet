@@ -25,6 +25,8 @@ pub fn paint(pen: Pen, sample: Sample, reading: Reading, filter: F64) {
 
 // The tag says how many layers the sample still has to gain or lose.
 fn tag_for(wanted: Int, reading: Reading) -> Text? {
+  claim (result is none) == (reading == :layers(wanted))
+
   match reading {
     :under_the_line => "!"
     :layers(layers) if layers < wanted => "+{wanted - layers}"

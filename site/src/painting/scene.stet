@@ -32,6 +32,9 @@ pub data Scene {
 }
 
 pub fn Scene.paint(self, pen: Pen) {
+  claim before jewel.paint_gem(_, gem, layers) { layers == @puzzle.base + gem.region.turns }
+  claim before jewel.paint_thickness(_, _, base) { base == @puzzle.base }
+
   jewel.paint_slide(pen, @puzzle.base, @filter)
   jewel.paint_gems(pen, @gems, @puzzle.base, @filter)
   @paint_thicknesses(pen)

@@ -1,7 +1,11 @@
 // These read the canvas back, and compare it with colors and shapes that were worked out by hand.
+import json
 import test_tabs { BrowserTab, TestColor, css }
+import ../eyes { read_figures }
 import ../hands { color_at, draw, open_first_puzzle }
+import ../notebook { Notebook }
 import ../puzzles/figures { by_hand }
+import ../shapes/regions
 
 with test_tabs
 
@@ -80,13 +84,63 @@ test "the crossings are ringed only when there are too many" {
   expect (below.r > 200 and below.g < 140) == is_over
 }
 
+fn twice_backward() -> List<Vector> {
+  figure = figures.spirograph([figures.arm(1200.0, -1), figures.arm(3200.0, -2)])
+  figure.chunks(10).map(knots => knots[0]) + [figure[0]]
+}
+
 test "a region is striped only if it has fewer than no layers" {
   tab = open_first_puzzle()
   is_overdrawn = each(true, false)
   tab.click(if is_overdrawn { "6. Ribbon, unsolved" } else { "1. First Light, unsolved" })
-  twice_backward = figures.spirograph([figures.arm(1200.0, -1), figures.arm(3200.0, -2)])
-  draw(tab, twice_backward.chunks(10).map(knots => knots[0]) + [twice_backward[0]])
+  draw(tab, twice_backward())
   tab.type("Filter", "90")
   across = List.filled_by(8, i => brightness(color_at(tab, 25.0 * F64(i), 1100.0)))
   expect ((across.max() else 0) - (across.min() else 0) > 60) == is_overdrawn
+}
+
+// The numeral of the region that holds each spot. Only its place is taken from the program, and
+// that has to be away from the samples.
+fn numerals(tab: BrowserTab, puzzle: Str, spots: [(Int, Int)]) -> List<Text> {
+  drafts = json.try_decode<Notebook>(tab.stored(:local, "drafts") else "")
+  crystal = drafts?.read(puzzle)?.crystal(1) else panic("no loop was drawn")
+  by_hand(spots).map(spot => {
+    region =
+      crystal.regions.first_where(it => regions.holds(it.outline, spot)) else panic("it's outside")
+    read_figures(tab, gems.cut(region).heart, 400.0, 270.0)
+  })
+}
+
+test "each region's numeral is the base plus its turns, wherever the filter is" {
+  set_time_limit(120s)
+  tab = open_first_puzzle()
+  draw(tab, by_hand(curled_eight))
+  tab.type("Filter", each("0", "170"))
+  expect numerals(tab, "First Light", [(-26, 14), (-25, -19), (24, 14)]) == ["3", "4", "1"]
+}
+
+test "a numeral goes below zero" {
+  set_time_limit(120s)
+  tab = open_first_puzzle()
+  tab.click("6. Ribbon, unsolved")
+  draw(tab, twice_backward())
+  expect numerals(tab, "Ribbon", [(0, 11), (0, -35)]) == ["-1", "0"]
+}
+
+// A sample's own numeral, and then its tag. The spot is in hundreds.
+fn sample_seen(tab: BrowserTab, x: Int, y: Int) -> (Text, Text) {
+  center = plane.at(F64(x), F64(y)) * 100.0
+  (
+    read_figures(tab, center, 270.0, 300.0),
+    read_figures(tab, center + plane.at(400.0, -330.0), 420.0, 220.0),
+  )
+}
+
+test "a sample shows what it wants, and its tag what it has to gain or lose" {
+  set_time_limit(120s)
+  tab = open_first_puzzle()
+  tab.click("3. Twins, unsolved")
+  expect (sample_seen(tab, -24, 0), sample_seen(tab, 24, 0)) == (("5", "+1"), ("3", "-1"))
+  draw(tab, by_hand([(0, -20), (38, -20), (38, 20), (0, 20), (-24, 0), (0, -20)]))
+  expect (sample_seen(tab, -24, 0), sample_seen(tab, 24, 0)) == (("5", "!"), ("3", "-2"))
 }

@@ -26,7 +26,16 @@ data Station { position: Size, spot: Vector, inward: Vector, room: F64 }
 
 fn Station.inset(self, depth: F64) -> Vector { @spot + @inward * min(depth, @room) }
 
+spec fn Station.has_its_circle_in(self, region: Region) -> Bool {
+  if @room > 0.0 { regions.holds(region.outline, @spot + @inward * @room) }
+}
+
 pub fn cut(region: Region) -> Gem {
+  claim identical(result.region, region)
+
+  // The region's count is written at the heart.
+  claim if result.room > 0.0 { regions.holds(region.outline, result.heart) }
+
   roomiest = stations_around(region, narrowest_facet).max_by(it => it.room)
     else panic("an outline has spots")
   (heart, room) = (roomiest.inset(roomiest.room), roomiest.room)
@@ -67,6 +76,8 @@ fn outline_between(outline: [Vector], from: Size, to: Size) -> List<Vector> {
 }
 
 fn stations_around(region: Region, facet_width: Int) -> List<Station> {
+  claim every station in result { station.has_its_circle_in(region) }
+
   station_positions(region.outline, facet_width).map(position => station_at(region, position))
 }
 
@@ -99,6 +110,8 @@ fn headings_at(outline: [Vector], position: Size) -> (Vector, Vector) {
 }
 
 fn station_at(region: Region, position: Size) -> Station {
+  claim result.has_its_circle_in(region)
+
   outline = region.outline
   spot = outline[position]
   (arriving, leaving) = headings_at(outline, position)
