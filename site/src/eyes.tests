@@ -29,6 +29,7 @@ pub fn read_figures(tab: BrowserTab, center: Vector, width: F64, height: F64) ->
     column = List.filled_by((last.y - first.y).to_int_clamped() + 1, y => {
       (lightness(tab.color_at(slide(), first.x + F64(x), first.y + F64(y))) - paper).abs() > 70
     })
+
     if column.has(true) {
       columns.push(column)
     } else {
@@ -60,5 +61,6 @@ fn figure_in(columns: [List<Bool>]) -> Text {
 
     misses
   })
+
   nearest?.0 else "?"
 }

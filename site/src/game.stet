@@ -1,6 +1,7 @@
 // The state of play: the puzzle, the line on the slide, and the only functions that change them.
 // Nothing here can see the filter.
 import storage
+import ./jewels
 import ./notebook { LevelNumber, Notebook, Place, WildNumber }
 import ./puzzles/levels { Level, levels, showpiece, studio, welcome }
 import ./puzzles/wild
@@ -8,13 +9,13 @@ import ./shapes/crystal { Crystal }
 import ./shapes/plane { Vector }
 import ./shapes/symmetry { Folds }
 import ./sketch { Line, Sketch }
+import ./standing { Standing }
 
 const usual_folds = 5
 
 live last_place = storage.slot("place", Place.welcome)
 live last_wild = storage.slot("wild", WildNumber(1))
 live drafts = storage.slot("drafts", Notebook {})
-live saved_jewels = storage.slot("jewels", Notebook {})
 
 // Each tab has a place and a line of its own, which only start from what was saved.
 pub var place = @last_place.value
@@ -29,13 +30,13 @@ pub live folds = @sketch.folds
 pub live crystal = @line.crystal(@folds)
 pub live can_close = @line is :open(_) and @crystal is not none
 
-// While the line is open, this says what closing it now would give.
-pub live verdict = @crystal.map(it => @puzzle.judge(it.line)) else @puzzle.untouched()
-pub live is_won = @is_puzzle and @line is :closed(_) and @verdict.grade != :unsolved
+live judged = Standing.of(@line, @puzzle, @crystal)
 
-// The best solution to each puzzle.
-pub live jewels = @saved_jewels.value
-pub live best = @jewels.lines.get(@level.name)?.jewel(@puzzle)
+// While the line is open, this says what closing it now would give.
+pub live verdict = @judged.verdict
+pub live is_won = @is_puzzle and @judged.is_won
+
+pub live best = jewels.best.jewel(@level.name, @puzzle)
 
 fn level_at(somewhere: Place) -> Level {
   match somewhere {
@@ -108,10 +109,8 @@ pub fn bring_back_best() {
 fn change_and_save(change: fn(edit Sketch)) {
   change(edit @sketch)
   if @sketch.is_busy() { return }
-  (name, asked, drawn) = (@level.name, @puzzle, @line)
+  (name, drawn) = (@level.name, @line)
   @drafts.change(it => it.write(name, drawn))
   if @is_won { @shows_answer = false }
-  if @is_won and @place is :level(_) and drawn is :closed(solution) {
-    @saved_jewels.change(it => it.keep_best(name, asked, solution))
-  }
+  if @is_won and @place is :level(number) { jewels.offer(number, drawn) }
 }

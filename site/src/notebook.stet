@@ -3,10 +3,12 @@
 import json { Json }
 import ./puzzles/levels { levels }
 import ./rules/geometry { Coordinate, Point }
+import ./rules/loops { crossings_among }
 import ./rules/puzzle { Puzzle }
-import ./shapes/crystal { Crystal }
+import ./shapes/crystal { Crystal, too_many_spots }
 import ./shapes/plane
 import ./sketch { Line }
+import ./standing { wins }
 
 pub type LevelNumber = Int where 1 <= it <= 12
 
@@ -24,18 +26,16 @@ SavedLine is Json
 pub data Notebook { lines: Map<Text, SavedLine> = Map() }
 Notebook is Json
 
-// No line that can be drawn has as many spots as this, and judging one that did could hang the
-// page.
-const too_many_spots = 2500
-
-pub fn Notebook.write(edit self, name: Str, line: Line) {
+fn SavedLine.of(line: Line) -> SavedLine {
   points = match line {
     :open(knots) => knots.map(plane.nearest_point)
     :closed(crystal) => crystal.line.corners()
   }
 
-  @lines[name] = SavedLine { is_closed: line is :closed(_), spots: points.map(it => (it.x, it.y)) }
+  SavedLine { is_closed: line is :closed(_), spots: points.map(it => (it.x, it.y)) }
 }
+
+pub fn Notebook.write(edit self, name: Str, line: Line) { @lines[name] = SavedLine.of(line) }
 
 pub fn Notebook.erase(edit self, name: Str) { _ = @lines.swap_remove(name) }
 
@@ -50,18 +50,60 @@ pub fn SavedLine.line(self) -> Line? {
 
 // A saved line is a jewel only if it solves the puzzle.
 pub fn SavedLine.jewel(self, puzzle: Puzzle) -> Frozen<Crystal>? {
+  claim if result is some(crystal) { @is_closed and puzzle.is_solved_by(crystal.line) }
+
   some(:closed(crystal)) = @line() else return none
   if puzzle.judge(crystal.line).grade == :unsolved { none } else { crystal }
 }
 
+pub fn Notebook.jewel(self, name: Str, puzzle: Puzzle) -> Frozen<Crystal>? {
+  (try @lines.get(name)).jewel(puzzle)
+}
+
+// There's a jewel by that name, and it has no more crossings than this one.
+spec fn Notebook.matches_or_beats(self, name: Str, puzzle: Puzzle, rival: Crystal) -> Bool {
+  @jewel(name, puzzle) is some(kept)
+    and crossings_among(kept.line.edges) <= crossings_among(rival.line.edges)
+}
+
 // Keeps a solution, unless the one that's kept already has fewer crossings.
-pub fn Notebook.keep_best(edit self, name: Str, puzzle: Puzzle, crystal: Frozen<Crystal>) {
-  if @lines.get(name)?.jewel(puzzle) is some(kept)
-      and kept.crossing_spots.size < crystal.crossing_spots.size {
+pub fn Notebook.keep_best(edit self, name: Str, puzzle: Puzzle, line: Line) {
+  // Only a win changes anything, and all that it can change is its own puzzle's jewel.
+  claim identical(self, old self) or (wins(line, puzzle) and @lines.get(name) == SavedLine.of(line))
+  claim every other: Text {
+    other == name or @lines.get(other) == (old @lines).get(other)
+  }
+
+  // A jewel is never lost or made worse.
+  claim if (old self).jewel(name, puzzle) is some(was) { @matches_or_beats(name, puzzle, was) }
+
+  // A win is never wasted.
+  claim if line is :closed(crystal) and wins(line, puzzle) {
+    @matches_or_beats(name, puzzle, crystal)
+  }
+
+  // What's compared is the line as it will be read back.
+  saved = SavedLine.of(line)
+  proof reads_back(line)
+  offered = saved.jewel(puzzle) else return
+  if @jewel(name, puzzle) is some(kept) and kept.crossing_spots.size < offered.crossing_spots.size {
     return
   }
 
-  @write(name, :closed(crystal))
+  @lines[name] = saved
+}
+
+proof fn reads_back(line: Line) {
+  claim if line is :closed(crystal) {
+    if SavedLine.of(line).line() returns read {
+      read is some(:closed(again)) and again.line == crystal.line
+    }
+  }
+
+  if line is :closed(crystal) {
+    prove SavedLine.of(line).spots.map(((x, y)) => Point { x, y }) == crystal.line.corners()
+    crystal.is_made_by_its_corners()
+  }
 }
 
 expect levels.size == 12

@@ -4,6 +4,8 @@ import ./sketch { Sketch }
 
 // This is none once the line is closed.
 pub fn on_open_line(sketch: Sketch) -> Text? {
+  claim (result is none) == (sketch.line is :closed(_))
+
   if sketch.line is :closed(_) { return none }
   if sketch.is_blank() {
     return "Drag on the slide to draw, or tap from point to point."

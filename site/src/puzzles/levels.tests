@@ -17,7 +17,7 @@ fn arc(radius: F64, from: Int, to: Int) -> List<Vector> {
 }
 
 // These are kept from the player, who is only shown an ordinary answer.
-fn flawless_answer(level: Level) -> List<Vector> {
+pub fn flawless_answer(level: Level) -> List<Vector> {
   match level.name {
     "Trefoil" => by_bearing([
       (24, 195), (42, 240), (24, 285), (24, 315), (42, 0), (24, 45), (24, 75), (42, 120), (24, 165),

@@ -13,6 +13,10 @@ import ./symmetry { Folds, repeated }
 // somewhere. This is fifteen times across the slide.
 pub const longest_line = 150_000.0
 
+// No line that can be drawn has as many spots as this, and judging one that did could hang the
+// page.
+pub const too_many_spots = 2500
+
 const farthest_out = F64(slide_radius) - 40.0
 
 pub type Crystal {
@@ -24,6 +28,19 @@ pub type Crystal {
 }
   claim every region in @regions { region.is_counted_by(@line) }
   claim @crossing_spots.size == crossings_among(@line.edges)
+  claim can_be_cut(@line)
+
+spec fn can_be_cut(line: Loop) -> Bool {
+  line.edges.size < too_many_spots and regions.outlines(line, line.crossings()) is not none
+}
+
+// So a crystal can be saved as just its corners.
+pub proof fn Crystal.is_made_by_its_corners(self) {
+  claim if Crystal.with_corners(@line.corners()) returns again { again?.line == @line }
+  claim @line.corners().size < too_many_spots
+
+  prove loops.edges_through(@line.corners()) == @line.edges
+}
 
 // The first rule: a region's count is the line's turns around any point that can be reached from
 // inside it without crossing the line.
@@ -47,6 +64,9 @@ pub proof fn neighbors_differ_by_one(crystal: Crystal, i: Size, j: Size, steps: 
 }
 
 pub fn Crystal.with_corners(corners: [Point]) -> Crystal? {
+  claim if Loop.through(corners) is some(line) and can_be_cut(line) { result?.line == line }
+
+  if corners.size >= too_many_spots { return none }
   line = try Loop.through(corners)
   crossings = line.crossings()
   var found = List<Region>(), slivers = 0

@@ -2,6 +2,7 @@
 import browser
 import icons { Icon }
 import ../game
+import ../jewels
 import ../light { crossed }
 import ../notebook { LevelNumber }
 import ../painting/brushes
@@ -25,7 +26,7 @@ pub view JewelCase() {
 
 view Setting(number: LevelNumber) {
   live level = levels[number - 1]
-  live saved = game.jewels.lines.get(@level.name)
+  live saved = jewels.best.lines.get(@level.name)
   live best = @saved?.jewel(@level.puzzle)
   live grade = @best.map(it => @level.puzzle.judge(it.line).grade) else Grade.unsolved
   live label = "{number}. {@level.name}, {@grade.name}"

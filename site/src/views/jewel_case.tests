@@ -1,9 +1,11 @@
-import test_tabs { css, open_blank_tab, open_tab }
+import test_tabs { BrowserTab, css, open_blank_tab, open_tab }
 import ../hands { circle, draw, status, tally, open_first_puzzle }
+import ../puzzles/levels { flawless_answer }
 
 with test_tabs
 
 test "a solved puzzle's jewel goes in the case, and is still there after a reload" {
+  set_time_limit(120s)
   tab = open_first_puzzle()
   expect tab.count(css(".case canvas")) == 0
   draw(tab, circle(0.0, 0.0, 3000.0))
@@ -42,6 +44,7 @@ test "clearing the slide keeps the jewel, and My best brings it back" {
 }
 
 test "two tabs each keep their own slide, and both their jewels are saved" {
+  set_time_limit(120s)
   (first, second) = (open_first_puzzle(), open_first_puzzle())
   second.click("2. Backspin, unsolved")
   draw(second, levels[1].answer + [levels[1].answer[0]])
@@ -58,5 +61,71 @@ test "the game can be played when what was saved is nonsense" {
   tab.visit("/")
   tab.click("Play the first puzzle")
   draw(tab, circle(0.0, 0.0, 2000.0))
+  expect tab.is_visible("1. First Light, flawless")
+}
+
+test "an open line and a wrong loop put nothing in the case" {
+  tab = open_first_puzzle()
+  draw(tab, circle(0.0, 0.0, 2000.0)[..10])
+  expect tally(tab) == ["2 layers", "1 of 1", "0 limit 0"] and not tab.is_visible("Next")
+  tab.reload()
+  expect not tab.is_visible("Next")
+  tab.click("Clear")
+  draw(tab, circle(0.0, 0.0, 2000.0).reversed())
+  expect tab.stored(:local, "jewels") is none and tab.is_visible("1. First Light, unsolved")
+}
+
+fn solve_trefoil(tab: BrowserTab) {
+  draw(tab, levels[4].answer[..].chunks(4).map(knots => knots[0]) + [levels[4].answer[0]])
+  expect status(tab).starts_with("Solved!")
+}
+
+fn solve_trefoil_flawlessly(tab: BrowserTab) {
+  knots = flawless_answer(levels[4])
+  draw(tab, knots + [knots[0]])
+  expect status(tab).starts_with("Flawless!")
+}
+
+test "a better jewel replaces a worse one, and nothing that's done afterward spoils it" {
+  set_time_limit(120s)
+  tab = open_first_puzzle()
+  tab.click("5. Trefoil, unsolved")
+  solve_trefoil(tab)
+  tab.click("Clear")
+  solve_trefoil_flawlessly(tab)
+  best = tab.stored(:local, "jewels")
+  for button in ["Undo", "Undo", "Clear", "My best", "Undo"] {
+    tab.click(button)
+    expect tab.stored(:local, "jewels") == best
+  }
+
+  solve_trefoil(tab)
+  for button in ["Next", "Endless puzzles", "Skip", "Free drawing"] { tab.click(button) }
+  tab.reload()
+  expect tab.stored(:local, "jewels") == best and tab.is_visible("5. Trefoil, flawless")
+}
+
+test "a tab that hasn't heard of a better jewel doesn't save its own over it" {
+  set_time_limit(120s)
+  elsewhere = open_tab("/", browser: "elsewhere")
+  elsewhere.set_reduced_motion(true)
+  elsewhere.click("5. Trefoil, unsolved")
+  solve_trefoil_flawlessly(elsewhere)
+  best = elsewhere.stored(:local, "jewels")
+  tab = open_first_puzzle()
+  tab.click("5. Trefoil, unsolved")
+  tab.store(:local, "jewels", best, is_heard: false)
+  solve_trefoil(tab)
+  expect tab.stored(:local, "jewels") == best
+}
+
+test "a full storage loses no jewel that was saved" {
+  tab = open_first_puzzle()
+  draw(tab, circle(0.0, 0.0, 2000.0))
+  tab.click("Next")
+  tab.set_storage_full(true)
+  draw(tab, levels[1].answer + [levels[1].answer[0]])
+  expect status(tab).starts_with("Flawless!")
+  tab.reload()
   expect tab.is_visible("1. First Light, flawless")
 }

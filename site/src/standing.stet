@@ -1,0 +1,24 @@
+// How a line is doing at a puzzle, whether it's open or closed.
+import ./rules/puzzle { Puzzle, Verdict }
+import ./shapes/crystal { Crystal }
+import ./sketch { Line }
+
+pub data Standing { verdict: Verdict, is_won: Bool }
+
+pub spec fn wins(line: Line, puzzle: Puzzle) -> Bool {
+  line is :closed(crystal) and puzzle.is_solved_by(crystal.line)
+}
+
+// While the line is open, the verdict is on `preview`, which is what closing it now would give.
+pub fn Standing.of(line: Line, puzzle: Puzzle, preview: Frozen<Crystal>?) -> Standing {
+  claim result.is_won == wins(line, puzzle)
+  claim if line is :closed(crystal) { result.verdict == puzzle.judge(crystal.line) }
+
+  :closed(crystal) = line else return Standing {
+    verdict: preview.map(it => puzzle.judge(it.line)) else puzzle.untouched(),
+    is_won: false,
+  }
+
+  verdict = puzzle.judge(crystal.line)
+  Standing { verdict, is_won: verdict.grade != :unsolved }
+}
