@@ -1,7 +1,9 @@
 // Loops Between the Filters: a puzzle in which one closed line grows a crystal.
 import icons { Icon }
+import widgets/shortcuts
 import widgets/tooltips
 import ./commands
+import ./controls
 import ./filter
 import ./game
 import ./views/brief { Brief }
@@ -12,6 +14,20 @@ import ./views/picture { SavePicture }
 import ./views/stage { Stage }
 import ./views/studio { Studio }
 import ./views/tools { Tools }
+
+// Turning the filter never changes the line, and so never the verdict or a jewel. A hand changes
+// the line only if it pressed inside the ring and is holding the line, and a key only if that's its
+// job. package.stet closes the other ways.
+claim before game.press(spot) { controls.aim_at(spot) returned :slide | :line }
+claim before game.move(_) { controls.held_by returned some(:line) }
+claim before game.release() { controls.held_by returned some(:line) }
+claim before game.cancel() { controls.held_by returned some(:line) }
+
+claim before commands.change_line(change) {
+  any shortcuts.Listener.press<commands.Action>(_, _, _) returned chosen {
+    chosen == some(:line(change))
+  }
+}
 
 // Each puzzle begins in dim light, and solving it turns the filter.
 task dim_for_a_new_puzzle {

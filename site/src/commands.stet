@@ -3,13 +3,14 @@ import widgets/shortcuts { Command }
 import ./filter
 import ./game
 
-pub type Action = undo | redo | close | clear | filter_back | filter_forward | help
+pub type LineChange = undo | redo | close | clear
+pub type Action = line(LineChange) | filter_back | filter_forward | help
 
 pub const all: List<Command<Action>> = [
-  Command { id: :undo, label: "Undo", keys: "mod+z" },
-  Command { id: :redo, label: "Redo", keys: "mod+shift+z" },
-  Command { id: :close, label: "Close the loop", keys: "c" },
-  Command { id: :clear, label: "Clear the slide", keys: "x" },
+  Command { id: :line(:undo), label: "Undo", keys: "mod+z" },
+  Command { id: :line(:redo), label: "Redo", keys: "mod+shift+z" },
+  Command { id: :line(:close), label: "Close the loop", keys: "c" },
+  Command { id: :line(:clear), label: "Clear the slide", keys: "x" },
   Command { id: :filter_back, label: "Turn the filter back", keys: "[" },
   Command { id: :filter_forward, label: "Turn the filter forward", keys: "]" },
   Command { id: :help, label: "How to play", keys: "?" },
@@ -22,14 +23,22 @@ var listener = shortcuts.Listener()
 pub fn set_help(is_open: Bool) { @shows_help = is_open }
 
 pub fn hear(key: KeyEvent) {
+  claim never uses game.change_and_save except [change_line]
+
   chosen = @listener.press(key, all) else return
   match chosen {
+    :line(change) => change_line(change)
+    :filter_back => filter.turn_by(-10.0)
+    :filter_forward => filter.turn_by(10.0)
+    :help => @shows_help = true
+  }
+}
+
+fn change_line(change: LineChange) {
+  match change {
     :undo => game.undo()
     :redo => game.redo()
     :close => game.close()
     :clear => game.clear()
-    :filter_back => filter.turn_by(-10.0)
-    :filter_forward => filter.turn_by(10.0)
-    :help => @shows_help = true
   }
 }

@@ -2,8 +2,8 @@
 import test_tabs { BrowserTab, TestColor, css, open_tab }
 import ./shapes/plane { Vector, polar }
 
-pub fn open_first_puzzle() -> BrowserTab {
-  tab = open_tab("/")
+pub fn open_first_puzzle(browser: Str = "tab") -> BrowserTab {
+  tab = open_tab("/", browser: browser)
   tab.set_reduced_motion(true)
   tab.click("1. First Light, unsolved")
   tab
@@ -18,11 +18,14 @@ pub fn pixel_of(tab: BrowserTab, spot: Vector) -> Vector {
 
 // Presses at the first spot and moves through the rest, without letting go.
 pub fn hold_along(tab: BrowserTab, spots: [Vector]) {
+  move_along(tab, spots[..1])
+  tab.pointer_down()
+  move_along(tab, spots[1..])
+}
+
+pub fn move_along(tab: BrowserTab, spots: [Vector]) {
   scale = tab.bounding_box(slide()).width / 11_400.0
-  for i, spot in spots {
-    tab.point_at(slide(), (spot.x + 5700.0) * scale, (spot.y + 5700.0) * scale)
-    if i == 0 { tab.pointer_down() }
-  }
+  for spot in spots { tab.point_at(slide(), (spot.x + 5700.0) * scale, (spot.y + 5700.0) * scale) }
 }
 
 pub fn draw(tab: BrowserTab, spots: [Vector]) {

@@ -107,8 +107,7 @@ test "a better jewel replaces a worse one, and nothing that's done afterward spo
 
 test "a tab that hasn't heard of a better jewel doesn't save its own over it" {
   set_time_limit(120s)
-  elsewhere = open_tab("/", browser: "elsewhere")
-  elsewhere.set_reduced_motion(true)
+  elsewhere = open_first_puzzle(browser: "elsewhere")
   elsewhere.click("5. Trefoil, unsolved")
   solve_trefoil_flawlessly(elsewhere)
   best = elsewhere.stored(:local, "jewels")
