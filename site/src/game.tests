@@ -1,6 +1,7 @@
 import test_tabs { BrowserTab, css, open_tab, wait }
 import ./hands { circle, color_at, draw, status, tally, open_first_puzzle }
 import ./puzzles/figures { by_hand }
+import ./puzzles/flawless
 
 with test_tabs
 
@@ -109,4 +110,17 @@ test "the last puzzle leads to the endless ones, which can be won too" {
   draw(tab, answer.chunks(4).map(knots => knots[0]) + [answer[0]])
   tab.click("Next")
   expect tab.texts(css("h2")) == ["Wild Crystal 2"] and tab.is_disabled("Clear")
+}
+
+test "an endless puzzle can be done with the crossings that the page asks for" {
+  set_time_limit(240s)
+  tab = open_first_puzzle()
+  tab.click("Endless puzzles")
+  made = wild.level(1)
+  draw(tab, made.answer.chunks(4).map(knots => knots[0]) + [made.answer[0]])
+  expect status(tab) == "Solved! For a flawless jewel, do it with only 1 crossing."
+  tab.click("Clear")
+  stroke = flawless.stroke_for(made.puzzle) else panic("none was found")
+  draw(tab, stroke.chunks(3).map(spots => spots[0]) + [stroke[0]])
+  expect tally(tab)[2] == "1 limit 4" and status(tab).starts_with("Flawless!")
 }

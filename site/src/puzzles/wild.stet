@@ -7,6 +7,7 @@ import ../shapes/gems
 import ../shapes/plane { Vector, distance, polar }
 import ../shapes/symmetry { Folds, repeated }
 import ./figures { Arm, spirograph }
+import ./flawless
 import ./levels { Level }
 
 const most_crossings = 9
@@ -19,6 +20,11 @@ const from_the_middle = 4100.0
 
 // The same number always gives the same puzzle.
 pub fn level(number: Int) -> Level {
+  claim Crystal.through(result.answer) is some(crystal) and result.puzzle.is_solved_by(crystal.line)
+
+  // The page tells the player that it can be done with the fewest crossings.
+  claim any stroke: List<Vector> { flawless.is_flawless(stroke, result.puzzle) }
+
   var rng = random.new(number)
   most_samples = min(7 + number, 15)
   least_depth = if number % 3 == 0 { 2 } else { 1 }
@@ -32,6 +38,7 @@ pub fn level(number: Int) -> Level {
       puzzle_for(crystal, pin_spots(edit rng, crystal, folds, most_samples), edit rng) else continue
     if puzzle.samples.size < 7 or puzzle.fewest_crossings() < least_depth { continue }
     if puzzle.judge(crystal.line).grade == :unsolved { continue }
+    if flawless.stroke_for(puzzle) is none { continue }
     advice = "This one was grown at random, from a loop that solves it. There are always more."
     return Level { name: "Wild Crystal {number}", advice, puzzle, answer }
   }
@@ -129,4 +136,14 @@ test "a wild puzzle is solved by its answer, needs a crossing, and is the same e
   expect made.puzzle.judge(answer.line).grade != :unsolved
   expect 1 <= made.puzzle.fewest_crossings() <= made.puzzle.crossing_limit <= 9
   expect level(number) == made
+}
+
+// The flawless line for number 20 is nearly as long as a line can be, and that for 107 takes many
+// tries.
+test "a wild puzzle has a stroke with just the crossings that the page asks for" {
+  set_time_limit(120s)
+  puzzle = level(each(1, 2, 3, 20, 107, 160, 999_999)).puzzle
+  line = flawless.drawn_by(flawless.stroke_for(puzzle) else []) else panic("none was found")
+  expect puzzle.samples.all(it => puzzle.base + line.turns_around(it.at) == it.wanted)
+  expect line.crossings().size == puzzle.fewest_crossings()
 }
