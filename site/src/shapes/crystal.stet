@@ -13,8 +13,8 @@ import ./symmetry { Folds, repeated }
 // somewhere. This is fifteen times across the slide.
 pub const longest_line = 150_000.0
 
-// No line that can be drawn has as many spots as this, and judging one that did could hang the
-// page.
+// Judging a line with as many spots as this could hang the page. Only a saved line that has been
+// tampered with has so many, or a tight zigzag in several folds, which is short once it's smoothed.
 pub const too_many_spots = 2500
 
 const farthest_out = F64(slide_radius) - 40.0
@@ -87,7 +87,7 @@ pub fn Crystal.through(knots: [Vector], folds: Folds = 1) -> Crystal? {
 // Where a curve happens to touch itself exactly, its corners are nudged by less than a pixel, until
 // it either crosses or misses. The same curve is always nudged in the same way.
 pub fn Crystal.along(spots: [Vector]) -> Crystal? {
-  if spots.size < 3 or curve.length(spots) > longest_line { return none }
+  if not (3 <= spots.size < too_many_spots) or curve.length(spots) > longest_line { return none }
   var corners = spots.map(spot => plane.nearest_point(on_slide(spot))), rng = random.new(1)
   for _ in 0..24 {
     if Crystal.with_corners(corners) is some(crystal) { return crystal }

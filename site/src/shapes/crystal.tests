@@ -39,3 +39,10 @@ test "two knots, one spot or too long a line make no crystal" {
   expect Crystal.through(List.filled(5, at(10.0, 10.0))) is none
   expect Crystal.through(ring(4000.0, 7)) is none
 }
+
+// This used to make a loop that was saved, and then couldn't be read back.
+test "a zigzag in several folds makes no crystal if it has too many spots, however short it gets" {
+  zigzag = List.filled_by(400, i => polar(1000.0 + F64(i % 2) * 160.0, F64(i) * 0.1))
+  expect Crystal.through(zigzag, folds: 4) is none
+  expect Crystal.through(zigzag, folds: 3) is not none
+}
