@@ -25,7 +25,9 @@ pub fn hold_along(tab: BrowserTab, spots: [Vector]) {
 
 pub fn move_along(tab: BrowserTab, spots: [Vector]) {
   scale = tab.bounding_box(slide()).width / 11_400.0
-  for spot in spots { tab.point_at(slide(), (spot.x + 5700.0) * scale, (spot.y + 5700.0) * scale) }
+  for spot in spots {
+    tab.point_at(slide(), (spot.x + 5700.0) * scale, (spot.y + 5700.0) * scale)
+  }
 }
 
 pub fn draw(tab: BrowserTab, spots: [Vector]) {

@@ -93,6 +93,7 @@ pub fn Notebook.keep_best(edit self, name: Str, puzzle: Puzzle, line: Line) {
   @lines[name] = saved
 }
 
+// A closed line that has been saved is read back as the same loop.
 proof fn reads_back(line: Line) {
   claim if line is :closed(crystal) {
     if SavedLine.of(line).line() returns read {
@@ -102,6 +103,8 @@ proof fn reads_back(line: Line) {
 
   if line is :closed(crystal) {
     prove SavedLine.of(line).spots.map(((x, y)) => Point { x, y }) == crystal.line.corners()
+
+    // Those corners make the same crystal again.
     crystal.is_made_by_its_corners()
   }
 }

@@ -38,8 +38,6 @@ spec fn can_be_cut(line: Loop) -> Bool {
 pub proof fn Crystal.is_made_by_its_corners(self) {
   claim if Crystal.with_corners(@line.corners()) returns again { again?.line == @line }
   claim @line.corners().size < too_many_spots
-
-  prove loops.edges_through(@line.corners()) == @line.edges
 }
 
 // The first rule: a region's count is the line's turns around any point that can be reached from

@@ -40,7 +40,6 @@ proof fn as_many_climbs_as_crossings(edges: [Edge], way: Int) {
   as_many_climbs_as_crossings(earlier, way)
   with_one_more_edge(edges, earlier, way)
   each_crossing_is_a_climb(earlier, last)
-  up_one_way_is_down_the_other(last, last)
 }
 
 proof fn no_edge_has_more_than_all(edges: [Edge], i: Size) {
@@ -48,7 +47,6 @@ proof fn no_edge_has_more_than_all(edges: [Edge], i: Size) {
   claim edges.count(edge => edge.crosses(edges[i])) <= crossings_among(edges)
 
   (earlier, last) = (edges[..edges.size - 1], edges[edges.size - 1])
-  up_one_way_is_down_the_other(last, edges[i])
   if i < earlier.size { no_edge_has_more_than_all(earlier, i) }
 }
 
@@ -76,7 +74,6 @@ proof fn along_a_stretch(line: Loop, from: Size, to: Size) {
   if from == to { return }
   along_a_stretch(line, from, to - 1)
   to_the_next_edge(line, to - 1)
-  prove edges[..to][..to - 1] == edges[..to - 1]
 }
 
 proof fn climbs_add_up(edges: [Edge], earlier: Size, later: Size, way: Int) {

@@ -24,6 +24,7 @@ pub proof fn crossing_is_meeting_inside(a: Edge, b: Edge) {
   prove every at: Meeting {
     if meet_inside(a, b, at) and not are_parallel(a, b) { a.crosses(b) }
   } by {
+    // Each edge has the other's ends on opposite sides.
     meeting_separates(a, b, at)
     meeting_separates(b, a, Meeting { first: at.second, second: at.first, whole: at.whole })
   }
@@ -38,16 +39,6 @@ proof fn meeting_separates(a: Edge, b: Edge, at: Meeting) {
   require meet_inside(a, b, at), not are_parallel(a, b)
   claim a.separates_ends(b)
 
-  multiply_both_sides(
-    a.from.x * at.whole + (a.to.x - a.from.x) * at.first,
-    b.from.x * at.whole + (b.to.x - b.from.x) * at.second,
-    a.to.y - a.from.y,
-  )
-  multiply_both_sides(
-    a.from.y * at.whole + (a.to.y - a.from.y) * at.first,
-    b.from.y * at.whole + (b.to.y - b.from.y) * at.second,
-    a.to.x - a.from.x,
-  )
   balance(a.side_of(b.from), at.whole - at.second, a.side_of(b.to), at.second)
 }
 

@@ -16,16 +16,14 @@ proof fn the_nearest_place_decides(edge: Edge, point: Point) {
       edge.side_of(point) * edge.side_of(point) < reach * length
     }
 
-  prove distance_squared(edge.to, point) == start - 2 * progress + length
+  // By Pythagoras, this is the square of the distance to the foot, times that of the length.
   prove edge.side_of(point) * edge.side_of(point) == start * length - progress * progress
   prove every share: Share {
     if is_in_disk(edge, share, point) { dips(start, progress, length) }
   } by {
-    as_a_parabola(edge, share, point)
     if_anywhere_then_at_the_lowest(start, progress, length, share.part, share.whole)
   }
 
-  as_a_parabola(edge, lowest(progress, length), point)
   at_the_lowest(start, progress, length)
 }
 
@@ -48,18 +46,6 @@ spec fn dips(start: Int, progress: Int, length: Int) -> Bool {
   start * length - progress * progress < reach * length
 }
 
-proof fn as_a_parabola(edge: Edge, share: Share, point: Point) {
-  claim is_in_disk(edge, share, point)
-    == (0 <= share.part <= share.whole
-      and is_under(
-        distance_squared(edge.from, point),
-        progress_along(edge, point),
-        distance_squared(edge.from, edge.to),
-        share.part,
-        share.whole,
-      ))
-}
-
 proof fn at_the_lowest(start: Int, progress: Int, length: Int) {
   spec share = lowest(progress, length)
   claim dips(start, progress, length) == is_under(start, progress, length, share.part, share.whole)
@@ -76,22 +62,11 @@ proof fn if_anywhere_then_at_the_lowest(
   claim dips(start, progress, length)
 
   reach = sample_radius * sample_radius
-  if progress <= 0 {
-    prove progress * part * whole <= 0
-    prove length * part * part >= 0
-    prove (start - reach) * (whole * whole) < 0
-  } else if progress >= length {
-    prove 2 * progress * whole - length * (whole + part) >= 0
-    mul_nonnegative(whole - part, 2 * progress * whole - length * (whole + part))
-    prove (start - 2 * progress + length - reach) * (whole * whole) < 0
-  } else {
-    miss = length * part - progress * whole
-    prove miss * miss >= 0
+  if 0 < progress < length {
     mul_monotonic(
       start * whole * whole - 2 * progress * part * whole + length * part * part + 1,
       reach * whole * whole,
       length,
     )
-    prove (start * length - progress * progress - reach * length) * (whole * whole) < 0
   }
 }

@@ -57,10 +57,6 @@ spec fn nearest_east(edges: [Edge], point: Point) -> Int? {
 proof fn ratios_are_ordered(a: Int, b: Int, c: Int, d: Int, e: Int, f: Int) {
   require b > 0, d > 0, f > 0, a * d < c * b, c * f < e * d
   claim a * f < e * b
-
-  mul_monotonic(a * d + 1, c * b, f)
-  mul_monotonic(c * f, e * d, b)
-  sign_of_product(e * b - a * f, d)
 }
 
 // Its sign says which side of `edge` the other one is on, at this row.
@@ -92,18 +88,13 @@ proof fn passes_east_if_behind(point: Point, edge: Edge, other: Edge) {
   other_drop = other.to.y - other.from.y
   side = side_at(edge, other, point.y)
   prove side == edge.side_of(point) * other_drop - other.side_of(point) * drop
-  prove slant(edge, other)
-    == (edge.to.x - edge.from.x) * other_drop - (other.to.x - other.from.x) * drop
-  prove slant(edge, other).abs() <= 200_000_000
   if other.turn_around(point) != 0 {
     lead = 1_000_000_000 * side + slant(edge, other)
     prove reach(edge, point) * height(other) - reach(other, point) * height(edge)
       == if (drop > 0) == (other_drop > 0) { lead } else { -lead }
-    prove is_behind(other, edge, point.y)
   } else if spans(other, point.y) {
     sign_of_product(edge.side_of(point), other_drop)
     sign_of_product(other.side_of(point), drop)
-    prove not is_behind(other, edge, point.y)
   }
 }
 
@@ -118,7 +109,6 @@ proof fn between_rows(edge: Edge, other: Edge, row: Int, other_row: Int) {
   claim has_sign_of_product(growth, slant(edge, other), row - other_row)
 
   prove growth == slant(edge, other) * (row - other_row)
-  sign_of_product(slant(edge, other), row - other_row)
 }
 
 // What's known at the rows of the other edge's two ends.
@@ -126,9 +116,6 @@ proof fn at_the_ends(edge: Edge, other: Edge) {
   spec drop = other.to.y - other.from.y
   claim has_sign_of_product(side_at(edge, other, other.from.y), edge.side_of(other.from), drop)
   claim has_sign_of_product(side_at(edge, other, other.to.y), edge.side_of(other.to), drop)
-
-  sign_of_product(edge.side_of(other.from), drop)
-  sign_of_product(edge.side_of(other.to), drop)
 }
 
 proof fn either_way(edge: Edge, other: Edge, row: Int) {

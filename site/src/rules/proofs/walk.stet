@@ -126,7 +126,6 @@ proof fn to_row_apart(row: Coordinate, edge: Edge, other: Edge) {
   at_the_ends(edge, other)
   at_the_ends(other, edge)
   either_way(edge, other, edge.from.y)
-  either_way(edge, other, edge.to.y)
   covers_by_row(edge, other.from)
   covers_by_row(edge, other.to)
   covers_by_row(other, edge.from)
@@ -136,9 +135,6 @@ proof fn to_row_apart(row: Coordinate, edge: Edge, other: Edge) {
   between_rows(edge, other, row, other.from.y)
   between_rows(edge, other, row, other.to.y)
   between_rows(edge, other, edge.from.y, other.from.y)
-  between_rows(edge, other, edge.from.y, other.to.y)
-  between_rows(edge, other, edge.to.y, other.from.y)
-  between_rows(edge, other, edge.to.y, other.to.y)
 }
 
 proof fn to_row_after(row: Coordinate, edge: Edge, other: Edge) {
@@ -148,7 +144,6 @@ proof fn to_row_after(row: Coordinate, edge: Edge, other: Edge) {
   at_the_ends(edge, other)
   between_rows(edge, other, row, other.to.y)
   covers_by_row(edge, other.from)
-  covers_by_row(other, edge.to)
   prove other.side_of(edge.to) == edge.side_of(other.from)
 }
 
@@ -158,14 +153,7 @@ proof fn to_row_before(row: Coordinate, edge: Edge, other: Edge) {
 
   at_the_ends(edge, other)
   between_rows(edge, other, row, other.from.y)
-  covers_by_row(edge, other.to)
   covers_by_row(other, edge.from)
-  prove other.side_of(edge.from) == edge.side_of(other.to)
-}
-
-proof fn to_row_itself(row: Coordinate, edge: Edge) {
-  require spans(edge, row)
-  claim change_to_row(row, edge, edge) == 1 - 2 * east_of(edge)
 }
 
 // This counts what the first `done` edges add from the start of edge `i` to a point, for which it's
@@ -194,9 +182,7 @@ proof fn toward_an_edge(line: Loop, point: Point, i: Size, done: Size) {
     to_row_after(point.y, edge, other)
   } else if done - 1 == following(i, line.edges.size) {
     to_row_before(point.y, edge, other)
-  } else if done - 1 == i {
-    to_row_itself(point.y, edge)
-  } else {
+  } else if done - 1 != i {
     to_row_apart(point.y, edge, other)
   }
 }
