@@ -1,14 +1,11 @@
 // Whether the line runs over a sample.
-import ./geometry { Edge, Point }
+import ./geometry { Edge, Point, Share }
 import ./loops { Loop }
 
 part proofs/disks
 
 // A sample is a small disk, and the line has to keep off it.
 pub const sample_radius = 270
-
-// A place on an edge, which is `part` out of `whole` of the way along it.
-spec data Share { part: Int, whole: Int }
 
 // Some place on the line is less than a sample's radius from the center. This is the yardstick for
 // `runs_over`, so it uses none of its helpers.

@@ -12,6 +12,9 @@ pub data Point { x: Coordinate, y: Coordinate }
 // A straight piece of line, with the direction that it was drawn in.
 pub data Edge { from: Point, to: Point }
 
+// A place on an edge, which is `part` out of `whole` of the way along it.
+pub spec data Share { part: Int, whole: Int }
+
 // Positive if the point is on the right hand of someone who walks along the edge, negative if it's
 // on their left, and zero if it's dead ahead or behind.
 pub fn Edge.side_of(self, point: Point) -> Int {

@@ -1,4 +1,4 @@
-// The proof that `Edge.crosses` is true just when two edges meet at one place inside both.
+// The proofs that `Edge.crosses` and `Edge.covers` mean what they say.
 part of geometry
 
 // A place that's `first` out of `whole` of the way along one edge, and `second` along another.
@@ -46,4 +46,31 @@ proof fn balance(start: Int, start_weight: Int, end: Int, end_weight: Int) {
   require start_weight > 0, end_weight > 0, start != end
   require start * start_weight + end * end_weight == 0
   claim start < 0 < end or end < 0 < start
+}
+
+// The same for `covers`: the point is some of the way from one end of the edge to the other.
+pub proof fn covering_is_lying_along(edge: Edge, point: Point) {
+  claim edge.covers(point) == any share: Share { is_at(edge, share, point) }
+
+  prove every share: Share { if is_at(edge, share, point) { edge.covers(point) } } by {
+    lies_along(edge, share, point)
+  }
+  if edge.from.x != edge.to.x {
+    prove if edge.covers(point) { is_at(edge, Share { part: (point.x - edge.from.x).abs(), whole: (edge.to.x - edge.from.x).abs() }, point) }
+  } else {
+    prove if edge.covers(point) { is_at(edge, Share { part: (point.y - edge.from.y).abs(), whole: max((edge.to.y - edge.from.y).abs(), 1) }, point) }
+  }
+}
+
+spec fn is_at(edge: Edge, share: Share, point: Point) -> Bool {
+  0 <= share.part <= share.whole and share.whole > 0
+    and (point.x - edge.from.x) * share.whole == (edge.to.x - edge.from.x) * share.part
+    and (point.y - edge.from.y) * share.whole == (edge.to.y - edge.from.y) * share.part
+}
+
+proof fn lies_along(edge: Edge, share: Share, point: Point) {
+  require is_at(edge, share, point)
+  claim edge.covers(point)
+
+  prove edge.side_of(point) * share.whole == 0
 }
