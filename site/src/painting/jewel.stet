@@ -114,9 +114,10 @@ pub fn paint_wire(pen: Pen) {
 
 pub fn paint_thickness(pen: Pen, gem: Gem, base: Int, opacity: F64) {
   claim before write(_, figures, center) {
-    figures == "{base + gem.region.turns}" and identical(center, gem.heart)
+    figures == "{base + gem.region.turns}" and identical(center, gem.heart) and gem.room > 0.0
   }
 
-  if gem.room < 200.0 { return }
-  write(pen, "{gem.layers(base)}", gem.heart, 300.0, white, opacity: 0.75 * opacity)
+  if gem.room >= 200.0 {
+    write(pen, "{gem.layers(base)}", gem.heart, 300.0, white, opacity: 0.75 * opacity)
+  }
 }

@@ -52,18 +52,37 @@ proof fn balance(start: Int, start_weight: Int, end: Int, end_weight: Int) {
 pub proof fn covering_is_lying_along(edge: Edge, point: Point) {
   claim edge.covers(point) == any share: Share { is_at(edge, share, point) }
 
-  prove every share: Share { if is_at(edge, share, point) { edge.covers(point) } } by {
+  prove every share: Share {
+    if is_at(edge, share, point) { edge.covers(point) }
+  } by {
     lies_along(edge, share, point)
   }
+
   if edge.from.x != edge.to.x {
-    prove if edge.covers(point) { is_at(edge, Share { part: (point.x - edge.from.x).abs(), whole: (edge.to.x - edge.from.x).abs() }, point) }
+    prove if edge.covers(point) {
+      is_at(
+        edge,
+        Share { part: (point.x - edge.from.x).abs(), whole: (edge.to.x - edge.from.x).abs() },
+        point,
+      )
+    }
   } else {
-    prove if edge.covers(point) { is_at(edge, Share { part: (point.y - edge.from.y).abs(), whole: max((edge.to.y - edge.from.y).abs(), 1) }, point) }
+    prove if edge.covers(point) {
+      is_at(
+        edge,
+        Share {
+          part: (point.y - edge.from.y).abs(),
+          whole: max((edge.to.y - edge.from.y).abs(), 1),
+        },
+        point,
+      )
+    }
   }
 }
 
 spec fn is_at(edge: Edge, share: Share, point: Point) -> Bool {
-  0 <= share.part <= share.whole and share.whole > 0
+  0 <= share.part <= share.whole
+    and share.whole > 0
     and (point.x - edge.from.x) * share.whole == (edge.to.x - edge.from.x) * share.part
     and (point.y - edge.from.y) * share.whole == (edge.to.y - edge.from.y) * share.part
 }
