@@ -1,3 +1,5 @@
+import ./puzzles/figures { by_hand }
+import ./puzzles/levels { levels }
 import ./rules/geometry { Point }
 import ./shapes/plane { at, polar }
 
@@ -30,6 +32,29 @@ test "overshooting the start, on either side, costs no crossing" {
   var sketch = Sketch()
   sketch.stroke(arc(0, each(360, 375, 400), drift: each(-0.9, 0.0, 0.9)))
   expect sketch.summary() == (1, 0)
+}
+
+test "a tight circle that stops a little short of its start still solves the first puzzle" {
+  var sketch = Sketch()
+  sketch.stroke(List.filled_by(64, i => polar(450.0, 5.0 * F64(i))))
+  expect sketch.line is :closed(crystal) and levels[0].puzzle.judge(crystal.line).grade == :flawless
+}
+
+// A clockwise curl of this radius around the middle, which begins at its tip. The rest of the loop
+// lies between the two times that it passes the curl's crossing.
+fn curl(radius: F64, rest: [Vector]) -> List<Vector> {
+  crossing = at(0.0, -1.5 * radius)
+  knots = [at(0.0, radius), at(-radius, 0.0), crossing] + rest + [crossing, at(radius, 0.0)]
+  curve.respaced(curve.through(knots), 1)
+}
+
+const all_around: List<Vector> = by_hand([(20, -15), (25, 15), (-25, 15), (-20, -15)])
+
+test "a stroke that begins and ends in a small curl keeps the curl" {
+  track = curl(400.0, all_around)
+  var sketch = Sketch()
+  sketch.stroke(track + [track[0]])
+  expect sketch.summary() == (2, 1)
 }
 
 test "a line can be drawn in several strokes" {
