@@ -1,5 +1,6 @@
-import ./puzzles/figures { by_hand }
+import ./puzzles/figures { arm, by_hand, spirograph }
 import ./puzzles/levels { levels }
+import ./rules/disks { runs_over }
 import ./rules/geometry { Point }
 import ./shapes/plane { at, polar }
 
@@ -55,6 +56,42 @@ test "a stroke that begins and ends in a small curl keeps the curl" {
   var sketch = Sketch()
   sketch.stroke(track + [track[0]])
   expect sketch.summary() == (2, 1)
+}
+
+type Figure = ring | curl_inside | curl_outside
+type Radius = Int where 400 <= it <= 900
+
+// These count spots along the figure, which are about 90 apart.
+type Start = Int where -15 <= it <= 15
+type Overshoot = Int where -3 <= it <= 10
+
+test "wherever a figure is begun and ended, closing it keeps what it circles and adds no crossing" (
+  figure: Figure,
+  radius: Radius,
+  start: Start,
+  overshoot: Overshoot,
+) {
+  track = match figure {
+    :ring => curve.respaced(curve.through(spirograph([arm(F64(radius), 1)])), 1)
+    :curl_inside => curl(F64(radius), all_around)
+    :curl_outside => curl(F64(radius), by_hand([(15, -30), (-15, -30)]))
+  }
+
+  var sketch = Sketch()
+  sketch.stroke(
+    List.filled_by(track.size + 1 + overshoot, i => track[(start + i).floor_mod(track.size)])
+  )
+  closed = (if sketch.line is :closed(crystal) { crystal } else { panic("it's open") }).line
+  meant = (Crystal.along(track) else panic("the figure is no loop")).line
+  expect closed.crossings().size == meant.crossings().size
+  for x in -1200..=1200 by 200 {
+    for y in -1200..=1200 by 200 {
+      point = Point { x, y }
+      if track.any(spot => distance(spot, plane.of_point(point)) < 390.0) { continue }
+      expect closed.turns_around(point) == meant.turns_around(point)
+      expect not runs_over(closed, point)
+    }
+  }
 }
 
 test "a line can be drawn in several strokes" {
