@@ -1,4 +1,5 @@
 // Closing a line whose end has come back to its start.
+import ../rules/disks { sample_radius }
 import ./curve
 import ./plane { Vector, distance }
 
@@ -15,7 +16,9 @@ pub fn joined(knots: [Vector]) -> List<Vector>? {
   for first in 0..count_within(knots, slack) {
     for last in knots.size - count_within(knots.reversed(), slack)..knots.size {
       gap = distance(knots[first], knots[last])
-      if gap < nearest { (nearest, ends) = (gap, (first, last)) }
+      if gap < nearest and not make_a_curl(knots[..=first], knots[last..]) {
+        (nearest, ends) = (gap, (first, last))
+      }
     }
   }
 
@@ -23,8 +26,40 @@ pub fn joined(knots: [Vector]) -> List<Vector>? {
   var kept: List<Vector> = knots[first..last]
 
   // With some room before the join, the curve eases into it and doesn't kink.
-  while kept.size > 8 and distance(kept[kept.size - 1], kept[0]) < 2.5 * nearest { _ = kept.pop() }
+  while kept.size > 8
+      and distance(kept[kept.size - 1], kept[0]) < 2.5 * nearest
+      and ends_as_it_began(kept) {
+    _ = kept.pop()
+  }
+
   if kept.size < 3 { none } else { kept }
+}
+
+// Whether the two tails come together again, around enough room for a sample. They're then a curl
+// that the player began in, and no overshoot.
+fn make_a_curl(leading: [Vector], trailing: [Vector]) -> Bool {
+  for first, from in leading {
+    for last, to in trailing {
+      if distance(from, to) < joining_reach and is_roomy(leading[first..] + trailing[..=last]) {
+        return true
+      }
+    }
+  }
+
+  false
+}
+
+// A convex outline around a disk has at least half the disk's radius in area for each unit of its
+// length. This asks for a little less, since knots cut corners.
+fn is_roomy(outline: [Vector]) -> Bool {
+  plane.signed_area(outline).abs() > 0.4 * F64(sample_radius) * curve.length(outline)
+}
+
+// Whether the line ends up heading roughly the way that it set out. If not, it bends near the join,
+// and easing it would cut across the bend.
+fn ends_as_it_began(knots: [Vector]) -> Bool {
+  arriving = knots[knots.size - 1] - knots[knots.size - 2]
+  arriving.normalize_or_zero().dot((knots[1] - knots[0]).normalize_or_zero()) > 0.7
 }
 
 // How many of the knots are within this length of line from the first.
