@@ -124,3 +124,25 @@ test "an endless puzzle can be done with the crossings that the page asks for" {
   draw(tab, stroke.chunks(3).map(spots => spots[0]) + [stroke[0]])
   expect tally(tab)[2] == "1 limit 4" and status(tab).starts_with("Flawless!")
 }
+
+test "a tab that was left open doesn't erase what has been drawn in another" {
+  idle = open_tab("/")
+  idle.click("Free drawing")
+  busy = open_tab("/")
+  draw(busy, by_hand([(-10, -11), (0, -40), (10, -11)]))
+  busy.close()
+  idle.press("ctrl+z")
+  idle.reload()
+  expect status(idle).starts_with("6 regions and 5 crossings.")
+}
+
+test "a tab that was left open doesn't take the endless puzzles back" {
+  idle = open_first_puzzle()
+  idle.click("Endless puzzles")
+  busy = open_tab("/")
+  for _ in 0..3 { busy.click("Skip") }
+  busy.close()
+  idle.click("Skip")
+  idle.reload()
+  expect idle.texts(css("h2")) == ["Wild Crystal 4"]
+}
