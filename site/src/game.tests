@@ -146,3 +146,33 @@ test "a tab that was left open doesn't take the endless puzzles back" {
   idle.reload()
   expect idle.texts(css("h2")) == ["Wild Crystal 4"]
 }
+
+type Deed = tap | stroke | tug | undo | redo | close | clear
+
+fn perform(tab: BrowserTab, deed: Deed) {
+  match deed {
+    :tap => draw(tab, by_hand([(-30, 30)]))
+    :stroke => draw(tab, by_hand([(-30, 30), (0, 40), (30, 30)]))
+    :tug => draw(tab, by_hand([(0, -20), (0, -30)]))
+    :undo => tab.press("ctrl+z")
+    :redo => tab.press("ctrl+shift+z")
+    :close => tab.press("c")
+    :clear => tab.press("x")
+  }
+}
+
+test "whatever is done in one tab, the line that another saved is at most a step away" {
+  set_time_limit(240s)
+  (first, second) = (open_first_puzzle(), open_first_puzzle())
+  for number, deed in Deed.all {
+    draw(second, by_hand([(-20, 0), (0, -20), (20, 0), (number, 20), (-20, 0)]))
+    saved = second.stored(:local, "drafts")
+    perform(first, deed)
+    if first.stored(:local, "drafts") != saved {
+      first.click(if deed == :undo { "Redo" } else { "Undo" })
+    }
+
+    expect first.stored(:local, "drafts") == saved
+    second.click("Clear")
+  }
+}
