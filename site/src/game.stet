@@ -15,9 +15,9 @@ const usual_folds = 5
 
 live last_place = storage.slot("place", Place.welcome)
 live last_wild = storage.slot("wild", WildNumber(1))
-live drafts = storage.slot("drafts", Notebook {})
+live drafts = storage.slot("drafts", Notebook {}, on.outside_change: catch_up())
 
-// Each tab has a place and a line of its own, which only start from what was saved.
+// Each tab has a place of its own, which only starts from what was saved.
 pub var place = @last_place.value
 pub live level = level_at(@place)
 pub live puzzle = @level.puzzle
@@ -61,6 +61,13 @@ fn first_line() -> Line {
   )
 }
 
+// Another tab's line for this puzzle goes on the slide, so that it's never saved over unseen. The
+// history starts again, or Undo would erase that tab's work.
+fn catch_up() {
+  if @sketch.is_busy() or @drafts.value.has(@level.name, @line) { return }
+  @sketch = Sketch(line: @drafts.value.read(@level.name) else return, folds: @folds)
+}
+
 pub fn go_to(destination: Place) {
   if destination == @place { return }
   @place = destination
@@ -83,7 +90,9 @@ pub fn go_on() {
       // There's no way back to a wild puzzle, so its line needn't take up storage.
       name = @level.name
       @drafts.change(it => it.erase(name))
-      go_to(:wild(WildNumber.of(number + 1) else 1))
+
+      // Another tab may have gone further.
+      go_to(:wild(WildNumber.of(max(number + 1, @last_wild.value)) else 1))
     }
     :studio | :welcome => {}
   }

@@ -41,6 +41,8 @@ pub fn Notebook.erase(edit self, name: Str) { _ = @lines.swap_remove(name) }
 
 pub fn Notebook.read(self, name: Str) -> Line? { (try @lines.get(name)).line() }
 
+pub fn Notebook.has(self, name: Str, line: Line) -> Bool { @lines.get(name) == SavedLine.of(line) }
+
 pub fn SavedLine.line(self) -> Line? {
   if @spots.size >= too_many_spots { return none }
   points = @spots.map(((x, y)) => Point { x, y })
