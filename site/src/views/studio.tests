@@ -29,3 +29,12 @@ test "the studio's folds don't carry over to a puzzle" {
   draw(tab, circle(0.0, 0.0, 2000.0)[..4])
   expect status(tab) == "Bring the line back to its starting dot to close the loop."
 }
+
+test "a long line in one fold can still be closed after a reload" {
+  tab = open_tab("/")
+  tab.click("Free drawing")
+  tab.click("1 fold")
+  draw(tab, List.filled_by(24, i => polar(4500.0 - 100.0 * F64(i), 30.0 * F64(i))))
+  tab.reload()
+  expect tab.is_enabled("Close loop")
+}
