@@ -1,5 +1,6 @@
-import test_tabs { css, open_tab }
-import ../hands { circle, draw, status }
+import test_tabs { BrowserTab, TestColor, css, open_tab }
+import ../hands { circle, color_at, draw, status }
+import ../puzzles/figures { by_hand }
 import ../shapes/plane { polar }
 
 with test_tabs
@@ -37,4 +38,36 @@ test "a long line in one fold can still be closed after a reload" {
   draw(tab, List.filled_by(24, i => polar(4500.0 - 100.0 * F64(i), 30.0 * F64(i))))
   tab.reload()
   expect tab.is_enabled("Close loop")
+}
+
+// What the studio says and shows, apart from what there is to undo.
+fn appearance(tab: BrowserTab) -> (List<Text>, List<TestColor>) {
+  spots = List.filled_by(24, i => polar(1000.0 + 100.0 * F64(i), 47.0 * F64(i)))
+  (
+    tab.texts(css(".outcome, .folds [aria-pressed=true]")),
+    spots.map(spot => color_at(tab, spot.x, spot.y)),
+  )
+}
+
+test "the studio is as it was left, however it's come back to" {
+  set_time_limit(120s)
+  (tab, other) = (open_tab("/"), open_tab("/"))
+  for it in [tab, other] {
+    it.set_reduced_motion(true)
+    it.click("Free drawing")
+    it.type("Filter", "90")
+  }
+
+  tab.click(each("1 fold", "3 folds"))
+
+  // Knots are saved as whole numbers, and these are whole already, so no facet's shade will differ.
+  draw(tab, by_hand([(-9, -12), (0, -39), (24, -9)]))
+  if each(true, false) { tab.click("8 folds") }
+  left = appearance(tab)
+  tab.click("1. First Light, unsolved")
+  tab.click("Free drawing")
+  expect appearance(tab) == left
+  tab.reload()
+  expect appearance(tab) == left
+  expect appearance(other) == left
 }
