@@ -16,6 +16,7 @@ const usual_folds = 5
 live last_place = storage.slot("place", Place.welcome)
 live last_wild = storage.slot("wild", WildNumber(1))
 live drafts = storage.slot("drafts", Notebook {}, on.outside_change: catch_up())
+live studio_folds = storage.slot("folds", Folds(usual_folds), on.outside_change: catch_up())
 
 // Each tab has a place of its own, which only starts from what was saved.
 pub var place = @last_place.value
@@ -48,10 +49,15 @@ fn level_at(somewhere: Place) -> Level {
 }
 
 fn saved_sketch() -> Sketch {
-  Sketch(
-    line: @drafts.value.read(@level.name) else first_line(),
-    folds: if @is_puzzle { 1 } else { usual_folds },
-  )
+  Sketch(line: @drafts.value.read(@level.name) else first_line(), folds: saved_folds())
+}
+
+fn saved_folds() -> Folds {
+  match @place {
+    :level(_) | :wild(_) => 1
+    :studio => @studio_folds.value
+    :welcome => usual_folds
+  }
 }
 
 fn first_line() -> Line {
@@ -64,7 +70,9 @@ fn first_line() -> Line {
 // Another tab's line for this puzzle goes on the slide, so that it's never saved over unseen. The
 // history starts again, or Undo would erase that tab's work.
 fn catch_up() {
-  if @sketch.is_busy() or @drafts.value.has(@level.name, @line) { return }
+  if @sketch.is_busy() { return }
+  @sketch.folds = saved_folds()
+  if @drafts.value.has(@level.name, @line) { return }
   @sketch = Sketch(line: @drafts.value.read(@level.name) else return, folds: @folds)
 }
 
@@ -100,7 +108,11 @@ pub fn go_on() {
 
 pub fn toggle_answer() { @shows_answer = not @shows_answer }
 
-pub fn set_folds(count: Folds) { @sketch.folds = count }
+pub fn set_folds(count: Folds) {
+  @sketch.folds = count
+  @studio_folds.set(count)
+}
+
 pub fn press(spot: Vector) { @sketch.press(spot) }
 pub fn move(spot: Vector) { @sketch.move(spot) }
 pub fn cancel() { @sketch.cancel() }
