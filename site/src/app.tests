@@ -56,3 +56,10 @@ test "the page survives being used at random" {
   draw(tab, circle(0.0, 0.0, 2500.0))
   tab.run_random_steps(60)
 }
+
+test "the whole slide shows on a phone that's on its side" {
+  tab = open_first_puzzle()
+  tab.resize(740, 360)
+  box = tab.bounding_box(slide())
+  expect box.y >= 0.0 and box.y + box.height <= 360.0
+}
