@@ -63,3 +63,18 @@ test "the whole slide shows on a phone that's on its side" {
   box = tab.bounding_box(slide())
   expect box.y >= 0.0 and box.y + box.height <= 360.0
 }
+
+test "in a window of any shape, the whole slide shows, and takes a fair share of it" {
+  set_time_limit(120s)
+  tab = open_first_puzzle()
+  for width in [320, 480, 568, 640, 700, 832, 833, 1100, 1900] {
+    for height in [300, 375, 480, 600, 700, 1200] {
+      tab.resize(width, height)
+      box = tab.bounding_box(slide())
+      expect box.x >= 0.0 and box.x + box.width <= F64(width)
+      expect box.y >= 0.0 and box.y + box.height <= F64(height)
+      expect box.width >= 0.5 * F64(min(width, height))
+      expect not tab.overflows_horizontally(css("html"))
+    }
+  }
+}
