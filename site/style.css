@@ -98,6 +98,9 @@ body { background: radial-gradient(90rem 60rem at 30% 40%, #17162b, #090914 70%)
 
   .stage { position: static; margin: -0.25rem -0.75rem 0.5rem; }
 
+  /* A finger on the slide draws and can't scroll, so all of it has to show below the title. */
+  #slide { max-width: calc(100dvh - 3.25rem); margin-inline: auto; }
+
   /* What's needed while drawing comes first, so that it's in view along with the slide. */
   .panel { gap: 0.75rem; }
   .panel > :is(.welcome, .start) { order: -3; }
