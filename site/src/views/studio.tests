@@ -71,3 +71,15 @@ test "the studio is as it was left, however it's come back to" {
   expect appearance(tab) == left
   expect appearance(other) == left
 }
+
+test "a line that's too long to close in its folds says so, until there are fewer" {
+  tab = open_tab("/")
+  tab.click("Free drawing")
+  tab.click("1 fold")
+  draw(tab, circle(0.0, 0.0, 4500.0)[..11])
+  tab.click("8 folds")
+  expect tab.is_disabled("Close loop")
+  expect status(tab) == "This line is too long or too tangled to close. Undo, or clear the slide."
+  tab.click("2 folds")
+  expect tab.is_enabled("Close loop") and status(tab) == "Add more points, or choose Close loop."
+}
