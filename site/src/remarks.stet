@@ -2,19 +2,26 @@
 import ./rules/puzzle { Puzzle, Reading, Sample, Verdict }
 import ./sketch { Sketch }
 
+pub table Hint | offers_to_close: Bool | words: Str {
+  begin        | false                 | "Drag on the slide to draw, or tap from point to point."
+  come_back    | false                 | "Bring the line back to its starting dot to close the loop."
+  add_or_close | true                  | "Add more points, or choose Close loop."
+  let_go       | true                  | "Let go to close the loop."
+  running_out  | true                  | "The line is running out. Close the loop, or undo."
+}
+
 // This is none once the line is closed.
-pub fn on_open_line(sketch: Sketch) -> Text? {
+pub fn on_open_line(sketch: Sketch, can_close: Bool) -> Hint? {
   claim (result is none) == (sketch.line is :closed(_))
 
-  if sketch.line is :closed(_) { return none }
-  if sketch.is_blank() {
-    return "Drag on the slide to draw, or tap from point to point."
-  }
+  // The player is never told that the line will close now, when it won't.
+  claim if result is some(hint) and hint.offers_to_close { can_close }
 
-  if sketch.is_running_out() { return "The line is running out. Close the loop, or undo." }
-  if sketch.is_joining() { return "Let go to close the loop." }
-  if sketch.folds > 1 { return "Add more points, or choose Close loop." }
-  "Bring the line back to its starting dot to close the loop."
+  if sketch.line is :closed(_) { return none }
+  if sketch.is_blank() { return :begin }
+  if sketch.is_running_out() { return :running_out }
+  if sketch.is_joining() { return :let_go }
+  if sketch.folds > 1 { :add_or_close } else { :come_back }
 }
 
 pub fn on_verdict(puzzle: Puzzle, verdict: Verdict) -> Text {

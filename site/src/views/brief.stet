@@ -20,7 +20,10 @@ pub view Brief() {
   <Tally/>
   <div class="outcome" class.won={game.is_won}>
     <p role="status">
-      {remarks.on_open_line(game.sketch) else remarks.on_verdict(game.puzzle, game.verdict)}
+      {
+        remarks.on_open_line(game.sketch, game.can_close)?.words
+          else remarks.on_verdict(game.puzzle, game.verdict)
+      }
     </p>
     if game.is_won {
       <button class="primary" on.click={game.go_on()}>

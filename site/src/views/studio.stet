@@ -28,7 +28,7 @@ pub view Studio() {
       if game.line is :closed(crystal) {
         {summary(crystal)}
       } else {
-        {remarks.on_open_line(game.sketch) else ""}
+        {remarks.on_open_line(game.sketch, game.can_close)?.words else ""}
       }
     </p>
   </div>
