@@ -5,9 +5,11 @@ import ./sketch { Sketch }
 pub table Hint | offers_to_close: Bool | words: Str {
   begin        | false                 | "Drag on the slide to draw, or tap from point to point."
   come_back    | false                 | "Bring the line back to its starting dot to close the loop."
+  add_more     | false                 | "Add more points."
   add_or_close | true                  | "Add more points, or choose Close loop."
   let_go       | true                  | "Let go to close the loop."
   running_out  | true                  | "The line is running out. Close the loop, or undo."
+  stuck        | false                 | "This line is too long or too tangled to close. Undo, or clear the slide."
 }
 
 // This is none once the line is closed.
@@ -19,9 +21,16 @@ pub fn on_open_line(sketch: Sketch, can_close: Bool) -> Hint? {
 
   if sketch.line is :closed(_) { return none }
   if sketch.is_blank() { return :begin }
-  if sketch.is_running_out() { return :running_out }
-  if sketch.is_joining() { return :let_go }
-  if sketch.folds > 1 { :add_or_close } else { :come_back }
+  if sketch.is_running_out() {
+    return if can_close { :running_out } else { :stuck }
+  }
+
+  if sketch.is_joining() {
+    return if can_close { :let_go } else { :stuck }
+  }
+
+  if sketch.folds == 1 { return :come_back }
+  if can_close { :add_or_close } else { :add_more }
 }
 
 pub fn on_verdict(puzzle: Puzzle, verdict: Verdict) -> Text {
