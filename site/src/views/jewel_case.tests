@@ -1,6 +1,7 @@
 import test_tabs { BrowserTab, css, open_blank_tab, open_tab }
-import ../hands { circle, draw, status, tally, open_first_puzzle }
+import ../hands { circle, draw, hold_along, status, tally, open_first_puzzle }
 import ../puzzles/levels { flawless_answer }
+import ../shapes/plane { at }
 
 with test_tabs
 
@@ -126,5 +127,14 @@ test "a full storage loses no jewel that was saved" {
   draw(tab, levels[1].answer + [levels[1].answer[0]])
   expect status(tab).starts_with("Flawless!")
   tab.reload()
+  expect tab.is_visible("1. First Light, flawless")
+}
+
+test "a win is kept if Next is chosen while the line is still being dragged" {
+  tab = open_first_puzzle()
+  draw(tab, circle(1300.0, 0.0, 1500.0))
+  hold_along(tab, [at(-200.0, 0.0), at(-1400.0, 0.0)])
+  tab.press_in("Next", "enter")
+  tab.pointer_up()
   expect tab.is_visible("1. First Light, flawless")
 }
