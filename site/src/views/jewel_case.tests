@@ -138,3 +138,19 @@ test "a win is kept if Next is chosen while the line is still being dragged" {
   tab.pointer_up()
   expect tab.is_visible("1. First Light, flawless")
 }
+
+// The last of these is what happens if two tabs win within a few milliseconds.
+type Win = let_go | still_dragging | overwritten
+
+test "a puzzle that's left while the page calls it solved has its jewel in the case" {
+  set_time_limit(120s)
+  tab = open_first_puzzle()
+  draw(tab, circle(1300.0, 0.0, 1500.0))
+  hold_along(tab, [at(-200.0, 0.0), at(-1400.0, 0.0)])
+  win = each(Win.all)
+  if win != :still_dragging { tab.pointer_up() }
+  if win == :overwritten { tab.store(:local, "jewels", `{"lines": {}}`) }
+  expect status(tab).starts_with("Flawless!")
+  tab.press_in(each("Next", "3. Twins, unsolved", "Endless puzzles", "Free drawing"), "enter")
+  expect tab.is_visible("1. First Light, flawless")
+}
