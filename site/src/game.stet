@@ -78,6 +78,9 @@ fn catch_up() {
 
 pub fn go_to(destination: Place) {
   if destination == @place { return }
+
+  // A line can win in the middle of a drag, which hasn't been saved yet.
+  keep_any_jewel()
   @place = destination
   @sketch = saved_sketch()
   @shows_answer = false
@@ -133,5 +136,9 @@ fn change_and_save(change: fn(edit Sketch)) {
   (name, drawn) = (@level.name, @line)
   @drafts.change(it => it.write(name, drawn))
   if @is_won { @shows_answer = false }
-  if @is_won and @place is :level(number) { jewels.offer(number, drawn) }
+  keep_any_jewel()
+}
+
+fn keep_any_jewel() {
+  if @is_won and @place is :level(number) { jewels.offer(number, @line) }
 }

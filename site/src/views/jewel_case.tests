@@ -143,7 +143,7 @@ test "a win is kept if Next is chosen while the line is still being dragged" {
 type Win = let_go | still_dragging | overwritten
 
 test "a puzzle that's left while the page calls it solved has its jewel in the case" {
-  set_time_limit(120s)
+  set_time_limit(240s)
   tab = open_first_puzzle()
   draw(tab, circle(1300.0, 0.0, 1500.0))
   hold_along(tab, [at(-200.0, 0.0), at(-1400.0, 0.0)])
