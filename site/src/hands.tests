@@ -49,3 +49,14 @@ pub fn color_at(tab: BrowserTab, x: F64, y: F64) -> TestColor {
   pixel = pixel_of(tab, plane.at(x, y))
   tab.color_at(slide(), pixel.x, pixel.y)
 }
+
+// Straight from each place to the next, in the small steps of a real drag.
+pub fn in_small_steps(places: [Vector]) -> List<Vector> {
+  var spots: List<Vector> = places[..1]
+  for i in 1..places.size {
+    steps = (plane.distance(places[i - 1], places[i]) / 50.0).ceil().to_int_clamped()
+    for step in 1..=steps { spots.push(places[i - 1].mix(places[i], F64(step) / F64(steps))) }
+  }
+
+  spots
+}

@@ -1,0 +1,122 @@
+// When a line closes by itself, as the page shows it. Places are given in hundreds.
+import test_tabs { BrowserTab }
+import ./hands { color_at, hold_along, in_small_steps, open_first_puzzle, status, tally }
+import ./puzzles/figures { by_hand }
+
+with test_tabs
+
+const come_back = "Bring the line back to its starting dot to close the loop."
+const let_go = "Let go to close the loop."
+const flawless = "Flawless! No loop could do it with fewer crossings."
+
+// The page's words and its count of crossings.
+fn outcome(tab: BrowserTab) -> (Text, Text) { (status(tab), tally(tab)[2].cut(' ').0) }
+
+fn tap_and_stay_open(tab: BrowserTab, places: [(Int, Int)]) {
+  for place in places {
+    hold_along(tab, by_hand([place]))
+    expect status(tab) == come_back
+    tab.pointer_up()
+    expect status(tab) == come_back
+  }
+}
+
+fn tap_and_close(tab: BrowserTab, place: (Int, Int)) {
+  hold_along(tab, by_hand([place]))
+  expect status(tab) == let_go
+  tab.pointer_up()
+}
+
+fn hold_through(tab: BrowserTab, places: [(Int, Int)]) {
+  hold_along(tab, in_small_steps(by_hand(places)))
+}
+
+fn is_lit(tab: BrowserTab, x: F64, y: F64) -> Bool {
+  color = color_at(tab, 100.0 * x, 100.0 * y)
+  min(color.r, min(color.g, color.b)) > 200
+}
+
+test "a figure of eight stays open when a tap lands on its crossing" {
+  tab = open_first_puzzle()
+  tab.click("3. Twins, unsolved")
+  tap_and_stay_open(tab, [
+    (-10, -9), (0, 0), (10, 9), (27, 17), (41, 0), (27, -17), (10, -9), (0, 0),
+  ])
+  tap_and_stay_open(tab, [(-10, 9), (-27, 17), (-41, 0), (-27, -17)])
+  tap_and_close(tab, (-10, -9))
+  expect outcome(tab) == (flawless, "1")
+}
+
+test "taps that begin in a curl stay open until they're back at the dot" {
+  tab = open_first_puzzle()
+  tab.click("4. Inner Fire, unsolved")
+  tap_and_stay_open(tab, [
+    (9, 8), (0, 20), (-22, 24), (-36, 0), (-20, -30), (20, -30), (36, 0), (22, 24), (0, 20),
+    (-9, 8), (0, -1),
+  ])
+  tap_and_close(tab, (9, 8))
+  expect outcome(tab) == (flawless, "1")
+}
+
+test "a drag that begins in a curl and stops short stays open, with its dot unlit" {
+  set_time_limit(240s)
+  tab = open_first_puzzle()
+  tab.click("4. Inner Fire, unsolved")
+  hold_through(tab, [
+    (0, 3), (5, 8), (0, 14), (-22, 24), (-36, 0), (-20, -30), (20, -30), (36, 0), (22, 24), (0, 14),
+    (-5, 8),
+  ])
+  expect status(tab) == come_back and not is_lit(tab, 0.0, 3.0)
+  tab.pointer_up()
+  expect status(tab) == come_back
+  hold_through(tab, [(-5, 8), (0, 3)])
+  expect status(tab) == let_go and is_lit(tab, 0.0, 3.0)
+  tab.pointer_up()
+  expect outcome(tab) == (flawless, "1")
+}
+
+const nearly_around: List<(Int, Int)> = [(0, -20), (12, -16), (20, 0), (0, 20), (-20, 0)]
+
+test "a tap in the glow closes the line" {
+  tab = open_first_puzzle()
+  tap_and_stay_open(tab, nearly_around)
+  tap_and_close(tab, (-4, -20))
+  expect status(tab) == flawless
+}
+
+test "taps on either side of the glow leave the line for Close loop" {
+  tab = open_first_puzzle()
+  tap_and_stay_open(tab, nearly_around + [(-10, -17), (12, -17)])
+  tab.click("Close loop")
+  expect status(tab) == flawless
+}
+
+test "a drag that overshoots the dot closes, and loses its tail" {
+  set_time_limit(240s)
+  tab = open_first_puzzle()
+  hold_through(tab, [(0, -20), (20, 0), (0, 20), (-20, 0), (0, -20), (8, -12)])
+  expect status(tab) == let_go
+  tab.pointer_up()
+  expect outcome(tab) == (flawless, "0")
+}
+
+test "a drag that only comes back to its first stretch is left for Close loop, which trims that" {
+  set_time_limit(240s)
+  tab = open_first_puzzle()
+  hold_through(tab, [(-12, -26), (0, -20), (20, 0), (0, 20), (-20, 0), (0, -20)])
+  tab.pointer_up()
+  expect status(tab) == come_back
+  tab.click("Close loop")
+  expect outcome(tab) == (flawless, "0")
+}
+
+test "a short press of Space is a tap, which has to land in the glow" {
+  tab = open_first_puzzle()
+  tap_and_stay_open(tab, [(-8, 0), (0, 0), (20, 10), (0, 30), (-20, 20)])
+  tab.focus(hands.slide())
+  tab.press("space")
+  expect status(tab) == come_back
+  tab.press("left")
+  tab.press("space")
+  expect tab.is_disabled("Close loop")
+}
