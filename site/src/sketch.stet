@@ -2,7 +2,7 @@
 import extra/undo
 import ./shapes/crystal { Crystal, longest_line, on_slide }
 import ./shapes/curve
-import ./shapes/joining { joined }
+import ./shapes/joining { joined, joining_reach }
 import ./shapes/plane { Vector, distance }
 import ./shapes/symmetry { Folds, has_folds, repeated }
 
@@ -63,6 +63,13 @@ pub fn Line.corner_near(self, spot: Vector) -> Size? {
 }
 
 pub fn Sketch.press(edit self, spot: Vector) {
+  // A tap can only close the line if it lands in the starting dot's glow.
+  claim if @folds == 1 and @is_joining() {
+    @line is :open(knots)
+      and knots.first() is some(dot)
+      and distance(dot, on_slide(spot)) <= joining_reach
+  }
+
   @cancel()
   @before = @line
   if @line is :open(_) {
@@ -89,6 +96,13 @@ pub fn Sketch.move(edit self, spot: Vector) {
 }
 
 pub fn Sketch.release(edit self) {
+  // Letting go closes the line into the loop that it showed, or else leaves all of it as it is.
+  claim if (old self).is_joining() and (old @line).crystal(@folds) is some(crystal) {
+    identical(@line, :closed(crystal))
+  } else {
+    identical(@line, old @line)
+  }
+
   if not @is_busy() { return }
   if @is_joining() and @line.crystal(@folds) is some(crystal) { @line = :closed(crystal) }
   @gesture = :resting

@@ -1,5 +1,7 @@
+import ./hands { in_small_steps }
 import ./puzzles/figures { arm, by_hand, spirograph }
 import ./puzzles/levels { levels }
+import ./remarks
 import ./rules/disks { runs_over }
 import ./rules/geometry { Point }
 import ./shapes/plane { at, polar }
@@ -91,6 +93,84 @@ test "wherever a figure is begun and ended, closing it keeps what it circles and
       expect closed.turns_around(point) == meant.turns_around(point)
       expect not runs_over(closed, point)
     }
+  }
+}
+
+test "an answer that's tapped out from any start stays open until a tap lands in the glow" {
+  set_time_limit(120s)
+  track = curve.respaced(curve.through(levels[each(0..levels.size)].answer), 1)
+  for thirtieth in 0..30 {
+    start = thirtieth * track.size / 30
+    taps = (track[start..] + track[..start]).chunks(15).map(spots => spots[0])
+    var sketch = Sketch()
+    for tap in taps + [taps[0]] {
+      sketch.stroke([tap])
+      if sketch.line is :closed(_) {
+        expect distance(tap, taps[0]) <= 480.0
+        break
+      }
+    }
+
+    expect sketch.line is :closed(_)
+  }
+}
+
+// Whether the last part of a path, of this length, comes within `reach` of the dot. It's found by
+// walking back along the path, a unit at a time.
+fn ends_by_way_of(path: [Vector], dot: Vector, reach: F64, length: F64) -> Bool {
+  var walked = 0.0
+  for i in reverse 1..path.size {
+    gap = distance(path[i], path[i - 1])
+    for step in 1..=gap.to_int_clamped() {
+      spot = path[i].mix(path[i - 1], F64(step) / gap)
+      if walked + F64(step) <= length and distance(spot, dot) <= reach { return true }
+    }
+
+    walked += gap
+  }
+
+  distance(path[path.size - 1], dot) <= reach
+}
+
+type Nearby = Int where -14 <= it <= 14
+
+// It's a tap if it has just one place.
+type Places = List<(Nearby, Nearby)> where 1 <= it.size <= 4
+data Touch { places: Places, is_slow: Bool }
+
+// The line goes from its dot to the middle, and then around, so its first stretch is among the
+// places that are touched next.
+test "whatever is tapped or dragged, a line closes by itself just when it has come back to its dot" (
+  start: (Nearby, Nearby),
+  touches: List<Touch>,
+) {
+  dot = by_hand([start])[0]
+  var sketch = Sketch()
+  sketch.stroke(in_small_steps([dot] + by_hand([(0, 0), (30, 0), (0, 40), (-40, 0)])))
+  for touch in touches {
+    path = touch.places.map(((x, y)) => at(F64(x), F64(y)) * 100.0)
+    sketch.press(path[0])
+    for spot in if touch.is_slow { in_small_steps(path) } else { path } { sketch.move(spot) }
+    (drawn, is_lit) = (copy sketch.line, sketch.is_joining())
+    :open(knots) = drawn else panic("it closed before it was let go")
+    preview = drawn.crystal(1)
+    hint = remarks.on_open_line(sketch, preview is not none)
+    sketch.release()
+    if sketch.line is :closed(crystal) {
+      expect crystal == preview and is_lit
+    } else {
+      expect sketch.line == drawn and hint != :let_go
+    }
+
+    // A line cuts each corner of a drag by up to two knots' worth.
+    corners = F64(max(path.size - 2, 0))
+    if not ends_by_way_of(path, dot, 481.0, 1501.0 + 300.0 * corners) {
+      expect sketch.line == drawn and not is_lit
+    } else if ends_by_way_of(path, dot, 479.0, 1499.0) {
+      expect (sketch.line is :closed(_)) == (joined(knots) is not none and preview is not none)
+    }
+
+    if sketch.line is :closed(_) { sketch.undo() }
   }
 }
 
