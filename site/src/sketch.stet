@@ -1,13 +1,11 @@
 // What the player has drawn, and what pressing, moving and letting go do to it.
 import extra/undo
 import ./shapes/crystal { Crystal, longest_line, on_slide }
-import ./shapes/curve
-import ./shapes/joining { joined, joining_reach }
+import ./shapes/curve { knot_gap }
+import ./shapes/joining { joined }
 import ./shapes/plane { Vector, distance }
 import ./shapes/symmetry { Folds, has_folds, repeated }
-
-// A stroke leaves a knot each time that it has gone this far, and anything shorter is a tap.
-const knot_gap = 150.0
+import ./shapes/trail { Trail, glow_reach, is_in_glow }
 
 // A press this close to a closed line takes hold of it.
 const holding_reach = 400.0
@@ -15,7 +13,7 @@ const holding_reach = 400.0
 // An open line has no verdict. It's blank if it has no knots.
 pub type Line = open(knots: List<Vector>) | closed(Frozen<Crystal>)
 
-type Gesture = resting | pressing(Vector) | stroking | tugging(held: Size, start: Vector)
+type Gesture = resting | pressing(Vector) | stroking(Trail) | tugging(held: Size, start: Vector)
 
 pub type Sketch {
   pub readonly line: Line,
@@ -45,12 +43,12 @@ pub fn Line.crystal(self, folds: Folds) -> Frozen<Crystal>? {
   }
 }
 
-// Whether letting go now would close the line. With several folds, any stroke that's more than a
-// tap does, since its copies carry it the rest of the way.
+// Whether letting go now would close the line. With one fold, it has to be back at its dot. With
+// several, any stroke that's more than a tap does, since its copies carry it the rest of the way.
 pub fn Sketch.is_joining(self) -> Bool {
   :open(knots) = @line else return false
-  if @gesture is not :stroking { return false }
-  if @folds == 1 { return joined(knots) is not none }
+  :stroking(stroke) = @gesture else return false
+  if @folds == 1 { return stroke.is_back() and joined(knots) is not none }
   knots.size >= 3 + if @before is :open(earlier) { earlier.size } else { 0 }
 }
 
@@ -67,13 +65,13 @@ pub fn Sketch.press(edit self, spot: Vector) {
   claim if @folds == 1 and @is_joining() {
     @line is :open(knots)
       and knots.first() is some(dot)
-      and distance(dot, on_slide(spot)) <= joining_reach
+      and distance(dot, on_slide(spot)) <= glow_reach
   }
 
   @cancel()
   @before = @line
-  if @line is :open(_) {
-    @gesture = :stroking
+  if @line is :open(knots) {
+    @gesture = :stroking(Trail(knots.first() else on_slide(spot), on_slide(spot)))
     @add_knot(spot)
   } else if @line.corner_near(spot) is some(held) {
     @gesture = :tugging(held, spot)
@@ -85,12 +83,15 @@ pub fn Sketch.press(edit self, spot: Vector) {
 pub fn Sketch.move(edit self, spot: Vector) {
   match @gesture {
     :resting => {}
-    :stroking => @add_knot(spot)
+    :stroking(_) => {
+      @follow(on_slide(spot))
+      @add_knot(spot)
+    }
     :tugging(held, start) => @tug(held, spot - start)
     // A stray tap leaves a finished loop alone, but a real stroke begins a new line.
     :pressing(start) => if distance(start, spot) >= 2.0 * knot_gap {
       @line = :open([start, on_slide(spot)])
-      @gesture = :stroking
+      @gesture = :stroking(Trail(start, on_slide(spot)))
     }
   }
 }
@@ -141,6 +142,20 @@ fn Sketch.tug(edit self, held: Size, offset: Vector) {
     @line = @before
   } else if Crystal.along(curve.tugged(crystal.spots(), held, offset, folds)) is some(tugged) {
     @line = :closed(Frozen.of(tugged))
+  }
+}
+
+// Setting out from the dot isn't coming back to it, so a trail only begins once the line has left
+// the glow.
+fn Sketch.follow(edit self, spot: Vector) {
+  :open(knots) = @line else return
+  dot = knots.first() else return
+  if edit @gesture is :stroking(stroke) {
+    if knots.all(knot => is_in_glow(dot, knot)) {
+      stroke = Trail(dot, spot)
+    } else {
+      stroke.follow(spot)
+    }
   }
 }
 

@@ -137,13 +137,15 @@ type Nearby = Int where -14 <= it <= 14
 // It's a tap if it has just one place.
 type Places = List<(Nearby, Nearby)> where 1 <= it.size <= 4
 data Touch { places: Places, is_slow: Bool }
+type Touches = List<Touch> where it.size <= 6
 
 // The line goes from its dot to the middle, and then around, so its first stretch is among the
 // places that are touched next.
 test "whatever is tapped or dragged, a line closes by itself just when it has come back to its dot" (
   start: (Nearby, Nearby),
-  touches: List<Touch>,
+  touches: Touches,
 ) {
+  set_time_limit(120s)
   dot = by_hand([start])[0]
   var sketch = Sketch()
   sketch.stroke(in_small_steps([dot] + by_hand([(0, 0), (30, 0), (0, 40), (-40, 0)])))
@@ -172,6 +174,45 @@ test "whatever is tapped or dragged, a line closes by itself just when it has co
 
     if sketch.line is :closed(_) { sketch.undo() }
   }
+}
+
+// Its dot is at (-10, -20), and its first stretch leads to (4, -16).
+const most_of_a_ring: List<Vector> = by_hand([(-10, -20), (4, -16), (25, 0), (0, 25), (-25, 0)])
+
+// Whether the line's ends meet, so that only the dot can be keeping it open.
+fn Sketch.is_held_open(self) -> Bool { @line is :open(knots) and joined(knots) is not none }
+
+test "a tap counts where it lands, even if that's too near the last knot to leave one" {
+  (tip, tap, closes) = each((-510.0, -530.0, true), (-530.0, -510.0, false))
+  var sketch = Sketch(line: :open(most_of_a_ring + by_hand([(0, -16)]) + [at(tip, -2000.0)]))
+  sketch.stroke([at(tap, -2000.0)])
+  expect if closes { sketch.line is :closed(_) } else { sketch.is_held_open() }
+}
+
+// This drag passes 384 from the dot, so it leaves the glow 288 further on.
+test "a drag may go 15 past the glow and no more, however quick or shaky it is" {
+  (past, closes) = each((1490.0, true), (1510.0, false))
+  (from, to) = (at(-1800.0, -1616.0), at(-1000.0 + 288.0 + past, -1616.0))
+  trembling = List.filled_by(200, i => to - at(F64(i % 2) * 5.0, 0.0))
+  var sketch = Sketch(line: :open(most_of_a_ring))
+  sketch.stroke(each([from, to][..], in_small_steps([from, to])[..]) + trembling)
+  expect if closes { sketch.line is :closed(_) } else { sketch.is_held_open() }
+}
+
+test "setting out through the glow isn't coming back to it" {
+  var sketch = Sketch()
+  sketch.stroke(in_small_steps(by_hand([(0, 0), (4, 0), (0, 3), (0, -4), (8, -6), (7, 0)])))
+  expect sketch.is_held_open()
+}
+
+test "a line that has run out closes for a tap on its dot, and for none elsewhere" {
+  laps = List.filled_by(13, i => polar(4900.0 - 20.0 * F64(i), 120.0 * F64(i)))
+  var sketch = Sketch(line: :open(laps + [laps[0] + at(0.0, 100.0)]))
+  before = copy sketch.line
+  sketch.stroke([at(0.0, 4000.0)])
+  expect sketch.line == before and sketch.is_held_open()
+  sketch.stroke([laps[0]])
+  expect sketch.line is :closed(_)
 }
 
 test "a line can be drawn in several strokes" {

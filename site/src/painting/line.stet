@@ -2,9 +2,9 @@
 import browser
 import ../light { night, white }
 import ../shapes/curve
-import ../shapes/joining { joining_reach }
 import ../shapes/plane { Vector }
 import ../shapes/symmetry { Folds, repeated }
+import ../shapes/trail { glow_reach }
 import ./jewel { gold, paint_wire }
 import ./brushes { Pen, fill, halo, stroke, trace_circle, trace_closed, trace_open }
 
@@ -27,7 +27,7 @@ pub fn paint_open(pen: Pen, knots: [Vector], folds: Folds) {
 pub fn paint_ends(pen: Pen, knots: [Vector], is_joining: Bool) {
   start = knots.first() else return
   tip = knots.last() else return
-  halo(pen, start, joining_reach, white, if is_joining { 0.9 } else { 0.25 })
+  halo(pen, start, glow_reach, white, if is_joining { 0.9 } else { 0.25 })
   trace_circle(pen, start, 130.0)
   fill(pen, if is_joining { white } else { night })
   stroke(pen, white, 40.0)

@@ -5,6 +5,9 @@ import ./symmetry { Folds }
 // The distance between neighboring spots on a finished curve. It's short enough to look smooth.
 const spacing = 90.0
 
+// A stroke leaves a knot each time that it has gone this far, and anything shorter is a tap.
+pub const knot_gap = 150.0
+
 // A smooth closed curve that passes through each knot in turn.
 pub fn through(knots: [Vector]) -> List<Vector> {
   var spots = List<Vector>()

@@ -4,7 +4,7 @@ import ./curve
 import ./plane { Vector, distance }
 
 // The ends of a line join if they come this close.
-pub const joining_reach = 480.0
+const joining_reach = 480.0
 
 // If the line's two ends meet, this is the line between the places where they do. A hand usually
 // overshoots its start, and the tails that are cut off here would cost it a crossing.

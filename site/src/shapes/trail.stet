@@ -1,0 +1,50 @@
+// Whether a tap or a drag has come back to a line's starting dot. This follows the pointer and not
+// the knots, since a pointer leaves none when it's beside the last, or when the line has run out.
+import ./curve { knot_gap }
+import ./plane { Vector, distance }
+
+// The dot's glow reaches this far from it.
+pub const glow_reach = 480.0
+
+// A drag may go on for this much line after it has been through the glow.
+const longest_overshoot = 1500.0
+
+// How much line there is from the glow to `mark`. That moves on as a knot does, so that a hand
+// that trembles on the spot adds nothing.
+data Overshoot { mark: Vector, length: F64 = 0.0 }
+
+// There's no overshoot until the pointer has been in the glow.
+pub type Trail { dot: Vector, pointer: Vector, overshoot: Overshoot? }
+
+pub fn is_in_glow(dot: Vector, spot: Vector) -> Bool { distance(dot, spot) <= glow_reach }
+
+pub fn Trail.new(dot: Vector, pointer: Vector) -> Trail {
+  Trail {
+    dot,
+    pointer,
+    overshoot: if is_in_glow(dot, pointer) { Overshoot { mark: pointer } } else { none },
+  }
+}
+
+pub fn Trail.is_back(self) -> Bool {
+  @overshoot is some(past) and past.length + distance(past.mark, @pointer) <= longest_overshoot
+}
+
+pub fn Trail.follow(edit self, spot: Vector) {
+  if last_in_glow(@dot, @pointer, spot) is some(mark) { @overshoot = Overshoot { mark } }
+  if @overshoot is some(past) and distance(past.mark, spot) >= knot_gap {
+    @overshoot = Overshoot { mark: spot, length: past.length + distance(past.mark, spot) }
+  }
+
+  @pointer = spot
+}
+
+// The last place on a straight step that's in the glow. A quick hand can cross it all in one step.
+fn last_in_glow(dot: Vector, from: Vector, to: Vector) -> Vector? {
+  if is_in_glow(dot, to) { return to }
+  heading = try (to - from).normalize()
+  aside = heading.cross(dot - from)
+  if aside.abs() > glow_reach { return none }
+  leaving = heading.dot(dot - from) + (glow_reach.powi(2) - aside.powi(2)).sqrt()
+  if 0.0 <= leaving <= distance(from, to) { from + heading * leaving } else { none }
+}
