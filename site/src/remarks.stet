@@ -18,6 +18,7 @@ pub fn on_open_line(sketch: Sketch, can_close: Bool) -> Hint? {
 
   // The player is never told that the line will close now, when it won't.
   claim if result is some(hint) and hint.offers_to_close { can_close }
+  claim if result == :let_go { sketch.is_joining() }
 
   if sketch.line is :closed(_) { return none }
   if sketch.is_blank() { return :begin }
