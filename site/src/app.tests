@@ -1,5 +1,5 @@
-import test_tabs { css, open_tab, wait }
-import ./hands { circle, color_at, draw, hold_along, pixel_of, slide, open_first_puzzle }
+import test_tabs { BrowserTab, css, open_tab, wait }
+import ./hands { circle, color_at, draw, hold_along, pixel_of, slide, status, open_first_puzzle }
 import ./shapes/plane { at }
 
 with test_tabs
@@ -77,4 +77,32 @@ test "in a window of any shape, the whole slide shows, and takes a fair share of
       expect not tab.overflows_horizontally(css("html"))
     }
   }
+}
+
+const crossings = ".tally > div:last-child"
+
+fn is_in_sight(tab: BrowserTab, target: Str, width: Int, height: Int) -> Bool {
+  box = tab.bounding_box(target)
+  0.0 <= box.x < box.x + box.width <= F64(width)
+    and 0.0 <= box.y < box.y + box.height <= F64(height)
+}
+
+// The canvas has the filter's ring on it too, so this is only the part that's drawn on.
+fn width_of_slide(tab: BrowserTab) -> F64 {
+  pixel_of(tab, at(5000.0, 0.0)).x - pixel_of(tab, at(-5000.0, 0.0)).x
+}
+
+test "a phone that's on its side shows the slide, the crossings, the verdict and Next together" {
+  set_time_limit(120s)
+  (width, height) = each((640, 360), (667, 375), (740, 360), (844, 390))
+  tab = open_tab("/")
+  tab.resize(width, height)
+  tab.click("1. First Light, unsolved")
+  draw(tab, circle(0.0, 0.0, 2000.0))
+  expect status(tab) == "Flawless! No loop could do it with fewer crossings."
+  for target in [slide(), css(crossings), css(".outcome p"), "Next"] {
+    expect is_in_sight(tab, target, width, height)
+  }
+
+  expect width_of_slide(tab) >= 280.0
 }
