@@ -1,5 +1,7 @@
-import test_tabs { BrowserTab, css, open_tab, wait }
+import test_tabs { BrowserTab, css, open_blank_tab, open_tab, wait }
 import ./hands { circle, color_at, draw, hold_along, pixel_of, slide, status, open_first_puzzle }
+import ./puzzles/levels { levels }
+import ./puzzles/wild
 import ./shapes/plane { at }
 
 with test_tabs
@@ -105,4 +107,40 @@ test "a phone that's on its side shows the slide, the crossings, the verdict and
   }
 
   expect width_of_slide(tab) >= 280.0
+}
+
+fn check_each_wide_window(tab: BrowserTab, button: Str) {
+  for height in [360, 390, 427, 448, 449, 554, 555, 720] {
+    for width in [640, 3 * height / 2 + 1, 740, 832, 833, 932, 1900] {
+      if width < 640 or 2 * width < 3 * height { continue }
+      tab.resize(width, height)
+      for target in [slide(), css(crossings), css(".outcome p"), button] {
+        expect is_in_sight(tab, target, width, height)
+      }
+
+      expect width_of_slide(tab) >= 280.0 and not tab.overflows_horizontally(css("html"))
+      expect not tab.bounding_box(slide()).overlaps(tab.bounding_box(css(".panel")))
+    }
+  }
+}
+
+// These puzzles have the longest advice and the longest verdicts, and a touch screen has the
+// largest buttons.
+test "any wide window shows the slide, the crossings and the verdict together, right or wrong" {
+  set_time_limit(240s)
+  (place, answer, button) = each(
+    ("7. Deep Well, unsolved", levels[6].answer, "My best"),
+    ("Endless puzzles", wild.level(1).answer, "Skip"),
+  )
+  tab = open_blank_tab()
+  tab.add_touch_screen()
+  tab.visit("/")
+  tab.set_reduced_motion(true)
+  tab.click(place)
+  draw(tab, answer.chunks(3).map(knots => knots[0]) + [answer[0]])
+  check_each_wide_window(tab, "Next")
+  tab.press("x")
+  draw(tab, circle(0.0, 0.0, 4800.0))
+  expect status(tab).contains("samples have the wrong thickness")
+  check_each_wide_window(tab, button)
 }
