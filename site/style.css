@@ -109,3 +109,29 @@ body { background: radial-gradient(90rem 60rem at 30% 40%, #17162b, #090914 70%)
   .tools { order: -2; }
   .brief h2 { font-size: 1.75rem; }
 }
+
+/* On a phone that's on its side, the panel is beside the slide again, and the verdict leads it. */
+@media (min-width: 640px) and (min-aspect-ratio: 3/2) and ((max-width: 52rem) or (max-height: 28rem)) {
+  .bench {
+    --stage-size: min(100dvh - 1rem, 100vw - 19.5rem);
+    grid-template: "stage title" auto "stage panel" 1fr / var(--stage-size) minmax(0, 23.5rem);
+    gap: 0 0.75rem;
+    padding: 0.5rem 0.75rem 0.5rem 0.5rem;
+  }
+
+  .bench > header { margin-bottom: 0.25rem; }
+  .bench h1 { font-size: 1rem; }
+  .stage { position: sticky; margin: 0; }
+  #slide { max-width: none; }
+
+  .panel { gap: 0.5rem; }
+  .panel > :is(.welcome, .start) { order: -3; }
+  .panel > .rules { order: -2; }
+  .tally { order: -3; gap: 0.5rem; padding-block: 0.375rem; }
+  .tally dd { font-size: 1.1rem; }
+  .outcome { order: -2; min-height: 5.5rem; padding-inline: 0.75rem; }
+  .outcome p { font-size: 0.875rem; line-height: 1.3; }
+  .tools { order: -1; }
+  .tools button, .elsewhere { gap: 0.25rem; padding-inline: 0.25rem; font-size: 0.875rem; }
+  .brief h2 { font-size: 1.75rem; }
+}
