@@ -55,7 +55,9 @@ pub fn in_small_steps(places: [Vector]) -> List<Vector> {
   var spots: List<Vector> = places[..1]
   for i in 1..places.size {
     steps = (plane.distance(places[i - 1], places[i]) / 50.0).ceil().to_int_clamped()
-    for step in 1..=steps { spots.push(places[i - 1].mix(places[i], F64(step) / F64(steps))) }
+    for step in 1..=steps {
+      spots.push(places[i - 1].mix(places[i], F64(step) / F64(steps)))
+    }
   }
 
   spots
