@@ -3,7 +3,7 @@ import widgets/shortcuts { Command }
 import ./filter
 import ./game
 
-pub type LineChange = undo | redo | close | clear
+pub type LineChange = undo | redo | close | clear | reverse
 pub type Action = line(LineChange) | filter_back | filter_forward | help
 
 pub const all: List<Command<Action>> = [
@@ -11,6 +11,7 @@ pub const all: List<Command<Action>> = [
   Command { id: :line(:redo), label: "Redo", keys: "mod+shift+z" },
   Command { id: :line(:close), label: "Close the loop", keys: "c" },
   Command { id: :line(:clear), label: "Clear the slide", keys: "x" },
+  Command { id: :line(:reverse), label: "Reverse the loop", keys: "r" },
   Command { id: :filter_back, label: "Turn the filter back", keys: "[" },
   Command { id: :filter_forward, label: "Turn the filter forward", keys: "]" },
   Command { id: :help, label: "How to play", keys: "?" },
@@ -40,5 +41,6 @@ fn change_line(change: LineChange) {
     :redo => game.redo()
     :close => game.close()
     :clear => game.clear()
+    :reverse => game.reverse()
   }
 }

@@ -122,6 +122,7 @@ pub fn cancel() { @sketch.cancel() }
 pub fn release() { change_and_save(it => it.release()) }
 pub fn close() { change_and_save(it => it.close()) }
 pub fn clear() { change_and_save(it => it.replace(:open([]))) }
+pub fn reverse() { change_and_save(it => it.reverse()) }
 pub fn undo() { change_and_save(it => it.undo()) }
 pub fn redo() { change_and_save(it => it.redo()) }
 

@@ -1,11 +1,9 @@
 import test_tabs { BrowserTab, css, open_tab, wait }
-import ./hands { circle, color_at, draw, status, tally, open_first_puzzle }
+import ./hands { circle, color_at, draw, samples, status, tally, open_first_puzzle }
 import ./puzzles/figures { by_hand }
 import ./puzzles/flawless
 
 with test_tabs
-
-fn samples(tab: BrowserTab) -> List<Text> { tab.texts(css("[aria-label=Samples] li")) }
 
 test "the first puzzle is solved clockwise, and not the other way" {
   tab = open_first_puzzle()
@@ -147,7 +145,7 @@ test "a tab that was left open doesn't take the endless puzzles back" {
   expect idle.texts(css("h2")) == ["Wild Crystal 4"]
 }
 
-type Deed = tap | stroke | tug | undo | redo | close | clear
+type Deed = tap | stroke | tug | undo | redo | close | clear | reverse
 
 fn perform(tab: BrowserTab, deed: Deed) {
   match deed {
@@ -158,6 +156,7 @@ fn perform(tab: BrowserTab, deed: Deed) {
     :redo => tab.press("ctrl+shift+z")
     :close => tab.press("c")
     :clear => tab.press("x")
+    :reverse => tab.press("r")
   }
 }
 

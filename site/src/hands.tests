@@ -45,6 +45,8 @@ pub fn status(tab: BrowserTab) -> Text { tab.texts(css(".outcome p")).join("") }
 // The base, the samples that are right, and the crossings.
 pub fn tally(tab: BrowserTab) -> List<Text> { tab.texts(css(".tally dd")) }
 
+pub fn samples(tab: BrowserTab) -> List<Text> { tab.texts(css("[aria-label=Samples] li")) }
+
 pub fn color_at(tab: BrowserTab, x: F64, y: F64) -> TestColor {
   pixel = pixel_of(tab, plane.at(x, y))
   tab.color_at(slide(), pixel.x, pixel.y)

@@ -33,6 +33,7 @@ pub fn Sketch.is_busy(self) -> Bool { @gesture is not :resting }
 pub fn Sketch.is_blank(self) -> Bool { @line is :open(knots) and knots.is_empty() }
 pub fn Sketch.can_undo(self) -> Bool { @history.can_undo() }
 pub fn Sketch.can_redo(self) -> Bool { @history.can_redo() }
+pub fn Sketch.can_reverse(self) -> Bool { not @is_busy() and @line is :closed(_) }
 
 // The crystal that the line makes, or would make if it were closed now.
 pub fn Line.crystal(self, folds: Folds) -> Frozen<Crystal>? {
@@ -41,6 +42,12 @@ pub fn Line.crystal(self, folds: Folds) -> Frozen<Crystal>? {
     :open(knots) if folds > 1 => Frozen.of(try Crystal.through(knots, folds: folds))
     :open(knots) => Frozen.of(try Crystal.through(joined(knots) else knots))
   }
+}
+
+// The same loop, running the other way. An open line has none.
+pub fn Line.reversed(self) -> Line? {
+  :closed(crystal) = self else return none
+  :closed(Frozen.of(try crystal.reversed()))
 }
 
 // Whether letting go now would close the line. With one fold, it has to be back at its dot. With
@@ -120,6 +127,10 @@ pub fn Sketch.close(edit self) {
   if not @is_busy() and @line.crystal(@folds) is some(crystal) { @replace(:closed(crystal)) }
 }
 
+pub fn Sketch.reverse(edit self) {
+  if @can_reverse() and @line.reversed() is some(line) { @replace(line) }
+}
+
 pub fn Sketch.replace(edit self, line: Line) {
   @cancel()
   if line != @line { @history.record(replace(edit @line, line)) }
@@ -137,12 +148,18 @@ pub fn Sketch.redo(edit self) {
 // If the line can't stretch that far, it stays where it last was.
 fn Sketch.tug(edit self, held: Size, offset: Vector) {
   :closed(crystal) = @before else return
-  folds = if has_folds(crystal.spots(), @folds) { @folds } else { 1 }
   if offset.length() < 20.0 {
     @line = @before
-  } else if Crystal.along(curve.tugged(crystal.spots(), held, offset, folds)) is some(tugged) {
+  } else if Crystal.along(tugged_in_folds(crystal.spots(), held, offset, @folds)) is some(tugged) {
     @line = :closed(Frozen.of(tugged))
   }
+}
+
+// A rosette's folds follow one another clockwise, unless it has been reversed.
+fn tugged_in_folds(spots: [Vector], held: Size, offset: Vector, folds: Folds) -> List<Vector> {
+  if has_folds(spots, folds) { return curve.tugged(spots, held, offset, folds) }
+  if not has_folds(spots.reversed(), folds) { return curve.tugged(spots, held, offset, 1) }
+  curve.tugged(spots.reversed(), spots.size - 1 - held, offset, folds).reversed()
 }
 
 // Setting out from the dot isn't coming back to it, so a trail only begins once the line has left

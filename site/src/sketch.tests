@@ -309,6 +309,27 @@ test "a tug on a symmetric line pulls every fold" {
   expect sketch.line != rosette().line and sketch.has_five_folds()
 }
 
+test "a tug on a reversed rosette pulls every fold, just as it would have before" {
+  folds: Folds = each(2..=8)
+  var forward = Sketch(folds: folds)
+  forward.stroke([
+    polar(1500.0, 0.0), polar(3500.0, 20.0), polar(3500.0, 50.0), polar(1500.0, 70.0),
+  ])
+  var backward = copy forward
+  backward.reverse()
+  expect backward.line != forward.line
+  pull = [polar(3500.0, 20.0), polar(4200.0, 15.0)]
+  forward.stroke(pull)
+  backward.stroke(pull)
+  (meant, found) = (forward.corners(), backward.corners().reversed())
+  expect has_folds(found, folds) and found.any(spot => distance(spot, pull[1]) < 150.0)
+  expect found.all(spot => meant.any(other => distance(spot, other) < 60.0))
+}
+
+fn Sketch.corners(self) -> List<Vector> {
+  if @line is :closed(crystal) { crystal.spots() } else { panic("it's open") }
+}
+
 type Near = Int where -5 <= it <= 5
 
 type Step =
@@ -318,6 +339,7 @@ type Step =
   | cancel
   | close
   | clear
+  | reverse
   | fold(Folds)
   | undo
   | redo
@@ -330,6 +352,7 @@ fn Sketch.take_step(edit self, step: Step) {
     :cancel => @cancel()
     :close => @close()
     :clear => @replace(:open([]))
+    :reverse => @reverse()
     :fold(folds) => @folds = folds
     :undo => @undo()
     :redo => @redo()

@@ -21,6 +21,8 @@ pub fn Edge.side_of(self, point: Point) -> Int {
   (@to.x - @from.x) * (point.y - @from.y) - (@to.y - @from.y) * (point.x - @from.x)
 }
 
+pub fn Edge.reversed(self) -> Edge { Edge { from: @to, to: @from } }
+
 // Whether the point lies on the edge, counting its ends.
 pub fn Edge.covers(self, point: Point) -> Bool {
   is_between(point.x, @from.x, @to.x)

@@ -76,6 +76,10 @@ pub fn Crystal.with_corners(corners: [Point]) -> Crystal? {
   Crystal { line, regions: found, slivers, crossing_spots }
 }
 
+// Nothing is smoothed or nudged. It's none only if rounding can't tell two crossings on one edge
+// apart from this side, which takes far longer edges than a drawn line has.
+pub fn Crystal.reversed(self) -> Crystal? { Crystal.with_corners(@line.reversed().corners()) }
+
 // The crystal for a smooth curve through the knots, or none if they don't make a loop.
 pub fn Crystal.through(knots: [Vector], folds: Folds = 1) -> Crystal? {
   if knots.size * folds < 3 { return none }

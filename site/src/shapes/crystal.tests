@@ -46,3 +46,17 @@ test "a zigzag in several folds makes no crystal if it has too many spots, howev
   expect Crystal.through(zigzag, folds: 4) is none
   expect Crystal.through(zigzag, folds: 3) is not none
 }
+
+type Near = Int where -4 <= it <= 4
+type Knots = List<(Near, Near)> where 3 <= it.size <= 7
+
+test "a reversed crystal has the same shape and opposite counts, and reverses back" (knots: Knots) {
+  crystal = Crystal.through(knots.map(((x, y)) => at(F64(x), F64(y)) * 500.0)) else return
+  other = crystal.reversed() else panic("it can't be reversed")
+  expect other.spots()[0] == crystal.spots()[0]
+  expect other.spots()[1..] == crystal.spots()[1..].reversed()
+  expect other.crossing_spots.size == crystal.crossing_spots.size
+  expect other.regions.size + other.slivers == crystal.regions.size + crystal.slivers
+  expect other.regions.all(region => region.turns == -crystal.line.turns_around(region.inside))
+  expect other.reversed() == crystal
+}
