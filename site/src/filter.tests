@@ -76,7 +76,7 @@ type Attempt = solution | wrong_way | over_a_sample | left_open
 
 table attempt(kind: Attempt) -> (List<Vector>, Str) {
   :solution      => (eight, "Flawless!")
-  :wrong_way     => (eight.reversed(), "2 samples have the wrong thickness.")
+  :wrong_way     => (eight.reversed(), "The shape is right, but it runs the wrong way.")
   :over_a_sample => (circle(0.0, 0.0, 2400.0), "The line runs over a sample.")
   :left_open     => (eight[..9], "Bring the line back")
 }

@@ -36,6 +36,7 @@ live judged = Standing.of(@line, @puzzle, @crystal)
 // While the line is open, this says what closing it now would give.
 pub live verdict = @judged.verdict
 pub live is_won = @is_puzzle and @judged.is_won
+pub live is_backward = @judged.is_backward
 
 pub live best = jewels.best.jewel(@level.name, @puzzle)
 

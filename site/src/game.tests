@@ -10,9 +10,12 @@ test "the first puzzle is solved clockwise, and not the other way" {
   expect tally(tab) == ["2 layers", "0 of 1", "0 limit 0"]
   draw(tab, circle(0.0, 0.0, 2000.0).reversed())
   expect samples(tab) == ["At 0, 0: wants 3, and has 1"]
-  expect status(tab)
-      == "1 sample has the wrong thickness. Drag the line to reshape it, or draw a new one."
+  expect status(tab) == "The shape is right, but it runs the wrong way. Choose Reverse."
     and not tab.is_visible("Next")
+  tab.click("Clear")
+  draw(tab, circle(2500.0, 0.0, 1500.0))
+  expect status(tab)
+    == "1 sample has the wrong thickness. Drag the line to reshape it, or draw a new one."
   tab.click("Clear")
   draw(tab, circle(0.0, 0.0, 2000.0))
   expect tally(tab) == ["2 layers", "1 of 1", "0 limit 0"] and tab.count(css(".bad")) == 0

@@ -34,7 +34,10 @@ pub fn on_open_line(sketch: Sketch, can_close: Bool) -> Hint? {
   if can_close { :add_or_close } else { :add_more }
 }
 
-pub fn on_verdict(puzzle: Puzzle, verdict: Verdict) -> Text {
+const wrong_way = "The shape is right, but it runs the wrong way. Choose Reverse."
+
+pub fn on_verdict(puzzle: Puzzle, verdict: Verdict, is_backward: Bool = false) -> Text {
+  if is_backward { return wrong_way }
   match verdict.grade {
     :flawless => "Flawless! No loop could do it with fewer crossings."
     :solved =>

@@ -12,6 +12,7 @@ import ./sketch { Line }
 with test_tabs
 
 const flawless = "Flawless! No loop could do it with fewer crossings."
+const wrong_way = "The shape is right, but it runs the wrong way. Choose Reverse."
 
 fn drag(tab: BrowserTab, places: [(Int, Int)]) { draw(tab, in_small_steps(by_hand(places))) }
 
@@ -30,7 +31,7 @@ test "Reverse turns a backward loop into a win, whose jewel outlasts Undo" {
   set_time_limit(240s)
   tab = open_first_puzzle()
   drag(tab, backward_diamond)
-  expect samples(tab) == ["At 0, 0: wants 3, and has 1"]
+  expect samples(tab) == ["At 0, 0: wants 3, and has 1"] and status(tab) == wrong_way
   tab.click("Reverse")
   expect samples(tab) == ["At 0, 0: wants 3, and has 3"] and status(tab) == flawless
   expect tab.is_visible("1. First Light, flawless")
@@ -40,6 +41,15 @@ test "Reverse turns a backward loop into a win, whose jewel outlasts Undo" {
   tab.click("Redo")
   tab.reload()
   expect status(tab) == flawless
+}
+
+test "a loop that loses both ways gets no word of Reverse" {
+  set_time_limit(240s)
+  tab = open_first_puzzle()
+  tab.click("4. Inner Fire, unsolved")
+  drag(tab, backward_diamond)
+  expect status(tab)
+    == "4 samples have the wrong thickness. Drag the line to reshape it, or draw a new one."
 }
 
 test "Reverse is only for a closed loop that isn't being held, and twice over changes nothing" {

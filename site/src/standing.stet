@@ -3,7 +3,8 @@ import ./rules/puzzle { Puzzle, Verdict }
 import ./shapes/crystal { Crystal }
 import ./sketch { Line }
 
-pub data Standing { verdict: Verdict, is_won: Bool }
+// A backward loop loses, but would win if it were reversed.
+pub data Standing { verdict: Verdict, is_won: Bool, is_backward: Bool = false }
 
 pub spec fn wins(line: Line, puzzle: Puzzle) -> Bool {
   line is :closed(crystal) and puzzle.is_solved_by(crystal.line)
@@ -20,5 +21,9 @@ pub fn Standing.of(line: Line, puzzle: Puzzle, preview: Frozen<Crystal>?) -> Sta
   }
 
   verdict = puzzle.judge(crystal.line)
-  Standing { verdict, is_won: verdict.grade != :unsolved }
+  is_won = verdict.grade != :unsolved
+
+  // This runs at each step of a tug, so the reversed loop is only made if it would win.
+  is_backward = not is_won and puzzle.is_mirrored_by(verdict) and line.reversed() is not none
+  Standing { verdict, is_won, is_backward }
 }

@@ -68,6 +68,13 @@ pub fn Puzzle.judge(self, line: Loop) -> Verdict {
   Verdict { readings, crossings, grade }
 }
 
+// Whether the loop that got this verdict would be a solution if it ran the other way. Each sample
+// would then be as far below the base as it's now above.
+pub fn Puzzle.is_mirrored_by(self, verdict: Verdict) -> Bool {
+  verdict.crossings <= @crossing_limit
+    and verdict.readings == @samples.map(sample => Reading.layers(2 * Int(@base) - sample.wanted))
+}
+
 // Before there's a loop, every sample has the base thickness.
 pub fn Puzzle.untouched(self) -> Verdict {
   Verdict { readings: @samples.map(_ => :layers(@base)), crossings: 0, grade: :unsolved }

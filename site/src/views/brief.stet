@@ -22,7 +22,7 @@ pub view Brief() {
     <p role="status">
       {
         remarks.on_open_line(game.sketch, game.can_close)?.words
-          else remarks.on_verdict(game.puzzle, game.verdict)
+          else remarks.on_verdict(game.puzzle, game.verdict, is_backward: game.is_backward)
       }
     </p>
     if game.is_won {
