@@ -62,7 +62,7 @@ fn saved_folds() -> Folds {
 }
 
 fn first_line() -> Line {
-  if @place is not :welcome { return :open([]) }
+  if @place is not :welcome { return Line.blank() }
   :closed(
     Frozen.of(Crystal.through(showpiece, folds: usual_folds) else panic("the showpiece is a loop"))
   )
@@ -122,7 +122,8 @@ pub fn move(spot: Vector) { @sketch.move(spot) }
 pub fn cancel() { @sketch.cancel() }
 pub fn release() { change_and_save(it => it.release()) }
 pub fn close() { change_and_save(it => it.close()) }
-pub fn clear() { change_and_save(it => it.replace(:open([]))) }
+pub fn clear() { change_and_save(it => it.replace(Line.blank())) }
+pub fn back_up() { change_and_save(it => it.back_up()) }
 pub fn reverse() { change_and_save(it => it.reverse()) }
 pub fn undo() { change_and_save(it => it.undo()) }
 pub fn redo() { change_and_save(it => it.redo()) }

@@ -28,7 +28,7 @@ Notebook is Json
 
 fn SavedLine.of(line: Line) -> SavedLine {
   points = match line {
-    :open(knots) => knots.map(plane.nearest_point)
+    :open(open) => open.knots.map(plane.nearest_point)
     :closed(crystal) => crystal.line.corners()
   }
 
@@ -46,7 +46,7 @@ pub fn Notebook.has(self, name: Str, line: Line) -> Bool { @lines.get(name) == S
 pub fn SavedLine.line(self) -> Line? {
   if @spots.size >= too_many_spots { return none }
   points = @spots.map(((x, y)) => Point { x, y })
-  if not @is_closed { return :open(points.map(plane.of_point)) }
+  if not @is_closed { return Line.open_through(points.map(plane.of_point)) }
   :closed(Frozen.of(try Crystal.with_corners(points)))
 }
 

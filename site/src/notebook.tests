@@ -7,7 +7,8 @@ fn crystal_through(knots: [Vector]) -> Frozen<Crystal> {
 }
 
 test "a line reads back exactly as it was written" {
-  line: Line = each(Line.closed(crystal_through(levels[7].answer)), Line.open([at(-5.0, 4000.0)]))
+  line: Line =
+    each(Line.closed(crystal_through(levels[7].answer)), Line.open_through([at(-5.0, 4000.0)]))
   var notebook = Notebook {}
   notebook.write("Daisy", line)
   expect json.decode<Notebook>(json.encode(notebook)).read("Daisy") == line
@@ -42,7 +43,7 @@ test "an open line, a wrong loop and one with too many crossings are never kept"
   notebook.keep_best(
     "it",
     levels[0].puzzle,
-    each(Line.open(levels[0].answer), Line.closed(backward), Line.closed(curly)),
+    each(Line.open_through(levels[0].answer), Line.closed(backward), Line.closed(curly)),
   )
   expect notebook.lines.is_empty()
 }

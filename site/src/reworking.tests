@@ -6,6 +6,7 @@ import ./notebook { Notebook }
 import ./puzzles/figures { by_hand }
 import ./shapes/crystal { Crystal }
 import ./shapes/gems
+import ./shapes/open_line { OpenLine }
 import ./shapes/plane { Vector, distance, polar }
 import ./sketch { Line }
 
@@ -25,6 +26,18 @@ fn saved_loop(tab: BrowserTab, puzzle: Str) -> Frozen<Crystal> {
   if saved_line(tab, puzzle) is :closed(crystal) { crystal } else { panic("it's open") }
 }
 
+fn tap(tab: BrowserTab, places: [(Int, Int)]) {
+  for spot in by_hand(places) { draw(tab, [spot]) }
+}
+
+fn is_near(spot: Vector?, x: Int, y: Int, reach: F64 = 100.0) -> Bool {
+  spot is some(found) and distance(found, by_hand([(x, y)])[0]) <= reach
+}
+
+fn saved_open_line(tab: BrowserTab, puzzle: Str) -> OpenLine {
+  if saved_line(tab, puzzle) is :open(open) { open } else { panic("it's closed") }
+}
+
 const backward_diamond: List<(Int, Int)> = [(0, -20), (-20, 0), (0, 20), (20, 0), (0, -20)]
 
 test "Reverse turns a backward loop into a win, whose jewel outlasts Undo" {
@@ -32,6 +45,7 @@ test "Reverse turns a backward loop into a win, whose jewel outlasts Undo" {
   tab = open_first_puzzle()
   drag(tab, backward_diamond)
   expect samples(tab) == ["At 0, 0: wants 3, and has 1"] and status(tab) == wrong_way
+  expect tab.is_disabled("Back up")
   tab.click("Reverse")
   expect samples(tab) == ["At 0, 0: wants 3, and has 3"] and status(tab) == flawless
   expect tab.is_visible("1. First Light, flawless")
@@ -101,4 +115,44 @@ test "a reversed rosette is as far below the base as it was above, and tugs in a
     tip = polar(4700.0, 108.0 + 72.0 * F64(fold))
     expect saved_loop(tab, "The Studio").spots().any(spot => distance(spot, tip) < 150.0)
   }
+}
+
+test "Back up takes a long tapped stretch whole, and the line goes on from there" {
+  tab = open_first_puzzle()
+  tap(tab, [(0, -20), (20, 0), (0, 20), (40, 20)])
+  tab.click("Back up")
+  expect is_near(saved_open_line(tab, "First Light").tip(), 0, 20, reach: 20.0)
+  tap(tab, [(-20, 0), (0, -20)])
+  expect status(tab) == flawless
+}
+
+test "Back up takes about 8 off a drag, and Undo puts it back" {
+  set_time_limit(240s)
+  tab = open_first_puzzle()
+  drag(tab, [(0, -20), (20, 0), (0, 20), (-40, 20)])
+  drawn = saved_line(tab, "First Light")
+  tab.click("Back up")
+  expect is_near(saved_open_line(tab, "First Light").tip(), -30, 20, reach: 200.0)
+  tab.click("Undo")
+  expect saved_line(tab, "First Light") == drawn
+}
+
+test "Backspace leaves the slide blank if there's less than 8, and does nothing in a stroke" {
+  tab = open_first_puzzle()
+  expect tab.is_disabled("Back up")
+  tap(tab, [(0, -20)])
+  hold_along(tab, by_hand([(6, -20)]))
+  expect tab.is_disabled("Back up")
+  tab.press("backspace")
+  tab.pointer_up()
+  expect saved_open_line(tab, "First Light").knots.size == 2
+  tab.press("backspace")
+  expect status(tab).starts_with("Drag on the slide") and tab.is_disabled("Back up")
+}
+
+test "backing up into the dot's glow doesn't close the line" {
+  tab = open_first_puzzle()
+  draw(tab, by_hand([(0, -20), (20, 0), (0, 20), (-20, 0), (0, -20), (25, -35)]))
+  tab.click("Back up")
+  expect is_near(saved_open_line(tab, "First Light").tip(), 0, -20) and not tab.is_visible("Next")
 }

@@ -3,6 +3,7 @@ import extra/undo
 import ./shapes/crystal { Crystal, longest_line, on_slide }
 import ./shapes/curve { knot_gap }
 import ./shapes/joining { joined }
+import ./shapes/open_line { OpenLine }
 import ./shapes/plane { Vector, distance }
 import ./shapes/symmetry { Folds, has_folds, repeated }
 import ./shapes/trail { Trail, glow_reach, is_in_glow }
@@ -10,8 +11,11 @@ import ./shapes/trail { Trail, glow_reach, is_in_glow }
 // A press this close to a closed line takes hold of it.
 const holding_reach = 400.0
 
-// An open line has no verdict. It's blank if it has no knots.
-pub type Line = open(knots: List<Vector>) | closed(Frozen<Crystal>)
+// An open line has no verdict.
+pub type Line = open(OpenLine) | closed(Frozen<Crystal>)
+
+pub fn Line.blank() -> Line { :open(OpenLine {}) }
+pub fn Line.open_through(take knots: List<Vector>) -> Line { :open(OpenLine { knots }) }
 
 type Gesture = resting | pressing(Vector) | stroking(Trail) | tugging(held: Size, start: Vector)
 
@@ -25,22 +29,22 @@ pub type Sketch {
   history: undo.History<Line> = undo.History<Line>.new(max_steps: 200),
 }
 
-pub fn Sketch.new(line: Line = :open([]), folds: Folds = 1) -> Sketch {
+pub fn Sketch.new(line: Line = :open(OpenLine {}), folds: Folds = 1) -> Sketch {
   Sketch { line, folds, before: line }
 }
 
 pub fn Sketch.is_busy(self) -> Bool { @gesture is not :resting }
-pub fn Sketch.is_blank(self) -> Bool { @line is :open(knots) and knots.is_empty() }
+pub fn Sketch.is_blank(self) -> Bool { @line is :open(open) and open.is_blank() }
 pub fn Sketch.can_undo(self) -> Bool { @history.can_undo() }
 pub fn Sketch.can_redo(self) -> Bool { @history.can_redo() }
+pub fn Sketch.can_back_up(self) -> Bool { not @is_busy() and @line is :open(_) and not @is_blank() }
 pub fn Sketch.can_reverse(self) -> Bool { not @is_busy() and @line is :closed(_) }
 
 // The crystal that the line makes, or would make if it were closed now.
 pub fn Line.crystal(self, folds: Folds) -> Frozen<Crystal>? {
   match self {
     :closed(crystal) => crystal
-    :open(knots) if folds > 1 => Frozen.of(try Crystal.through(knots, folds: folds))
-    :open(knots) => Frozen.of(try Crystal.through(joined(knots) else knots))
+    :open(open) => Frozen.of(try open.crystal(folds))
   }
 }
 
@@ -53,10 +57,10 @@ pub fn Line.reversed(self) -> Line? {
 // Whether letting go now would close the line. With one fold, it has to be back at its dot. With
 // several, any stroke that's more than a tap does, since its copies carry it the rest of the way.
 pub fn Sketch.is_joining(self) -> Bool {
-  :open(knots) = @line else return false
+  :open(open) = @line else return false
   :stroking(stroke) = @gesture else return false
-  if @folds == 1 { return stroke.is_back() and joined(knots) is not none }
-  knots.size >= 3 + if @before is :open(earlier) { earlier.size } else { 0 }
+  if @folds == 1 { return stroke.is_back() and joined(open.knots) is not none }
+  open.knots.size >= 3 + if @before is :open(earlier) { earlier.knots.size } else { 0 }
 }
 
 // The corner of a closed line that a press here would take hold of.
@@ -70,15 +74,13 @@ pub fn Line.corner_near(self, spot: Vector) -> Size? {
 pub fn Sketch.press(edit self, spot: Vector) {
   // A tap can only close the line if it lands in the starting dot's glow.
   claim if @folds == 1 and @is_joining() {
-    @line is :open(knots)
-      and knots.first() is some(dot)
-      and distance(dot, on_slide(spot)) <= glow_reach
+    @line is :open(open) and open.dot() is some(dot) and distance(dot, on_slide(spot)) <= glow_reach
   }
 
   @cancel()
   @before = @line
-  if @line is :open(knots) {
-    @gesture = :stroking(Trail(knots.first() else on_slide(spot), on_slide(spot)))
+  if @line is :open(open) {
+    @gesture = :stroking(Trail(open.dot() else on_slide(spot), on_slide(spot)))
     @add_knot(spot)
   } else if @line.corner_near(spot) is some(held) {
     @gesture = :tugging(held, spot)
@@ -97,7 +99,7 @@ pub fn Sketch.move(edit self, spot: Vector) {
     :tugging(held, start) => @tug(held, spot - start)
     // A stray tap leaves a finished loop alone, but a real stroke begins a new line.
     :pressing(start) => if distance(start, spot) >= 2.0 * knot_gap {
-      @line = :open([start, on_slide(spot)])
+      @line = Line.open_through([start, on_slide(spot)])
       @gesture = :stroking(Trail(start, on_slide(spot)))
     }
   }
@@ -125,6 +127,10 @@ pub fn Sketch.cancel(edit self) {
 
 pub fn Sketch.close(edit self) {
   if not @is_busy() and @line.crystal(@folds) is some(crystal) { @replace(:closed(crystal)) }
+}
+
+pub fn Sketch.back_up(edit self) {
+  if @can_back_up() and @line is :open(open) { @replace(:open(open.backed_up())) }
 }
 
 pub fn Sketch.reverse(edit self) {
@@ -165,10 +171,10 @@ fn tugged_in_folds(spots: [Vector], held: Size, offset: Vector, folds: Folds) ->
 // Setting out from the dot isn't coming back to it, so a trail only begins once the line has left
 // the glow.
 fn Sketch.follow(edit self, spot: Vector) {
-  :open(knots) = @line else return
-  dot = knots.first() else return
+  :open(open) = @line else return
+  dot = open.dot() else return
   if edit @gesture is :stroking(stroke) {
-    if knots.all(knot => is_in_glow(dot, knot)) {
+    if open.knots.all(knot => is_in_glow(dot, knot)) {
       stroke = Trail(dot, spot)
     } else {
       stroke.follow(spot)
@@ -179,14 +185,14 @@ fn Sketch.follow(edit self, spot: Vector) {
 // A pointer that strays off the slide draws along its rim.
 fn Sketch.add_knot(edit self, pointer: Vector) {
   spot = on_slide(pointer)
-  if edit @line is :open(knots) {
-    is_new = knots.last().map(tip => distance(tip, spot) >= knot_gap) else true
-    if is_new and share_of_line(knots + [spot], @folds) <= 0.75 { knots.push(spot) }
+  if edit @line is :open(open) {
+    is_new = open.tip().map(tip => distance(tip, spot) >= knot_gap) else true
+    if is_new and share_of_line(open.knots + [spot], @folds) <= 0.75 { open.knots.push(spot) }
   }
 }
 
 pub fn Sketch.is_running_out(self) -> Bool {
-  @line is :open(knots) and share_of_line(knots, @folds) > 0.68
+  @line is :open(open) and share_of_line(open.knots, @folds) > 0.68
 }
 
 // This measures straight from knot to knot. The curve is longer, so it can't be allowed to reach 1.

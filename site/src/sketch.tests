@@ -154,7 +154,7 @@ test "whatever is tapped or dragged, a line closes by itself just when it has co
     sketch.press(path[0])
     for spot in if touch.is_slow { in_small_steps(path) } else { path } { sketch.move(spot) }
     (drawn, is_lit) = (copy sketch.line, sketch.is_joining())
-    :open(knots) = drawn else panic("it closed before it was let go")
+    :open(open) = drawn else panic("it closed before it was let go")
     preview = drawn.crystal(1)
     hint = remarks.on_open_line(sketch, preview is not none)
     sketch.release()
@@ -169,7 +169,7 @@ test "whatever is tapped or dragged, a line closes by itself just when it has co
     if not ends_by_way_of(path, dot, 481.0, 1501.0 + 300.0 * corners) {
       expect sketch.line == drawn and not is_lit
     } else if ends_by_way_of(path, dot, 479.0, 1499.0) {
-      expect (sketch.line is :closed(_)) == (joined(knots) is not none and preview is not none)
+      expect (sketch.line is :closed(_)) == (joined(open.knots) is not none and preview is not none)
     }
 
     if sketch.line is :closed(_) { sketch.undo() }
@@ -180,11 +180,12 @@ test "whatever is tapped or dragged, a line closes by itself just when it has co
 const most_of_a_ring: List<Vector> = by_hand([(-10, -20), (4, -16), (25, 0), (0, 25), (-25, 0)])
 
 // Whether the line's ends meet, so that only the dot can be keeping it open.
-fn Sketch.is_held_open(self) -> Bool { @line is :open(knots) and joined(knots) is not none }
+fn Sketch.is_held_open(self) -> Bool { @line is :open(open) and joined(open.knots) is not none }
 
 test "a tap counts where it lands, even if that's too near the last knot to leave one" {
   (tip, tap, closes) = each((-510.0, -530.0, true), (-530.0, -510.0, false))
-  var sketch = Sketch(line: :open(most_of_a_ring + by_hand([(0, -16)]) + [at(tip, -2000.0)]))
+  var sketch =
+    Sketch(line: Line.open_through(most_of_a_ring + by_hand([(0, -16)]) + [at(tip, -2000.0)]))
   sketch.stroke([at(tap, -2000.0)])
   expect if closes { sketch.line is :closed(_) } else { sketch.is_held_open() }
 }
@@ -194,7 +195,7 @@ test "a drag may go 15 past the glow and no more, however quick or shaky it is" 
   (past, closes) = each((1490.0, true), (1510.0, false))
   (from, to) = (at(-1800.0, -1616.0), at(-1000.0 + 288.0 + past, -1616.0))
   trembling = List.filled_by(200, i => to - at(F64(i % 2) * 5.0, 0.0))
-  var sketch = Sketch(line: :open(most_of_a_ring))
+  var sketch = Sketch(line: Line.open_through(most_of_a_ring))
   sketch.stroke(each([from, to][..], in_small_steps([from, to])[..]) + trembling)
   expect if closes { sketch.line is :closed(_) } else { sketch.is_held_open() }
 }
@@ -207,7 +208,7 @@ test "setting out through the glow isn't coming back to it" {
 
 test "a line that has run out closes for a tap on its dot, and for none elsewhere" {
   laps = List.filled_by(13, i => polar(4900.0 - 20.0 * F64(i), 120.0 * F64(i)))
-  var sketch = Sketch(line: :open(laps + [laps[0] + at(0.0, 100.0)]))
+  var sketch = Sketch(line: Line.open_through(laps + [laps[0] + at(0.0, 100.0)]))
   before = copy sketch.line
   sketch.stroke([at(0.0, 4000.0)])
   expect sketch.line == before and sketch.is_held_open()
@@ -241,7 +242,7 @@ test "Close needs three knots, and is one step to undo" {
   sketch.close()
   expect sketch.summary() == (1, 0)
   sketch.undo()
-  expect sketch.line is :open(knots) and knots.size == 3
+  expect sketch.line is :open(open) and open.knots.size == 3
 }
 
 test "a tap leaves a loop alone, and a stroke begins another that Undo takes back" {
@@ -249,7 +250,7 @@ test "a tap leaves a loop alone, and a stroke begins another that Undo takes bac
   sketch.stroke([at(0.0, 0.0), at(50.0, 0.0)])
   expect sketch.line == circled().line
   sketch.stroke([at(0.0, 0.0), at(900.0, 0.0)])
-  expect sketch.line == :open([at(0.0, 0.0), at(900.0, 0.0)])
+  expect sketch.line == Line.open_through([at(0.0, 0.0), at(900.0, 0.0)])
   sketch.undo()
   expect sketch.line == circled().line
 }
@@ -339,6 +340,7 @@ type Step =
   | cancel
   | close
   | clear
+  | back_up
   | reverse
   | fold(Folds)
   | undo
@@ -351,7 +353,8 @@ fn Sketch.take_step(edit self, step: Step) {
     :release => @release()
     :cancel => @cancel()
     :close => @close()
-    :clear => @replace(:open([]))
+    :clear => @replace(Line.blank())
+    :back_up => @back_up()
     :reverse => @reverse()
     :fold(folds) => @folds = folds
     :undo => @undo()

@@ -40,9 +40,9 @@ pub fn Scene.paint(self, pen: Pen) {
   @paint_thicknesses(pen)
   line.paint_answer(pen, @answer)
   match @line {
-    :open(knots) => {
-      line.paint_open(pen, knots, @folds)
-      line.paint_ends(pen, knots, @is_joining)
+    :open(open) => {
+      line.paint_open(pen, open.knots, @folds)
+      line.paint_ends(pen, open.knots, @is_joining)
     }
     :closed(crystal) => @paint_closed(pen, crystal)
   }

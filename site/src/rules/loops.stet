@@ -56,7 +56,9 @@ pub fn Loop.through(corners: [Point]) -> Loop? {
 pub fn Loop.corners(self) -> List<Point> { @edges.map(edge => edge.from) }
 
 // The same edges, run the other way from the same first corner.
-pub fn Loop.reversed(self) -> Loop { Loop { edges: @edges.reversed().map(edge => edge.reversed()) } }
+pub fn Loop.reversed(self) -> Loop {
+  Loop { edges: @edges.reversed().map(edge => edge.reversed()) }
+}
 
 // The line's net clockwise turns around a point that it doesn't pass through.
 pub fn Loop.turns_around(self, point: Point) -> Int { @edges.sum(edge => edge.turn_around(point)) }

@@ -16,6 +16,9 @@ pub view Tools() {
     <button class="ghost" disabled={not game.can_close} on.click={game.close()}>
       <Icon name={icons.lasso}/>"Close loop"
     </button>
+    <button class="ghost" disabled={not game.sketch.can_back_up()} on.click={game.back_up()}>
+      <Icon name={icons.delete}/>"Back up"
+    </button>
     <button class="ghost" disabled={not game.sketch.can_reverse()} on.click={game.reverse()}>
       <Icon name={icons.arrow_left_right}/>"Reverse"
     </button>
