@@ -6,6 +6,7 @@ import ./rules/geometry { Coordinate, Point }
 import ./rules/loops { crossings_among }
 import ./rules/puzzle { Puzzle }
 import ./shapes/crystal { Crystal, too_many_spots }
+import ./shapes/open_line { OpenLine }
 import ./shapes/plane
 import ./sketch { Line }
 import ./standing { wins }
@@ -18,8 +19,9 @@ pub type WildNumber = Int where 1 <= it <= 999_999
 pub type Place = welcome | level(LevelNumber) | wild(WildNumber) | studio
 Place is Json
 
-// The spots are an open line's knots, or a closed one's exact corners.
-pub data SavedLine { is_closed: Bool, spots: List<(Coordinate, Coordinate)> }
+// The spots are a closed line's exact corners. An open line's are the corners that a snip kept, of
+// which there are `kept`, and then its knots.
+pub data SavedLine { is_closed: Bool, spots: List<(Coordinate, Coordinate)>, kept: Size = 0 }
 SavedLine is Json
 
 // Lines, by the name of their puzzle.
@@ -27,12 +29,12 @@ pub data Notebook { lines: Map<Text, SavedLine> = Map() }
 Notebook is Json
 
 fn SavedLine.of(line: Line) -> SavedLine {
-  points = match line {
-    :open(open) => open.knots.map(plane.nearest_point)
-    :closed(crystal) => crystal.line.corners()
+  (points, kept) = match line {
+    :open(open) => (open.kept + open.knots.map(plane.nearest_point), open.kept.size)
+    :closed(crystal) => (crystal.line.corners(), 0)
   }
 
-  SavedLine { is_closed: line is :closed(_), spots: points.map(it => (it.x, it.y)) }
+  SavedLine { is_closed: line is :closed(_), spots: points.map(it => (it.x, it.y)), kept }
 }
 
 pub fn Notebook.write(edit self, name: Str, line: Line) { @lines[name] = SavedLine.of(line) }
@@ -44,10 +46,10 @@ pub fn Notebook.read(self, name: Str) -> Line? { (try @lines.get(name)).line() }
 pub fn Notebook.has(self, name: Str, line: Line) -> Bool { @lines.get(name) == SavedLine.of(line) }
 
 pub fn SavedLine.line(self) -> Line? {
-  if @spots.size >= too_many_spots { return none }
+  if @kept > @spots.size or max(@kept, @spots.size - @kept) >= too_many_spots { return none }
   points = @spots.map(((x, y)) => Point { x, y })
-  if not @is_closed { return Line.open_through(points.map(plane.of_point)) }
-  :closed(Frozen.of(try Crystal.with_corners(points)))
+  if @is_closed { return :closed(Frozen.of(try Crystal.with_corners(points))) }
+  :open(OpenLine { kept: points[..@kept], knots: points[@kept..].map(plane.of_point) })
 }
 
 // A saved line is a jewel only if it solves the puzzle.

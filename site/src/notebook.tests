@@ -15,6 +15,24 @@ test "a line reads back exactly as it was written" {
   expect notebook.read("Twins") is none
 }
 
+test "a snipped line reads back with what it kept, however many corners that is" {
+  kept = List.filled_by(each(2, too_many_spots - 1), i => Point { x: i, y: i % 2 })
+  line = Line.open(OpenLine { kept, knots: [at(-5.0, 4000.0), at(300.0, 4000.0)] })
+  var notebook = Notebook {}
+  notebook.write("Daisy", line)
+  expect json.decode<Notebook>(json.encode(notebook)).read("Daisy") == line
+  expect SavedLine { is_closed: false, spots: [(1, 1)], kept: 2 }.line() is none
+}
+
+test "lines and jewels that were saved before there was Snip still open" {
+  notebook = json.decode<Notebook>(
+    `{"lines": {"open": {"is_closed": false, "spots": [[0, 100], [900, 0]]}, `
+      + `"closed": {"is_closed": true, "spots": [[-900, -900], [900, -900], [0, 900]]}}}`
+  )
+  expect notebook.read("open") == Line.open_through([at(0.0, 100.0), at(900.0, 0.0)])
+  expect notebook.jewel("closed", levels[0].puzzle) is not none
+}
+
 test "a saved line that retraces itself, or that solves nothing, is no jewel" {
   square: List<(Coordinate, Coordinate)> = [(-900, -900), (900, -900), (900, 900), (-900, 900)]
   puzzle = levels[0].puzzle

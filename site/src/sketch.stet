@@ -2,11 +2,10 @@
 import extra/undo
 import ./shapes/crystal { Crystal, longest_line, on_slide }
 import ./shapes/curve { knot_gap }
-import ./shapes/joining { joined }
 import ./shapes/open_line { OpenLine }
 import ./shapes/plane { Vector, distance }
 import ./shapes/symmetry { Folds, has_folds, repeated }
-import ./shapes/trail { Trail, glow_reach, is_in_glow }
+import ./shapes/trail { Trail, glow_reach }
 
 // A press this close to a closed line takes hold of it.
 const holding_reach = 400.0
@@ -59,7 +58,7 @@ pub fn Line.reversed(self) -> Line? {
 pub fn Sketch.is_joining(self) -> Bool {
   :open(open) = @line else return false
   :stroking(stroke) = @gesture else return false
-  if @folds == 1 { return stroke.is_back() and joined(open.knots) is not none }
+  if @folds == 1 { return stroke.is_back() and open.can_join() }
   open.knots.size >= 3 + if @before is :open(earlier) { earlier.knots.size } else { 0 }
 }
 
@@ -174,11 +173,7 @@ fn Sketch.follow(edit self, spot: Vector) {
   :open(open) = @line else return
   dot = open.dot() else return
   if edit @gesture is :stroking(stroke) {
-    if open.knots.all(knot => is_in_glow(dot, knot)) {
-      stroke = Trail(dot, spot)
-    } else {
-      stroke.follow(spot)
-    }
+    if open.is_setting_out() { stroke = Trail(dot, spot) } else { stroke.follow(spot) }
   }
 }
 
@@ -187,12 +182,12 @@ fn Sketch.add_knot(edit self, pointer: Vector) {
   spot = on_slide(pointer)
   if edit @line is :open(open) {
     is_new = open.tip().map(tip => distance(tip, spot) >= knot_gap) else true
-    if is_new and share_of_line(open.knots + [spot], @folds) <= 0.75 { open.knots.push(spot) }
+    if is_new and share_of_line(open.spots() + [spot], @folds) <= 0.75 { open.knots.push(spot) }
   }
 }
 
 pub fn Sketch.is_running_out(self) -> Bool {
-  @line is :open(open) and share_of_line(open.knots, @folds) > 0.68
+  @line is :open(open) and share_of_line(open.spots(), @folds) > 0.68
 }
 
 // This measures straight from knot to knot. The curve is longer, so it can't be allowed to reach 1.

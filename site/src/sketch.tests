@@ -4,6 +4,7 @@ import ./puzzles/levels { levels }
 import ./remarks
 import ./rules/disks { runs_over }
 import ./rules/geometry { Point }
+import ./shapes/joining { joined }
 import ./shapes/plane { at, polar }
 
 fn Sketch.stroke(edit self, spots: [Vector]) {

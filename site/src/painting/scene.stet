@@ -41,8 +41,8 @@ pub fn Scene.paint(self, pen: Pen) {
   line.paint_answer(pen, @answer)
   match @line {
     :open(open) => {
-      line.paint_open(pen, open.knots, @folds)
-      line.paint_ends(pen, open.knots, @is_joining)
+      line.paint_open(pen, open.spots(), @folds)
+      line.paint_ends(pen, open.spots(), @is_joining)
     }
     :closed(crystal) => @paint_closed(pen, crystal)
   }

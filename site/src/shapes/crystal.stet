@@ -86,11 +86,17 @@ pub fn Crystal.through(knots: [Vector], folds: Folds = 1) -> Crystal? {
   Crystal.along(curve.smoothed(curve.respaced(curve.through(repeated(knots, folds)), folds)))
 }
 
+// The loop begins with any corners that were `kept` from another, and goes on through the spots.
+pub fn Crystal.along(spots: [Vector], kept: [Point] = []) -> Crystal? {
+  all = kept.map(plane.of_point) + spots
+  if not (3 <= all.size < too_many_spots) or curve.length(all) > longest_line { return none }
+  Crystal.nudged(kept + spots.map(spot => plane.nearest_point(on_slide(spot))))
+}
+
 // Where a curve happens to touch itself exactly, its corners are nudged by less than a pixel, until
 // it either crosses or misses. The same curve is always nudged in the same way.
-pub fn Crystal.along(spots: [Vector]) -> Crystal? {
-  if not (3 <= spots.size < too_many_spots) or curve.length(spots) > longest_line { return none }
-  var corners = spots.map(spot => plane.nearest_point(on_slide(spot))), rng = random.new(1)
+fn Crystal.nudged(take corners: List<Point>) -> Crystal? {
+  var rng = random.new(1)
   for _ in 0..24 {
     if Crystal.with_corners(corners) is some(crystal) { return crystal }
     for i in corners_to_nudge(corners) {

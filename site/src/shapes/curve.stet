@@ -8,6 +8,10 @@ const spacing = 90.0
 // A stroke leaves a knot each time that it has gone this far, and anything shorter is a tap.
 pub const knot_gap = 150.0
 
+const smoothing_passes = 24
+const pull_in = 0.6
+const push_out = -0.5
+
 // A smooth closed curve that passes through each knot in turn.
 pub fn through(knots: [Vector]) -> List<Vector> {
   var spots = List<Vector>()
@@ -52,7 +56,11 @@ pub fn length(spots: [Vector]) -> F64 {
 // The same curve, with its spots at equal distances along it, and as many in each fold.
 pub fn respaced(spots: [Vector], folds: Folds) -> List<Vector> {
   total = length(spots)
-  count = (total / spacing / F64(folds)).ceil().to_int_clamped() * folds
+  spread_along(spots, total, (total / spacing / F64(folds)).ceil().to_int_clamped() * folds)
+}
+
+// This many spots, at equal distances along the first `total` of the curve.
+fn spread_along(spots: [Vector], total: F64, count: Int) -> List<Vector> {
   var even = List<Vector>(), walked = 0.0
   for i, from in spots {
     to = spots[(i + 1) % spots.size]
@@ -70,8 +78,24 @@ pub fn respaced(spots: [Vector], folds: Folds) -> List<Vector> {
 // Takes out the shake of a hand. Each pull toward the neighbors is followed by a push away from
 // them, which keeps a small loop from shrinking.
 pub fn smoothed(take spots: List<Vector>) -> List<Vector> {
-  for _ in 0..24 { spots = relaxed(relaxed(spots, 0.6), -0.5) }
+  for _ in 0..smoothing_passes { spots = relaxed(relaxed(spots, pull_in), push_out) }
   spots
+}
+
+// An open stretch, respaced and smoothed while its two ends are held. They aren't in the result.
+pub fn smoothed_between_ends(stretch: [Vector]) -> List<Vector> {
+  (total, end) = (open_length(stretch), stretch[stretch.size - 1])
+  if total <= spacing { return [] }
+  var spots = spread_along(stretch, total, (total / spacing).ceil().to_int_clamped()) + [end]
+  for _ in 0..smoothing_passes {
+    for amount in [pull_in, push_out] {
+      spots = relaxed(spots, amount)
+      spots[0] = stretch[0]
+      spots[spots.size - 1] = end
+    }
+  }
+
+  spots[1..spots.size - 1]
 }
 
 fn relaxed(spots: [Vector], amount: F64) -> List<Vector> {

@@ -6,11 +6,14 @@ import ./plane { Vector, distance }
 // The ends of a line join if they come this close.
 const joining_reach = 480.0
 
+// A line that's shorter than this hasn't been anywhere.
+pub const shortest_joined = 4.0 * joining_reach
+
 // If the line's two ends meet, this is the line between the places where they do. A hand usually
 // overshoots its start, and the tails that are cut off here would cost it a crossing.
 pub fn joined(knots: [Vector]) -> List<Vector>? {
   total = curve.open_length(knots)
-  if total < 4.0 * joining_reach { return none }
+  if total < shortest_joined { return none }
   slack = min(total / 5.0, 1500.0)
   var nearest = joining_reach, ends: (Size, Size)? = none
   for first in 0..count_within(knots, slack) {
@@ -37,7 +40,7 @@ pub fn joined(knots: [Vector]) -> List<Vector>? {
 
 // Whether the two tails come together again, around enough room for a sample. They're then a curl
 // that the player began in, and no overshoot.
-fn make_a_curl(leading: [Vector], trailing: [Vector]) -> Bool {
+pub fn make_a_curl(leading: [Vector], trailing: [Vector]) -> Bool {
   for first, from in leading {
     for last, to in trailing {
       if distance(from, to) < joining_reach and is_roomy(leading[first..] + trailing[..=last]) {

@@ -1,30 +1,58 @@
 // A line that's still being drawn, from its starting dot to its tip.
+import ../rules/geometry { Point }
 import ./crystal { Crystal }
-import ./joining { joined }
+import ./curve
+import ./joining { joined, shortest_joined }
+import ./mending { bridge }
 import ./plane { Vector, distance }
 import ./symmetry { Folds }
+import ./trail { is_in_glow }
 
 // Backing up takes off at least this much line.
 const least_backed_up = 800.0
 
-pub data OpenLine { knots: List<Vector> = [] }
+// It runs along any corners that a snip kept, and then through the knots that have been drawn.
+pub data OpenLine { kept: List<Point> = [], knots: List<Vector> = [] }
 
-pub fn OpenLine.is_blank(self) -> Bool { @knots.is_empty() }
-pub fn OpenLine.dot(self) -> Vector? { @knots.first() }
-pub fn OpenLine.tip(self) -> Vector? { @knots.last() }
+pub fn OpenLine.spots(self) -> List<Vector> { @kept.map(plane.of_point) + @knots }
+pub fn OpenLine.is_blank(self) -> Bool { @kept.is_empty() and @knots.is_empty() }
+pub fn OpenLine.dot(self) -> Vector? { @spots().first() }
+pub fn OpenLine.tip(self) -> Vector? { @spots().last() }
+
+// If Back up has left just one corner, that's a starting dot like any other.
+pub fn OpenLine.is_snipped(self) -> Bool { @kept.size >= 2 }
 
 // The crystal that it would make if it were closed now.
 pub fn OpenLine.crystal(self, folds: Folds) -> Crystal? {
-  if folds > 1 { return Crystal.through(@knots, folds: folds) }
-  Crystal.through(joined(@knots) else @knots)
+  spots = @spots()
+  if folds > 1 { return Crystal.through(spots, folds: folds) }
+  if not @is_snipped() { return Crystal.through(joined(spots) else spots) }
+  Crystal.along(bridge(spots[..@kept.size], @knots), kept: @kept)
+}
+
+// Whether coming back to the dot is enough to close it.
+pub fn OpenLine.can_join(self) -> Bool {
+  if not @is_snipped() { return joined(@spots()) is not none }
+  curve.open_length(@spots()) >= shortest_joined
+}
+
+// Whether what's being drawn began in the dot's glow, and has yet to leave it. A loose end can be
+// in the glow too, and a line that makes for the dot from there is already coming back.
+pub fn OpenLine.is_setting_out(self) -> Bool {
+  dot = @dot() else return true
+  drawn = @spots()[max(@kept.size - 1, 0)..]
+  drawn.all(spot => is_in_glow(dot, spot) and distance(dot, spot) >= distance(dot, drawn[0]) / 2.0)
 }
 
 // A line that's too short to lose that much goes altogether, dot and all.
 pub fn OpenLine.backed_up(self) -> OpenLine {
+  spots = @spots()
   var gone = 0.0
-  for left in reverse 1..@knots.size {
-    gone += distance(@knots[left - 1], @knots[left])
-    if gone >= least_backed_up { return OpenLine { knots: @knots[..left] } }
+  for left in reverse 1..spots.size {
+    gone += distance(spots[left - 1], spots[left])
+    if gone < least_backed_up { continue }
+    if left <= @kept.size { return OpenLine { kept: @kept[..left] } }
+    return OpenLine { kept: @kept, knots: @knots[..left - @kept.size] }
   }
 
   OpenLine {}

@@ -15,6 +15,12 @@ pub fn bearing(spot: Vector) -> F64 { spot.x.atan2(-spot.y).to_degrees() }
 
 pub fn distance(a: Vector, b: Vector) -> F64 { (a - b).length() }
 
+// The place on a straight step that's nearest to the spot.
+pub fn nearest_between(from: Vector, to: Vector, spot: Vector) -> Vector {
+  if from == to { return from }
+  from.mix(to, ((spot - from).dot(to - from) / (to - from).length_squared()).clamp(0.0, 1.0))
+}
+
 pub fn of_point(point: Point) -> Vector { at(F64(point.x), F64(point.y)) }
 
 pub fn nearest_point(spot: Vector) -> Point {

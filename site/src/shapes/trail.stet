@@ -7,7 +7,7 @@ import ./plane { Vector, distance }
 pub const glow_reach = 480.0
 
 // A drag may go on for this much line after it has been through the glow.
-const longest_overshoot = 1500.0
+pub const longest_overshoot = 1500.0
 
 // How much line there is from the glow to `mark`. That moves on as a knot does, so that a hand
 // that trembles on the spot adds nothing.
