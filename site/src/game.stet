@@ -72,7 +72,7 @@ fn first_line() -> Line {
 // history starts again, or Undo would erase that tab's work.
 fn catch_up() {
   if @sketch.is_busy() { return }
-  @sketch.folds = saved_folds()
+  @sketch.set_folds(saved_folds())
   if @drafts.value.has(@level.name, @line) { return }
   @sketch = Sketch(line: @drafts.value.read(@level.name) else return, folds: @folds)
 }
@@ -113,7 +113,7 @@ pub fn go_on() {
 pub fn toggle_answer() { @shows_answer = not @shows_answer }
 
 pub fn set_folds(count: Folds) {
-  @sketch.folds = count
+  @sketch.set_folds(count)
   @studio_folds.set(count)
 }
 

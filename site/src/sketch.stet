@@ -1,7 +1,9 @@
 // What the player has drawn, and what pressing, moving and letting go do to it.
 import extra/undo
+import ./rules/geometry { Point }
 import ./shapes/crystal { Crystal, longest_line, on_slide }
 import ./shapes/curve { knot_gap }
+import ./shapes/cutting { Cut, Mark }
 import ./shapes/open_line { OpenLine }
 import ./shapes/plane { Vector, distance }
 import ./shapes/symmetry { Folds, has_folds, repeated }
@@ -10,18 +12,30 @@ import ./shapes/trail { Trail, glow_reach }
 // A press this close to a closed line takes hold of it.
 const holding_reach = 400.0
 
+// A press on a closed line is a tap until it has moved this far.
+const tap_reach = 2.0 * knot_gap
+
 // An open line has no verdict.
 pub type Line = open(OpenLine) | closed(Frozen<Crystal>)
 
 pub fn Line.blank() -> Line { :open(OpenLine {}) }
 pub fn Line.open_through(take knots: List<Vector>) -> Line { :open(OpenLine { knots }) }
 
-type Gesture = resting | pressing(Vector) | stroking(Trail) | tugging(held: Size, start: Vector)
+// While snipping, a press is picking. It has no tap once it has become a drag.
+type Gesture =
+  | resting
+  | pressing(Vector)
+  | stroking(Trail)
+  | tugging(held: Size, start: Vector)
+  | picking(tap: Vector?)
+
+pub type Snip = off | begun | marked(Mark)
 
 pub type Sketch {
   pub readonly line: Line,
   // With more than one fold, whatever is drawn is repeated around the slide, to make one line.
-  pub folds: Folds,
+  pub readonly folds: Folds,
+  pub readonly snip: Snip = :off,
   // The line as it was when the gesture began.
   before: Line,
   gesture: Gesture = :resting,
@@ -36,6 +50,8 @@ pub fn Sketch.is_busy(self) -> Bool { @gesture is not :resting }
 pub fn Sketch.is_blank(self) -> Bool { @line is :open(open) and open.is_blank() }
 pub fn Sketch.can_undo(self) -> Bool { @history.can_undo() }
 pub fn Sketch.can_redo(self) -> Bool { @history.can_redo() }
+pub fn Sketch.is_snipping(self) -> Bool { @snip is not :off }
+pub fn Sketch.can_snip(self) -> Bool { not @is_busy() and @line is :closed(_) and @folds == 1 }
 pub fn Sketch.can_back_up(self) -> Bool { not @is_busy() and @line is :open(_) and not @is_blank() }
 pub fn Sketch.can_reverse(self) -> Bool { not @is_busy() and @line is :closed(_) }
 
@@ -70,6 +86,17 @@ pub fn Line.corner_near(self, spot: Vector) -> Size? {
   if distance(spots[nearest], spot) <= holding_reach { nearest } else { none }
 }
 
+// The stretch that a tap here would cut out, if it would finish a snip.
+pub fn Sketch.doomed_by(self, tap: Vector) -> List<Point>? {
+  :closed(crystal) = @line else return none
+  (try @cut_by(crystal, tap)).removed(crystal.line)
+}
+
+fn Sketch.cut_by(self, crystal: Crystal, tap: Vector) -> Cut? {
+  :marked(first) = @snip else return none
+  Cut.between(crystal.line, first, try Mark.near(crystal.line, tap))
+}
+
 pub fn Sketch.press(edit self, spot: Vector) {
   // A tap can only close the line if it lands in the starting dot's glow.
   claim if @folds == 1 and @is_joining() {
@@ -81,6 +108,8 @@ pub fn Sketch.press(edit self, spot: Vector) {
   if @line is :open(open) {
     @gesture = :stroking(Trail(open.dot() else on_slide(spot), on_slide(spot)))
     @add_knot(spot)
+  } else if @is_snipping() {
+    @gesture = :picking(spot)
   } else if @line.corner_near(spot) is some(held) {
     @gesture = :tugging(held, spot)
   } else {
@@ -95,9 +124,12 @@ pub fn Sketch.move(edit self, spot: Vector) {
       @follow(on_slide(spot))
       @add_knot(spot)
     }
+    :picking(tap) => if tap is some(start) and distance(start, spot) >= tap_reach {
+      @gesture = :picking(none)
+    }
     :tugging(held, start) => @tug(held, spot - start)
     // A stray tap leaves a finished loop alone, but a real stroke begins a new line.
-    :pressing(start) => if distance(start, spot) >= 2.0 * knot_gap {
+    :pressing(start) => if distance(start, spot) >= tap_reach {
       @line = Line.open_through([start, on_slide(spot)])
       @gesture = :stroking(Trail(start, on_slide(spot)))
     }
@@ -105,17 +137,27 @@ pub fn Sketch.move(edit self, spot: Vector) {
 }
 
 pub fn Sketch.release(edit self) {
-  // Letting go closes the line into the loop that it showed, or else leaves all of it as it is.
+  // Letting go closes the line into the loop that it showed. Otherwise it leaves all of it as it
+  // is, unless it finishes a snip.
   claim if (old self).is_joining() and (old @line).crystal(@folds) is some(crystal) {
     identical(@line, :closed(crystal))
+  } else if (old self).kept_by_letting_go() is some(kept) {
+    identical(@line, :open(OpenLine { kept }))
   } else {
     identical(@line, old @line)
   }
 
   if not @is_busy() { return }
   if @is_joining() and @line.crystal(@folds) is some(crystal) { @line = :closed(crystal) }
+  if @gesture is :picking(some(tap)) { @pick(tap) }
   @gesture = :resting
   if @line != @before { @history.record(@before) }
+}
+
+spec fn Sketch.kept_by_letting_go(self) -> List<Point>? {
+  :picking(some(tap)) = @gesture else return none
+  :closed(crystal) = @line else return none
+  (try @cut_by(crystal, tap)).kept(crystal.line)
 }
 
 // Puts the line back as it was before the gesture that's under way, if there is one.
@@ -128,6 +170,19 @@ pub fn Sketch.close(edit self) {
   if not @is_busy() and @line.crystal(@folds) is some(crystal) { @replace(:closed(crystal)) }
 }
 
+pub fn Sketch.toggle_snip(edit self) {
+  if @can_snip() {
+    @snip = if @is_snipping() { :off } else { :begun }
+  }
+}
+
+pub fn Sketch.call_off_snip(edit self) { @snip = :off }
+
+pub fn Sketch.set_folds(edit self, folds: Folds) {
+  @folds = folds
+  if folds > 1 { @call_off_snip() }
+}
+
 pub fn Sketch.back_up(edit self) {
   if @can_back_up() and @line is :open(open) { @replace(:open(open.backed_up())) }
 }
@@ -138,16 +193,33 @@ pub fn Sketch.reverse(edit self) {
 
 pub fn Sketch.replace(edit self, line: Line) {
   @cancel()
-  if line != @line { @history.record(replace(edit @line, line)) }
+  if line == @line { return }
+  @call_off_snip()
+  @history.record(replace(edit @line, line))
 }
 
 // In the middle of a gesture, this takes back just the gesture.
 pub fn Sketch.undo(edit self) {
-  if @is_busy() { @cancel() } else { @history.undo(edit @line) }
+  if @is_busy() { return @cancel() }
+  if not @can_undo() { return }
+  @call_off_snip()
+  @history.undo(edit @line)
 }
 
 pub fn Sketch.redo(edit self) {
-  if not @is_busy() { @history.redo(edit @line) }
+  if @is_busy() or not @can_redo() { return }
+  @call_off_snip()
+  @history.redo(edit @line)
+}
+
+fn Sketch.pick(edit self, tap: Vector) {
+  :closed(crystal) = @line else return
+  if @snip is :begun {
+    @snip = :marked(Mark.near(crystal.line, tap) else return)
+  } else if @cut_by(crystal, tap) is some(cut) {
+    @line = :open(OpenLine { kept: cut.kept(crystal.line) })
+    @snip = :off
+  }
 }
 
 // If the line can't stretch that far, it stays where it last was.

@@ -3,7 +3,6 @@ import ./puzzles/figures { arm, by_hand, spirograph }
 import ./puzzles/levels { levels }
 import ./remarks
 import ./rules/disks { runs_over }
-import ./rules/geometry { Point }
 import ./shapes/joining { joined }
 import ./shapes/plane { at, polar }
 
@@ -341,6 +340,8 @@ type Step =
   | cancel
   | close
   | clear
+  | snip
+  | tap(Near, Near)
   | back_up
   | reverse
   | fold(Folds)
@@ -355,9 +356,11 @@ fn Sketch.take_step(edit self, step: Step) {
     :cancel => @cancel()
     :close => @close()
     :clear => @replace(Line.blank())
+    :snip => @toggle_snip()
+    :tap(x, y) => @stroke([at(F64(x), F64(y)) * 700.0])
     :back_up => @back_up()
     :reverse => @reverse()
-    :fold(folds) => @folds = folds
+    :fold(folds) => @set_folds(folds)
     :undo => @undo()
     :redo => @redo()
   }
@@ -376,7 +379,8 @@ test "whatever is done, Undo leads back to a blank slide, and Redo back from the
     undone += 1
   }
 
-  expect sketch.is_blank()
+  // The history only holds 200 steps.
+  expect sketch.is_blank() or undone == 200
   for _ in 0..undone { sketch.redo() }
   expect sketch.line == latest
 }
