@@ -16,7 +16,7 @@ limits site
   // The keys and the pointer can both turn the filter and change the line, so app.stet has claims
   // about those.
   only site/src/controls may use site/src/game.press, site/src/game.move, site/src/game.release, site/src/game.cancel
-  only site/src/commands, site/src/views/tools may use site/src/game.undo, site/src/game.redo, site/src/game.close, site/src/game.clear, site/src/game.back_up, site/src/game.reverse
+  only site/src/commands, site/src/views/tools may use site/src/game.undo, site/src/game.redo, site/src/game.close, site/src/game.clear, site/src/game.toggle_snip, site/src/game.call_off_snip, site/src/game.back_up, site/src/game.reverse
   only site/src/views/brief, site/src/views/help, site/src/views/jewel_case, site/src/views/studio may use site/src/game.go_to, site/src/game.go_on, site/src/game.go_wild, site/src/game.set_folds, site/src/game.bring_back_best
   only site/src/game may use site/src/jewels.offer
   // A draft can be overwritten or erased, but a jewel can't.

@@ -3,7 +3,7 @@ import widgets/shortcuts { Command }
 import ./filter
 import ./game
 
-pub type LineChange = undo | redo | close | clear | back_up | reverse
+pub type LineChange = undo | redo | close | clear | snip | call_off_snip | back_up | reverse
 pub type Action = line(LineChange) | filter_back | filter_forward | help
 
 pub const all: List<Command<Action>> = [
@@ -11,6 +11,8 @@ pub const all: List<Command<Action>> = [
   Command { id: :line(:redo), label: "Redo", keys: "mod+shift+z" },
   Command { id: :line(:close), label: "Close the loop", keys: "c" },
   Command { id: :line(:clear), label: "Clear the slide", keys: "x" },
+  Command { id: :line(:snip), label: "Snip a stretch out of the loop", keys: "s" },
+  Command { id: :line(:call_off_snip), label: "Call off a snip", keys: "escape" },
   Command { id: :line(:back_up), label: "Back up the line's tip", keys: "backspace" },
   Command { id: :line(:reverse), label: "Reverse the loop", keys: "r" },
   Command { id: :filter_back, label: "Turn the filter back", keys: "[" },
@@ -42,6 +44,8 @@ fn change_line(change: LineChange) {
     :redo => game.redo()
     :close => game.close()
     :clear => game.clear()
+    :snip => game.toggle_snip()
+    :call_off_snip => game.call_off_snip()
     :back_up => game.back_up()
     :reverse => game.reverse()
   }

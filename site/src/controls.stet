@@ -81,7 +81,7 @@ fn spot_of(event: PointerEvent) -> Vector {
 
 fn aim_at(spot: Vector) -> Aim {
   if spot.length() > F64(slide_radius) { return :ring }
-  if game.line.corner_near(spot) is none { :slide } else { :line }
+  if game.sketch.is_snipping() or game.line.corner_near(spot) is none { :slide } else { :line }
 }
 
 fn held_by(hand: Hand) -> Held? {

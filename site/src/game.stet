@@ -31,12 +31,11 @@ pub live folds = @sketch.folds
 pub live crystal = @line.crystal(@folds)
 pub live can_close = @line is :open(_) and @crystal is not none
 
-live judged = Standing.of(@line, @puzzle, @crystal)
+pub live judged = Standing.of(@line, @puzzle, @crystal)
 
 // While the line is open, this says what closing it now would give.
 pub live verdict = @judged.verdict
 pub live is_won = @is_puzzle and @judged.is_won
-pub live is_backward = @judged.is_backward
 
 pub live best = jewels.best.jewel(@level.name, @puzzle)
 
@@ -123,6 +122,8 @@ pub fn cancel() { @sketch.cancel() }
 pub fn release() { change_and_save(it => it.release()) }
 pub fn close() { change_and_save(it => it.close()) }
 pub fn clear() { change_and_save(it => it.replace(Line.blank())) }
+pub fn toggle_snip() { @sketch.toggle_snip() }
+pub fn call_off_snip() { @sketch.call_off_snip() }
 pub fn back_up() { change_and_save(it => it.back_up()) }
 pub fn reverse() { change_and_save(it => it.reverse()) }
 pub fn undo() { change_and_save(it => it.undo()) }

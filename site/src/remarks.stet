@@ -1,10 +1,12 @@
 // What the page says about the line, in words.
 import ./rules/puzzle { Puzzle, Reading, Sample, Verdict }
 import ./sketch { Sketch }
+import ./standing { Standing }
 
 pub table Hint | offers_to_close: Bool | words: Str {
   begin        | false                 | "Drag on the slide to draw, or tap from point to point."
   come_back    | false                 | "Bring the line back to its starting dot to close the loop."
+  draw_on      | false                 | "Draw on from the loose end to the dot."
   add_more     | false                 | "Add more points."
   add_or_close | true                  | "Add more points, or choose Close loop."
   let_go       | true                  | "Let go to close the loop."
@@ -20,7 +22,7 @@ pub fn on_open_line(sketch: Sketch, can_close: Bool) -> Hint? {
   claim if result is some(hint) and hint.offers_to_close { can_close }
   claim if result == :let_go { sketch.is_joining() }
 
-  if sketch.line is :closed(_) { return none }
+  :open(open) = sketch.line else return none
   if sketch.is_blank() { return :begin }
   if sketch.is_running_out() {
     return if can_close { :running_out } else { :stuck }
@@ -30,14 +32,27 @@ pub fn on_open_line(sketch: Sketch, can_close: Bool) -> Hint? {
     return if can_close { :let_go } else { :stuck }
   }
 
-  if sketch.folds == 1 { return :come_back }
+  if sketch.folds == 1 {
+    return if open.is_snipped() { :draw_on } else { :come_back }
+  }
+
   if can_close { :add_or_close } else { :add_more }
 }
 
+pub const pick_ends = "Tap the two ends of the stretch to cut out."
 const wrong_way = "The shape is right, but it runs the wrong way. Choose Reverse."
 
-pub fn on_verdict(puzzle: Puzzle, verdict: Verdict, is_backward: Bool = false) -> Text {
-  if is_backward { return wrong_way }
+// What a puzzle's panel says. A snip hides the verdict, unless Reverse would save the trouble.
+pub fn on_puzzle(sketch: Sketch, can_close: Bool, puzzle: Puzzle, standing: Standing) -> Text {
+  if on_open_line(sketch, can_close) is some(hint) { return hint.words }
+  if sketch.is_snipping() {
+    return if standing.is_backward { "{pick_ends} {wrong_way}" } else { pick_ends }
+  }
+
+  if standing.is_backward { wrong_way } else { on_verdict(puzzle, standing.verdict) }
+}
+
+fn on_verdict(puzzle: Puzzle, verdict: Verdict) -> Text {
   match verdict.grade {
     :flawless => "Flawless! No loop could do it with fewer crossings."
     :solved =>

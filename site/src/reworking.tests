@@ -1,19 +1,24 @@
 // Snip, Back up and Reverse, as the page shows them. Places are given in hundreds.
 import json
-import test_tabs { BrowserTab, open_tab }
-import ./hands { color_at, draw, hold_along, in_small_steps, open_first_puzzle, samples, status }
+import test_tabs { BrowserTab, css, open_tab }
+import ./hands {
+  color_at, draw, hold_along, in_small_steps, open_first_puzzle, samples, status, tally,
+}
 import ./notebook { Notebook }
 import ./puzzles/figures { by_hand }
 import ./shapes/crystal { Crystal }
 import ./shapes/gems
 import ./shapes/open_line { OpenLine }
 import ./shapes/plane { Vector, distance, polar }
-import ./sketch { Line }
+import ./shapes/symmetry
+import ./sketch { Line, Sketch }
 
 with test_tabs
 
 const flawless = "Flawless! No loop could do it with fewer crossings."
 const wrong_way = "The shape is right, but it runs the wrong way. Choose Reverse."
+const pick_ends = "Tap the two ends of the stretch to cut out."
+const draw_on = "Draw on from the loose end to the dot."
 
 fn drag(tab: BrowserTab, places: [(Int, Int)]) { draw(tab, in_small_steps(by_hand(places))) }
 
@@ -105,6 +110,8 @@ test "a reversed rosette is as far below the base as it was above, and tugs in a
   (before, summary) = (saved_loop(tab, "The Studio"), status(tab))
   deepest = gems.cut(before.regions.first_where(it => it.turns == 3) else panic("none has 5")).heart
   expect not is_striped(tab, deepest)
+  expect tab.is_disabled("Snip")
+  tab.press("s")
   tab.click("Reverse")
   after = saved_loop(tab, "The Studio")
   expect status(tab) == summary and is_striped(tab, deepest)
@@ -155,4 +162,155 @@ test "backing up into the dot's glow doesn't close the line" {
   draw(tab, by_hand([(0, -20), (20, 0), (0, 20), (-20, 0), (0, -20), (25, -35)]))
   tab.click("Back up")
   expect is_near(saved_open_line(tab, "First Light").tip(), 0, -20) and not tab.is_visible("Next")
+}
+
+const shield: List<(Int, Int)> = [
+  (0, -25), (-35, -25), (-35, 20), (0, 35), (35, 20), (35, -25), (0, -25),
+]
+
+const fish: List<(Int, Int)> = [
+  (0, 30), (-30, 10), (10, -30), (0, -40), (-10, -30), (30, 10), (0, 30),
+]
+
+// A long drag in small steps takes a browser most of a minute. So this makes it in a sketch, and
+// gives the page the line as a saved one.
+fn open_with(puzzle: Str, button: Str, places: [(Int, Int)]) -> BrowserTab {
+  var sketch = Sketch(), drafts = Notebook {}
+  sketch.press(by_hand(places)[0])
+  for spot in in_small_steps(by_hand(places)) { sketch.move(spot) }
+  sketch.release()
+  drafts.write(puzzle, sketch.line)
+  tab = open_first_puzzle()
+  tab.store(:local, "drafts", json.encode(drafts))
+  tab.click(button)
+  tab
+}
+
+fn open_shield() -> BrowserTab { open_with("Backspin", "2. Backspin, unsolved", shield) }
+fn open_fish() -> BrowserTab { open_with("First Light", "1. First Light, unsolved", fish) }
+
+fn snip(tab: BrowserTab, ends: [(Int, Int)]) {
+  tab.click("Snip")
+  expect status(tab) == pick_ends
+  tap(tab, ends)
+}
+
+test "the shield is snipped and redrawn, and Undo goes back a step at a time" {
+  set_time_limit(480s)
+  tab = open_first_puzzle()
+  tab.click("2. Backspin, unsolved")
+  drag(tab, shield)
+  expect tally(tab)[1] == "3 of 4"
+  drawn = saved_line(tab, "Backspin")
+  snip(tab, [(-10, -25), (10, -25)])
+  snipped = saved_line(tab, "Backspin")
+  drag(tab, [(10, -25), (10, 0), (-10, 0), (-10, -25)])
+  expect status(tab) == flawless and tally(tab)[2] == "0 limit 0"
+  expect tab.is_visible("2. Backspin, flawless")
+  tab.click("Undo")
+  expect saved_line(tab, "Backspin") == snipped and status(tab) == draw_on
+  tab.click("Undo")
+  expect saved_line(tab, "Backspin") == drawn and tally(tab)[1] == "3 of 4"
+}
+
+test "a snip leaves a loose end where the gap begins, and a dot where it ends" {
+  tab = open_shield()
+  snip(tab, each([(-10, -25), (10, -25)], [(10, -25), (-10, -25)]))
+  open = saved_open_line(tab, "Backspin")
+  expect is_near(open.tip(), 10, -25) and is_near(open.dot(), -10, -25)
+  expect status(tab) == draw_on and tab.is_disabled("Snip") and tab.is_disabled("Reverse")
+  expect tab.is_enabled("Back up")
+}
+
+test "a snipped line is the same after a reload, or in a second tab" {
+  set_time_limit(120s)
+  first = open_shield()
+  drawn = saved_loop(first, "Backspin").spots()
+  is_reloaded = each(true, false)
+  tab = if is_reloaded { first } else { open_tab("/") }
+  snip(first, [(-10, -25), (10, -25)])
+  if is_reloaded { tab.reload() }
+  tap(tab, [(10, 0), (-10, 0)])
+  expect status(tab) == draw_on
+  tap(tab, [(-10, -25)])
+  expect status(tab) == flawless
+  kept = drawn.filter(spot => spot.y > -2000.0 or spot.x.abs() > 1020.0)
+  expect saved_loop(tab, "Backspin").spots().filter(spot => kept.has(spot)) == kept
+}
+
+test "snipping out a curl wins only once the line is closed" {
+  tab = open_fish()
+  expect status(tab) == "Every sample is right, but that's 1 crossing too many."
+  snip(tab, [(-10, -10), (10, -10)])
+  expect samples(tab) == ["At 0, 0: wants 3, and has 3"] and tally(tab)[2] == "0 limit 0"
+  expect not tab.is_visible("Next") and tab.stored(:local, "jewels") is none
+  tab.click("Close loop")
+  expect status(tab) == flawless and tab.is_visible("Next")
+  expect tab.is_visible("1. First Light, flawless")
+}
+
+test "kept ends that cross aren't trimmed as tails" {
+  tab = open_fish()
+  snip(tab, [(8, -28), (-8, -28)])
+  tab.click("Close loop")
+  expect status(tab) == "Every sample is right, but that's 1 crossing too many."
+  crystal = saved_loop(tab, "First Light")
+  expect is_near(crystal.crossing_spots.first(), 0, -20)
+  expect crystal.spots().all(spot => spot.y > -3400.0)
+}
+
+test "Snip again, leaving the puzzle, or a change from either tab calls a snip off" {
+  set_time_limit(120s)
+  tab = open_shield()
+  other = open_tab("/")
+  for way in 0..4 {
+    snip(tab, [(10, -25)])
+    expect tab.attribute("Snip", "aria-pressed") == "true"
+    match way {
+      0 => tab.press("s")
+      1 => for place in ["3. Twins, unsolved", "2. Backspin, unsolved"] { tab.click(place) }
+      2 => tab.press("r")
+      else => other.click("Reverse")
+    }
+
+    tap(tab, [(-10, -25)])
+    expect status(tab).contains("the wrong thickness")
+    expect tab.attribute("Snip", "aria-pressed") == "false"
+  }
+}
+
+test "a snip doesn't hide that Reverse would win" {
+  tab = open_first_puzzle()
+  draw(tab, by_hand(backward_diamond))
+  tab.click("Snip")
+  expect status(tab) == "{pick_ends} {wrong_way}"
+  tab.click("Reverse")
+  expect status(tab) == flawless
+}
+
+test "the studio snips in one fold, and more folds call that off or repeat what was kept" {
+  set_time_limit(120s)
+  tab = open_tab("/")
+  tab.click("Free drawing")
+  tab.click("1 fold")
+  draw(tab, hands.circle(2500.0, 0.0, 1000.0))
+  snip(tab, [(15, 0)])
+  tab.click("3 folds")
+  expect status(tab).starts_with("1 region") and tab.is_disabled("Snip")
+  tab.click("1 fold")
+  snip(tab, [(15, 0), (25, 10)])
+  expect status(tab) == draw_on
+  tab.click("3 folds")
+  expect status(tab) == "Add more points, or choose Close loop."
+  tab.click("Close loop")
+  expect symmetry.has_folds(saved_loop(tab, "The Studio").spots(), 3)
+}
+
+test "How to play lists the three tools' keys" {
+  tab = open_first_puzzle()
+  tab.click("How to play")
+  listed = tab.texts(css(".help dt, .help dd")).join(" ")
+  for line in ["out of the loop S", "the line's tip Backspace", "Reverse the loop R"] {
+    expect listed.contains(line)
+  }
 }

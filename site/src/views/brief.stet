@@ -19,12 +19,7 @@ pub view Brief() {
   </div>
   <Tally/>
   <div class="outcome" class.won={game.is_won}>
-    <p role="status">
-      {
-        remarks.on_open_line(game.sketch, game.can_close)?.words
-          else remarks.on_verdict(game.puzzle, game.verdict, is_backward: game.is_backward)
-      }
-    </p>
+    <p role="status">{remarks.on_puzzle(game.sketch, game.can_close, game.puzzle, game.judged)}</p>
     if game.is_won {
       <button class="primary" on.click={game.go_on()}>
         "Next"<Icon name={icons.arrow_right}/>

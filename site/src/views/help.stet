@@ -53,6 +53,10 @@ pub view Help(on.close) {
       "After that, drag the line to reshape it, or drag elsewhere to start again."
     </p>
     <p>
+      "Snip cuts out the shorter stretch between two places that you tap, for you to draw again. "
+      "Back up takes the tip off an open line, and Reverse makes a loop run the other way."
+    </p>
+    <p>
       "Without a pointer, Tab to the slide. The arrow keys move a pen, more finely with Shift, and Space presses it."
     </p>
     <shortcuts.Sheet commands={commands.all}/>

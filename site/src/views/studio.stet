@@ -25,7 +25,9 @@ pub view Studio() {
   </div>
   <div class="outcome">
     <p role="status">
-      if game.line is :closed(crystal) {
+      if game.sketch.is_snipping() {
+        {remarks.pick_ends}
+      } else if game.line is :closed(crystal) {
         {summary(crystal)}
       } else {
         {remarks.on_open_line(game.sketch, game.can_close)?.words else ""}
