@@ -24,6 +24,12 @@ pub var aim = Aim.slide
 // The arrow keys move a pen, which is shown only while they're in use.
 pub var pen: Vector? = none
 
+// Where a mouse or a stylus is over the slide, unless the arrow keys have been used since.
+var hovering: Vector? = none
+
+// Where a tap would land now.
+pub live pointing_at = if @hovering is none { @pen } else { @hovering }
+
 pub fn pointer_down(event: PointerEvent) {
   // On a Mac, a click with Ctrl opens a menu, and its end is never heard.
   if event.button != 0 or event.ctrl or @grip is not none { return }
@@ -33,9 +39,11 @@ pub fn pointer_down(event: PointerEvent) {
 
 pub fn pointer_move(event: PointerEvent) {
   if @grip is none { @aim = aim_at(spot_of(event)) }
+  @hovering = if event.touch or @aim == :ring { none } else { spot_of(event) }
   move(:pointer(event.id), spot_of(event))
 }
 
+pub fn pointer_leave() { @hovering = none }
 pub fn pointer_up(event: PointerEvent) { let_go(:pointer(event.id), game.release) }
 pub fn pointer_cancel(event: PointerEvent) { let_go(:pointer(event.id), game.cancel) }
 
@@ -54,6 +62,7 @@ pub fn key_down(event: KeyEvent) {
     return
   }
 
+  @hovering = none
   event.prevent_default()
 }
 

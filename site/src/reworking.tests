@@ -2,7 +2,7 @@
 import json
 import test_tabs { BrowserTab, css, open_tab }
 import ./hands {
-  color_at, draw, hold_along, in_small_steps, open_first_puzzle, samples, status, tally,
+  color_at, draw, hold_along, in_small_steps, move_along, open_first_puzzle, samples, status, tally,
 }
 import ./notebook { Notebook }
 import ./puzzles/figures { by_hand }
@@ -186,6 +186,13 @@ fn open_with(puzzle: Str, button: Str, places: [(Int, Int)]) -> BrowserTab {
   tab
 }
 
+fn draw_shield() -> BrowserTab {
+  tab = open_first_puzzle()
+  tab.click("2. Backspin, unsolved")
+  drag(tab, shield)
+  tab
+}
+
 fn open_shield() -> BrowserTab { open_with("Backspin", "2. Backspin, unsolved", shield) }
 fn open_fish() -> BrowserTab { open_with("First Light", "1. First Light, unsolved", fish) }
 
@@ -197,9 +204,7 @@ fn snip(tab: BrowserTab, ends: [(Int, Int)]) {
 
 test "the shield is snipped and redrawn, and Undo goes back a step at a time" {
   set_time_limit(480s)
-  tab = open_first_puzzle()
-  tab.click("2. Backspin, unsolved")
-  drag(tab, shield)
+  tab = draw_shield()
   expect tally(tab)[1] == "3 of 4"
   drawn = saved_line(tab, "Backspin")
   snip(tab, [(-10, -25), (10, -25)])
@@ -257,6 +262,75 @@ test "kept ends that cross aren't trimmed as tails" {
   crystal = saved_loop(tab, "First Light")
   expect is_near(crystal.crossing_spots.first(), 0, -20)
   expect crystal.spots().all(spot => spot.y > -3400.0)
+}
+
+// A snip's mark, and the stretch that would go, are red.
+fn is_red(tab: BrowserTab, x: F64, y: F64) -> Bool {
+  color = color_at(tab, 100.0 * x, 100.0 * y)
+  color.r > 230 and color.g < 140 and color.b < 140
+}
+
+test "misses and drags leave a snip waiting, the filter turns, and Escape calls it off" {
+  set_time_limit(480s)
+  tab = draw_shield()
+  drawn = saved_line(tab, "Backspin")
+  snip(tab, [(0, 0)])
+  drag(tab, [(0, 0), (15, 5)])
+  expect saved_line(tab, "Backspin") == drawn and status(tab) == pick_ends
+  expect not is_red(tab, 10.0, -25.0)
+  tap(tab, [(10, -25), (9, -25)])
+  expect is_red(tab, 10.0, -25.0) and status(tab) == pick_ends
+  draw(tab, [polar(5300.0, 0.0), polar(5300.0, 40.0)])
+  expect tab.value("Filter") == "40" and is_red(tab, 10.0, -25.0)
+  tab.press("escape")
+  expect not is_red(tab, 10.0, -25.0) and status(tab).starts_with("1 sample has the wrong")
+  expect saved_line(tab, "Backspin") == drawn
+  tab.click("Undo")
+  expect tab.is_disabled("Clear") and tab.is_disabled("Undo")
+}
+
+test "the stretch that would go is shown while the mouse is near the line" {
+  tab = open_shield()
+  snip(tab, [(10, -25)])
+  move_along(tab, by_hand([(-20, -22)]))
+  expect is_red(tab, -15.0, -25.0)
+    and not is_red(tab, -25.0, -25.0)
+    and not is_red(tab, 15.0, -25.0)
+  move_along(tab, by_hand([(35, 0)]))
+  expect is_red(tab, 15.0, -25.0) and not is_red(tab, -15.0, -25.0)
+  move_along(tab, by_hand([(30, 0)]))
+  expect not is_red(tab, 15.0, -25.0)
+  move_along(tab, by_hand([(35, 0)]))
+  tab.hover("Undo")
+  expect not is_red(tab, 15.0, -25.0) and is_red(tab, 10.0, -25.0)
+}
+
+test "a snip can be made with the keyboard alone, whose pen shows what would go" {
+  tab = open_shield()
+  tab.focus(hands.slide())
+  tab.press("s")
+  for key in ["up", "up", "up", "up", "up", "up", "space", "left", "left", "left"] {
+    tab.press(key)
+  }
+
+  expect is_red(tab, -6.0, -25.0) and not is_red(tab, 6.0, -25.0)
+  tab.press("space")
+  open = saved_open_line(tab, "Backspin")
+  expect is_near(open.tip(), 0, -25) and is_near(open.dot(), -12, -25)
+}
+
+test "a finger picks the two ends, and the loose end is marked" {
+  tab = open_shield()
+  tab.click("Snip")
+  for spot in by_hand([(-10, -24), (10, -26)]) {
+    expect color_at(tab, 1000.0, -2730.0).r < 100
+    pixel = hands.pixel_of(tab, spot)
+    tab.finger_down(hands.slide(), pixel.x, pixel.y)
+    tab.finger_move(hands.slide(), pixel.x + 3.0, pixel.y)
+    tab.finger_up()
+  }
+
+  expect status(tab) == draw_on and color_at(tab, 1000.0, -2730.0).r > 180
 }
 
 test "Snip again, leaving the puzzle, or a change from either tab calls a snip off" {

@@ -86,10 +86,11 @@ pub fn Line.corner_near(self, spot: Vector) -> Size? {
   if distance(spots[nearest], spot) <= holding_reach { nearest } else { none }
 }
 
-// The stretch that a tap here would cut out, if it would finish a snip.
-pub fn Sketch.doomed_by(self, tap: Vector) -> List<Point>? {
-  :closed(crystal) = @line else return none
-  (try @cut_by(crystal, tap)).removed(crystal.line)
+// The stretch that a tap here would cut out, which is empty unless it would finish a snip.
+pub fn Sketch.doomed_by(self, tap: Vector) -> List<Vector> {
+  :closed(crystal) = @line else return []
+  cut = @cut_by(crystal, tap) else return []
+  cut.removed(crystal.line).map(plane.of_point)
 }
 
 fn Sketch.cut_by(self, crystal: Crystal, tap: Vector) -> Cut? {

@@ -6,6 +6,7 @@ import ../shapes/plane { Vector }
 import ../shapes/symmetry { Folds, repeated }
 import ../shapes/trail { glow_reach }
 import ./jewel { gold, paint_wire }
+import ./samples { alarm }
 import ./brushes { Pen, fill, halo, stroke, trace_circle, trace_closed, trace_open }
 
 // The knots so far are a solid line, and the way that it would close is dotted.
@@ -33,6 +34,24 @@ pub fn paint_ends(pen: Pen, knots: [Vector], is_joining: Bool) {
   stroke(pen, white, 40.0)
   trace_circle(pen, tip, 70.0)
   fill(pen, gold)
+}
+
+// It's solid and gold, where the dot is hollow and white, so that the two aren't mixed up.
+pub fn paint_loose_end(pen: Pen, tip: Vector) {
+  trace_circle(pen, tip, 230.0)
+  paint_wire(pen)
+  trace_circle(pen, tip, 130.0)
+  fill(pen, gold)
+}
+
+pub fn paint_snip(pen: Pen, mark: Vector, doomed: [Vector]) {
+  trace_open(pen, doomed)
+  stroke(pen, night, 170.0)
+  stroke(pen, alarm, 100.0)
+  trace_circle(pen, mark, 150.0)
+  stroke(pen, night, 130.0)
+  fill(pen, alarm)
+  stroke(pen, white, 45.0)
 }
 
 // A wide, pale track for the player to trace.

@@ -21,6 +21,9 @@ pub data Scene {
   line: Line,
   // This is where the keyboard's pen is, while it's in use.
   cursor: Vector?,
+  // A snip's first place, and the stretch that would go if the second were picked now.
+  snip_mark: Vector?,
+  doomed: List<Vector>,
   folds: Folds,
   is_joining: Bool,
   gems: Frozen<List<Gem>>,
@@ -43,10 +46,12 @@ pub fn Scene.paint(self, pen: Pen) {
     :open(open) => {
       line.paint_open(pen, open.spots(), @folds)
       line.paint_ends(pen, open.spots(), @is_joining)
+      if open.is_snipped() and open.tip() is some(tip) { line.paint_loose_end(pen, tip) }
     }
     :closed(crystal) => @paint_closed(pen, crystal)
   }
 
+  if @snip_mark is some(mark) { line.paint_snip(pen, mark, @doomed) }
   for i, sample in @puzzle.samples { samples.paint(pen, sample, @verdict.readings[i], @filter) }
   if @cursor is some(spot) { line.paint_cursor(pen, spot) }
   ring.paint(pen, @filter)

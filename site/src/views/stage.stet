@@ -9,10 +9,14 @@ import ../shapes/gems
 
 live cut_gems = Frozen.of(game.crystal.map(crystal => crystal.regions.map(gems.cut)) else [])
 
+live doomed = controls.pointing_at.map(tap => game.sketch.doomed_by(tap)) else []
+
 live scene = Scene {
   puzzle: game.puzzle,
   line: game.line,
   cursor: controls.pen,
+  snip_mark: if game.sketch.snip is :marked(mark) { mark.spot } else { none },
+  doomed: @doomed,
   folds: game.folds,
   is_joining: game.sketch.is_joining(),
   gems: @cut_gems,
@@ -50,6 +54,7 @@ pub view Stage() {
     on.pointerdown={controls.pointer_down(event)}
     on.pointermove={controls.pointer_move(event)}
     on.pointerup={controls.pointer_up(event)}
+    on.pointerleave={controls.pointer_leave()}
     on.pointercancel={controls.pointer_cancel(event)}
     on.keydown={controls.key_down(event)}
     on.keyup={controls.key_up(event)}
