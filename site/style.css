@@ -68,6 +68,7 @@ body { background: radial-gradient(90rem 60rem at 30% 40%, #17162b, #090914 70%)
 
 .tools { display: flex; flex-wrap: wrap; justify-content: space-between; }
 .tools button { padding-inline: 0.5rem; }
+.reworking { flex-basis: 100%; display: flex; justify-content: space-evenly; }
 
 .dial { display: flex; flex-direction: column; gap: 0.625rem; padding: 0.875rem 1rem; border: 1px solid var(--hairline); border-radius: 14px; }
 .dial .turn { display: flex; align-items: center; gap: 0.75rem; }
@@ -126,12 +127,12 @@ body { background: radial-gradient(90rem 60rem at 30% 40%, #17162b, #090914 70%)
 
   .panel { gap: 0.5rem; }
   .panel > :is(.welcome, .start) { order: -3; }
-  .panel > .rules { order: -2; }
+  .panel > .rules { order: -1; }
   .tally { order: -3; gap: 0.5rem; padding-block: 0.375rem; }
   .tally dd { font-size: 1.1rem; }
   .outcome { order: -2; min-height: 5.5rem; padding-inline: 0.75rem; }
   .outcome p { font-size: 0.875rem; line-height: 1.3; }
-  .tools { order: -1; }
+  .tools { order: -2; }
   .tools button, .elsewhere { gap: 0.25rem; padding-inline: 0.25rem; font-size: 0.875rem; }
   .brief h2 { font-size: 1.75rem; }
 }

@@ -144,3 +144,31 @@ test "any wide window shows the slide, the crossings and the verdict together, r
   expect status(tab).contains("samples have the wrong thickness")
   check_each_wide_window(tab, button)
 }
+
+fn check_each_sideways_phone(tab: BrowserTab) {
+  for (width, height) in [(640, 360), (667, 375), (740, 360), (844, 390), (932, 430)] {
+    tab.resize(width, height)
+    for tool in ["Undo", "Snip", "Back up", "Reverse"] {
+      expect is_in_sight(tab, tool, width, height)
+    }
+  }
+}
+
+// The longest words are those of a snip of a backward loop, beside My best.
+test "a phone that's on its side shows Snip, Back up and Reverse on every screen" {
+  set_time_limit(240s)
+  tab = open_blank_tab()
+  tab.add_touch_screen()
+  tab.visit("/")
+  tab.set_reduced_motion(true)
+  check_each_sideways_phone(tab)
+  tab.click("Free drawing")
+  check_each_sideways_phone(tab)
+  tab.click("1. First Light, unsolved")
+  draw(tab, circle(0.0, 0.0, 2000.0))
+  check_each_sideways_phone(tab)
+  tab.press("r")
+  tab.press("s")
+  expect status(tab).ends_with("Choose Reverse.") and tab.is_visible("My best")
+  check_each_sideways_phone(tab)
+}

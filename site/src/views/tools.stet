@@ -16,19 +16,21 @@ pub view Tools() {
     <button class="ghost" disabled={not game.can_close} on.click={game.close()}>
       <Icon name={icons.lasso}/>"Close loop"
     </button>
-    <button
-      class="ghost"
-      aria-pressed={game.sketch.is_snipping()}
-      disabled={not game.sketch.can_snip()}
-      on.click={game.toggle_snip()}
-    >
-      <Icon name={icons.scissors}/>"Snip"
-    </button>
-    <button class="ghost" disabled={not game.sketch.can_back_up()} on.click={game.back_up()}>
-      <Icon name={icons.delete}/>"Back up"
-    </button>
-    <button class="ghost" disabled={not game.sketch.can_reverse()} on.click={game.reverse()}>
-      <Icon name={icons.arrow_left_right}/>"Reverse"
-    </button>
+    <div class="reworking">
+      <button
+        class="ghost"
+        aria-pressed={game.sketch.is_snipping()}
+        disabled={not game.sketch.can_snip()}
+        on.click={game.toggle_snip()}
+      >
+        <Icon name={icons.scissors}/>"Snip"
+      </button>
+      <button class="ghost" disabled={not game.sketch.can_back_up()} on.click={game.back_up()}>
+        <Icon name={icons.delete}/>"Back up"
+      </button>
+      <button class="ghost" disabled={not game.sketch.can_reverse()} on.click={game.reverse()}>
+        <Icon name={icons.arrow_left_right}/>"Reverse"
+      </button>
+    </div>
   </div>
 }
