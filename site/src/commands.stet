@@ -6,7 +6,8 @@ import ./game
 pub type LineChange = undo | redo | close | clear | snip | call_off_snip | back_up | reverse
 pub type Action = line(LineChange) | filter_back | filter_forward | help
 
-pub const all: List<Command<Action>> = [
+// As a constant, this would have to be proved to hold shortcuts, which fails for a key's name.
+pub live all: List<Command<Action>> = [
   Command { id: :line(:undo), label: "Undo", keys: "mod+z" },
   Command { id: :line(:redo), label: "Redo", keys: "mod+shift+z" },
   Command { id: :line(:close), label: "Close the loop", keys: "c" },
@@ -29,7 +30,7 @@ pub fn set_help(is_open: Bool) { @shows_help = is_open }
 pub fn hear(key: KeyEvent) {
   claim never uses game.change_and_save except [change_line]
 
-  chosen = @listener.press(key, all) else return
+  chosen = @listener.press(key, @all) else return
   match chosen {
     :line(change) => change_line(change)
     :filter_back => filter.turn_by(-10.0)

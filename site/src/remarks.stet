@@ -44,6 +44,8 @@ const wrong_way = "The shape is right, but it runs the wrong way. Choose Reverse
 
 // What a puzzle's panel says. A snip hides the verdict, unless Reverse would save the trouble.
 pub fn on_puzzle(sketch: Sketch, can_close: Bool, puzzle: Puzzle, standing: Standing) -> Text {
+  claim result.ends_with("Choose Reverse.") == (sketch.line is :closed(_) and standing.is_backward)
+
   if on_open_line(sketch, can_close) is some(hint) { return hint.words }
   if sketch.is_snipping() {
     return if standing.is_backward { "{pick_ends} {wrong_way}" } else { pick_ends }

@@ -189,6 +189,12 @@ pub fn Sketch.back_up(edit self) {
 }
 
 pub fn Sketch.reverse(edit self) {
+  claim if (old self).can_reverse() and (old @line).reversed() is some(other) {
+    identical(@line, other) or @line == other
+  } else {
+    identical(@line, old @line)
+  }
+
   if @can_reverse() and @line.reversed() is some(line) { @replace(line) }
 }
 

@@ -14,6 +14,8 @@ pub spec fn wins(line: Line, puzzle: Puzzle) -> Bool {
 pub fn Standing.of(line: Line, puzzle: Puzzle, preview: Frozen<Crystal>?) -> Standing {
   claim result.is_won == wins(line, puzzle)
   claim if line is :closed(crystal) { result.verdict == puzzle.judge(crystal.line) }
+  claim result.is_backward
+    == (not wins(line, puzzle) and line.reversed() is some(other) and wins(other, puzzle))
 
   :closed(crystal) = line else return Standing {
     verdict: preview.map(it => puzzle.judge(it.line)) else puzzle.untouched(),
@@ -24,6 +26,7 @@ pub fn Standing.of(line: Line, puzzle: Puzzle, preview: Frozen<Crystal>?) -> Sta
   is_won = verdict.grade != :unsolved
 
   // This runs at each step of a tug, so the reversed loop is only made if it would win.
+  proof puzzle.mirroring_is_reversing(crystal.line)
   is_backward = not is_won and puzzle.is_mirrored_by(verdict) and line.reversed() is not none
   Standing { verdict, is_won, is_backward }
 }

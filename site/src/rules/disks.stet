@@ -31,6 +31,16 @@ pub fn runs_over(line: Loop, center: Point) -> Bool {
   line.edges.any(edge => comes_near(edge, center))
 }
 
+pub proof fn either_way(line: Loop, center: Point) {
+  claim enters_disk(line.reversed(), center) == enters_disk(line, center)
+
+  prove every edge: Edge {
+    comes_near(edge.reversed(), center) == comes_near(edge, center)
+  }
+
+  prove runs_over(line.reversed(), center) == runs_over(line, center)
+}
+
 fn comes_near(edge: Edge, point: Point) -> Bool {
   claim result == edge_enters_disk(edge, point)
 

@@ -3,6 +3,7 @@
 import ./disks { enters_disk, runs_over }
 import ./geometry { Point }
 import ./loops { Loop, crossings_among }
+import ./mirror
 import ./spread { depth_costs_crossings }
 
 // A thickness that a puzzle can start from or ask for.
@@ -73,6 +74,19 @@ pub fn Puzzle.judge(self, line: Loop) -> Verdict {
 pub fn Puzzle.is_mirrored_by(self, verdict: Verdict) -> Bool {
   verdict.crossings <= @crossing_limit
     and verdict.readings == @samples.map(sample => Reading.layers(2 * Int(@base) - sample.wanted))
+}
+
+pub proof fn Puzzle.mirroring_is_reversing(self, line: Loop) {
+  claim @is_mirrored_by(@judge(line)) == @is_solved_by(line.reversed())
+
+  mirror.crossings_stay(line)
+  prove every sample in @samples {
+    line.reversed().turns_around(sample.at) == -line.turns_around(sample.at)
+      and enters_disk(line.reversed(), sample.at) == enters_disk(line, sample.at)
+  } by {
+    mirror.turns_are_negated(line, sample.at)
+    mirror.disks_stay(line, sample.at)
+  }
 }
 
 // Before there's a loop, every sample has the base thickness.

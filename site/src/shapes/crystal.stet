@@ -3,6 +3,7 @@
 import random
 import ../rules/geometry { Edge, Point, slide_radius }
 import ../rules/loops { Loop, crossings_among }
+import ../rules/mirror
 import ../rules/strands { is_route, strands_crossed }
 import ./curve
 import ./plane { Vector }
@@ -78,7 +79,20 @@ pub fn Crystal.with_corners(corners: [Point]) -> Crystal? {
 
 // Nothing is smoothed or nudged. It's none only if rounding can't tell two crossings on one edge
 // apart from this side, which takes far longer edges than a drawn line has.
-pub fn Crystal.reversed(self) -> Crystal? { Crystal.with_corners(@line.reversed().corners()) }
+pub fn Crystal.reversed(self) -> Crystal? {
+  claim if result is some(other) { other.line == @line.reversed() }
+
+  Crystal.with_corners(@line.reversed().corners())
+}
+
+pub proof fn Crystal.reverses_back(self) {
+  claim if @reversed() is some(other) {
+    if other.reversed() returns again { again?.line == @line }
+  }
+
+  mirror.reversing_twice(@line)
+  @is_made_by_its_corners()
+}
 
 // The crystal for a smooth curve through the knots, or none if they don't make a loop.
 pub fn Crystal.through(knots: [Vector], folds: Folds = 1) -> Crystal? {
