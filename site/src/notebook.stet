@@ -113,4 +113,11 @@ proof fn reads_back(line: Line) {
   }
 }
 
+// What a snip kept is read back exactly, and still as kept.
+pub proof fn kept_reads_back(open: OpenLine) {
+  claim if SavedLine.of(:open(open)).line() is some(read) {
+    read is :open(again) and again.kept == open.kept and again.knots.size == open.knots.size
+  }
+}
+
 expect levels.size == 12

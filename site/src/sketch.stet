@@ -41,6 +41,10 @@ pub type Sketch {
   gesture: Gesture = :resting,
   history: undo.History<Line> = undo.History<Line>.new(max_steps: 200),
 }
+  // A snip needs a closed loop in one fold, and meanwhile nothing tugs it or draws another.
+  claim @snip is :off
+    or (@line is :closed(_) and @folds == 1 and @gesture is :resting | :picking(_))
+  claim if @gesture is :picking(_) { @line is :closed(_) and identical(@before, @line) }
 
 pub fn Sketch.new(line: Line = :open(OpenLine {}), folds: Folds = 1) -> Sketch {
   Sketch { line, folds, before: line }
@@ -150,8 +154,7 @@ pub fn Sketch.release(edit self) {
 
   if not @is_busy() { return }
   if @is_joining() and @line.crystal(@folds) is some(crystal) { @line = :closed(crystal) }
-  if @gesture is :picking(some(tap)) { @pick(tap) }
-  @gesture = :resting
+  if replace(edit @gesture, :resting) is :picking(some(tap)) { @pick(tap) }
   if @line != @before { @history.record(@before) }
 }
 
@@ -180,11 +183,13 @@ pub fn Sketch.toggle_snip(edit self) {
 pub fn Sketch.call_off_snip(edit self) { @snip = :off }
 
 pub fn Sketch.set_folds(edit self, folds: Folds) {
-  @folds = folds
   if folds > 1 { @call_off_snip() }
+  @folds = folds
 }
 
 pub fn Sketch.back_up(edit self) {
+  claim (@line is :open(_)) == (old @line is :open(_))
+
   if @can_back_up() and @line is :open(open) { @replace(:open(open.backed_up())) }
 }
 
@@ -220,6 +225,8 @@ pub fn Sketch.redo(edit self) {
 }
 
 fn Sketch.pick(edit self, tap: Vector) {
+  proved require not @is_busy()
+
   :closed(crystal) = @line else return
   if @snip is :begun {
     @snip = :marked(Mark.near(crystal.line, tap) else return)
@@ -231,6 +238,8 @@ fn Sketch.pick(edit self, tap: Vector) {
 
 // If the line can't stretch that far, it stays where it last was.
 fn Sketch.tug(edit self, held: Size, offset: Vector) {
+  proved require @gesture is :tugging(_, _)
+
   :closed(crystal) = @before else return
   if offset.length() < 20.0 {
     @line = @before

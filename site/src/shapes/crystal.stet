@@ -104,14 +104,21 @@ pub fn Crystal.through(knots: [Vector], folds: Folds = 1) -> Crystal? {
 pub fn Crystal.along(spots: [Vector], kept: [Point] = []) -> Crystal? {
   all = kept.map(plane.of_point) + spots
   if not (3 <= all.size < too_many_spots) or curve.length(all) > longest_line { return none }
-  Crystal.nudged(kept + spots.map(spot => plane.nearest_point(on_slide(spot))))
+  Crystal.nudged(kept + spots.map(corner_at))
 }
+
+pub fn corner_at(spot: Vector) -> Point { plane.nearest_point(on_slide(spot)) }
 
 // Where a curve happens to touch itself exactly, its corners are nudged by less than a pixel, until
 // it either crosses or misses. The same curve is always nudged in the same way.
 fn Crystal.nudged(take corners: List<Point>) -> Crystal? {
+  claim if Crystal.with_corners(old corners) is not none { result?.line.corners() == old corners }
+
+  spec given = corners
   var rng = random.new(1)
-  for _ in 0..24 {
+  for round in 0..24 {
+    invariant if round == 0 { corners == given } else { Crystal.with_corners(given) is none }
+
     if Crystal.with_corners(corners) is some(crystal) { return crystal }
     for i in corners_to_nudge(corners) {
       corners[i] =

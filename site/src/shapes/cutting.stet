@@ -1,5 +1,5 @@
 // Picking two places on a loop, and parting it there.
-import ../rules/geometry { Point }
+import ../rules/geometry { Edge, Point }
 import ../rules/loops { Loop }
 import ./curve
 import ./plane { Vector, distance, of_point }
@@ -49,7 +49,32 @@ pub fn Cut.between(line: Loop, first: Mark, second: Mark) -> Cut? {
 }
 
 pub fn Cut.removed(self, line: Loop) -> List<Point> { stretch(line, @from, @to) }
-pub fn Cut.kept(self, line: Loop) -> List<Point> { stretch(line, @to, @from) }
+
+pub fn Cut.kept(self, line: Loop) -> List<Point> {
+  require @from.edge < line.edges.size, @to.edge < line.edges.size
+
+  // Every edge that the cut doesn't touch is kept where it was, running the same way.
+  claim every i, edge in line.edges {
+    if @spares(i) {
+      any at in 1..result.size { Edge { from: result[at - 1], to: result[at] } == edge }
+    }
+  }
+
+  // Apart from its two ends, what's kept is nothing but the loop's own edges.
+  claim every at in 2..result.size - 1 {
+    line.edges.has(Edge { from: result[at - 1], to: result[at] })
+  }
+
+  stretch(line, @to, @from)
+}
+
+spec fn Cut.spares(self, edge: Size) -> Bool {
+  if @from.edge < @to.edge or (@from.edge == @to.edge and @from.walked < @to.walked) {
+    edge < @from.edge or edge > @to.edge
+  } else {
+    @to.edge < edge < @from.edge
+  }
+}
 
 // The way forward along the line from one mark to another. A mark that's all but on the corner
 // beside it is taken to be that corner.

@@ -1,6 +1,6 @@
 // A line that's still being drawn, from its starting dot to its tip.
 import ../rules/geometry { Point }
-import ./crystal { Crystal }
+import ./crystal { Crystal, corner_at }
 import ./curve
 import ./joining { joined, shortest_joined }
 import ./mending { bridge }
@@ -24,10 +24,21 @@ pub fn OpenLine.is_snipped(self) -> Bool { @kept.size >= 2 }
 
 // The crystal that it would make if it were closed now.
 pub fn OpenLine.crystal(self, folds: Folds) -> Crystal? {
+  // What a snip kept is exactly where it was, unless the line touches itself and has to be nudged.
+  claim if folds == 1 and @is_snipped() and result is some(closed) and not @needs_a_nudge() {
+    closed.line.corners()[..@kept.size] == @kept
+  }
+
   spots = @spots()
   if folds > 1 { return Crystal.through(spots, folds: folds) }
   if not @is_snipped() { return Crystal.through(joined(spots) else spots) }
-  Crystal.along(bridge(spots[..@kept.size], @knots), kept: @kept)
+  Crystal.along(@new_stretch(), kept: @kept)
+}
+
+fn OpenLine.new_stretch(self) -> List<Vector> { bridge(@kept.map(plane.of_point), @knots) }
+
+spec fn OpenLine.needs_a_nudge(self) -> Bool {
+  Crystal.with_corners(@kept + @new_stretch().map(corner_at)) is none
 }
 
 // Whether coming back to the dot is enough to close it.
@@ -46,6 +57,12 @@ pub fn OpenLine.is_setting_out(self) -> Bool {
 
 // A line that's too short to lose that much goes altogether, dot and all.
 pub fn OpenLine.backed_up(self) -> OpenLine {
+  // It only takes points off the tip, and what's left of a snip's corners is still kept.
+  claim result.kept == @kept[..result.kept.size]
+    and identical(result.knots, @knots[..result.knots.size])
+  claim result.knots.is_empty() or result.kept == @kept
+  claim @is_blank() or result.kept.size + result.knots.size < @kept.size + @knots.size
+
   spots = @spots()
   var gone = 0.0
   for left in reverse 1..spots.size {
