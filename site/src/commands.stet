@@ -31,6 +31,9 @@ pub fn hear(key: KeyEvent) {
   claim never uses game.change_and_save except [change_line]
 
   chosen = @listener.press(key, @all) else return
+
+  // These two undo themselves, so a key that's held down counts once.
+  if key.repeat and chosen is :line(:snip | :reverse) { return }
   match chosen {
     :line(change) => change_line(change)
     :filter_back => filter.turn_by(-10.0)

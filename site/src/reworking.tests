@@ -353,6 +353,34 @@ test "Snip again, leaving the puzzle, or a change from either tab calls a snip o
   }
 }
 
+test "holding R or S down doesn't go back and forth" {
+  tab = open_first_puzzle()
+  draw(tab, by_hand(backward_diamond))
+  for (key, words) in [("r", flawless), ("s", pick_ends)] {
+    tab.key_down(key)
+    tab.key_repeat(key)
+    tab.key_up(key)
+    expect status(tab) == words
+  }
+}
+
+test "the longest loop can be reversed, snipped and closed" {
+  set_time_limit(120s)
+  knots = List.filled_by(72, i => polar(4800.0 - 25.0 * F64(i), 30.0 * F64(i)))
+  spiral = Crystal.through(knots) else panic("it's no loop")
+  var drafts = Notebook {}
+  drafts.write("First Light", :closed(Frozen.of(spiral)))
+  tab = open_first_puzzle()
+  tab.store(:local, "drafts", json.encode(drafts))
+  tab.click("Reverse")
+  tab.click("Snip")
+  for knot in [knots[2], knots[4]] { draw(tab, [knot]) }
+  expect status(tab) == "The line is running out. Close the loop, or undo."
+  kept = saved_open_line(tab, "First Light").kept
+  tab.click("Close loop")
+  expect kept.size > 1500 and saved_loop(tab, "First Light").line.corners()[..kept.size] == kept
+}
+
 test "a snip doesn't hide that Reverse would win" {
   tab = open_first_puzzle()
   draw(tab, by_hand(backward_diamond))
