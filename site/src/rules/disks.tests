@@ -16,6 +16,17 @@ test "past the end of a slanted edge, a sample that's in line with it is clear" 
   expect runs_over(line, Point { x: -215, y: -162 })
 }
 
+test "a line grazes a sample from exactly 150 from its middle until just before 270" {
+  (gap, is_grazed) = each((0, false), (149, false), (150, true), (269, true), (270, false))
+  line = loop_through([(-gap, -2000), (2000, 0), (-gap, 2000)])
+  expect grazes(line, Point { x: 0, y: 0 }) == is_grazed
+}
+
+test "a graze by one strand doesn't count if another comes nearer" {
+  line = loop_through([(-200, -2000), (100, -2000), (100, 2000), (-200, 2000)])
+  expect not grazes(line, Point { x: 0, y: 0 }) and grazes(line, Point { x: -50, y: 0 })
+}
+
 type Near = Int where -9 <= it <= 9
 
 // A slow model, which walks along the edge in steps of less than two units.

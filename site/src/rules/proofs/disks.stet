@@ -2,12 +2,12 @@
 part of disks
 
 // The nearest place is one of the edge's ends, or else the foot of the perpendicular.
-proof fn the_nearest_place_decides(edge: Edge, point: Point) {
+proof fn the_nearest_place_decides(edge: Edge, point: Point, radius: Radius) {
   spec start = distance_squared(edge.from, point)
   spec progress = progress_along(edge, point)
   spec length = distance_squared(edge.from, edge.to)
-  spec reach = sample_radius * sample_radius
-  claim edge_enters_disk(edge, point)
+  spec reach = radius * radius
+  claim edge_enters_disk(edge, point, radius)
     == if progress <= 0 {
       start < reach
     } else if progress >= length {
@@ -19,18 +19,25 @@ proof fn the_nearest_place_decides(edge: Edge, point: Point) {
   // By Pythagoras, this is the square of the distance to the foot, times that of the length.
   prove edge.side_of(point) * edge.side_of(point) == start * length - progress * progress
   prove every share: Share {
-    if is_in_disk(edge, share, point) { dips(start, progress, length) }
+    if is_in_disk(edge, share, point, radius) { dips(start, progress, length, reach) }
   } by {
-    if_anywhere_then_at_the_lowest(start, progress, length, share.part, share.whole)
+    if_anywhere_then_at_the_lowest(start, progress, length, reach, share.part, share.whole)
   }
 
-  at_the_lowest(start, progress, length)
+  at_the_lowest(start, progress, length, reach)
 }
 
-// The square of the distance is a parabola in the share. Here `start` and `length` are squares too.
-spec fn is_under(start: Int, progress: Int, length: Int, part: Int, whole: Int) -> Bool {
-  start * whole * whole - 2 * progress * part * whole + length * part * part
-    < sample_radius * sample_radius * whole * whole
+// The square of the distance is a parabola in the share. Here `start`, `length` and `reach` are
+// squares too.
+spec fn is_under(
+  start: Int,
+  progress: Int,
+  length: Int,
+  reach: Int,
+  part: Int,
+  whole: Int,
+) -> Bool {
+  start * whole * whole - 2 * progress * part * whole + length * part * part < reach * whole * whole
 }
 
 spec fn lowest(progress: Int, length: Int) -> Share {
@@ -39,29 +46,29 @@ spec fn lowest(progress: Int, length: Int) -> Share {
   Share { part: progress, whole: length }
 }
 
-spec fn dips(start: Int, progress: Int, length: Int) -> Bool {
-  reach = sample_radius * sample_radius
+spec fn dips(start: Int, progress: Int, length: Int, reach: Int) -> Bool {
   if progress <= 0 { return start < reach }
   if progress >= length { return start - 2 * progress + length < reach }
   start * length - progress * progress < reach * length
 }
 
-proof fn at_the_lowest(start: Int, progress: Int, length: Int) {
+proof fn at_the_lowest(start: Int, progress: Int, length: Int, reach: Int) {
   spec share = lowest(progress, length)
-  claim dips(start, progress, length) == is_under(start, progress, length, share.part, share.whole)
+  claim dips(start, progress, length, reach)
+    == is_under(start, progress, length, reach, share.part, share.whole)
 }
 
 proof fn if_anywhere_then_at_the_lowest(
   start: Int,
   progress: Int,
   length: Int,
+  reach: Int,
   part: Int,
   whole: Int,
 ) {
-  require 0 <= part <= whole, length >= 0, is_under(start, progress, length, part, whole)
-  claim dips(start, progress, length)
+  require 0 <= part <= whole, length >= 0, is_under(start, progress, length, reach, part, whole)
+  claim dips(start, progress, length, reach)
 
-  reach = sample_radius * sample_radius
   if 0 < progress < length {
     mul_monotonic(
       start * whole * whole - 2 * progress * part * whole + length * part * part + 1,
