@@ -8,9 +8,9 @@ part proofs/disks
 pub const sample_radius = 270
 
 // A line that runs over a sample only grazes it if it keeps at least this far from its middle.
-const core_radius = 150
+pub const core_radius = 150
 
-type Radius = Int where 0 < it <= sample_radius
+pub type Radius = Int where 0 < it <= sample_radius
 
 // Some place on the line is less than a sample's radius from the center. This is the yardstick for
 // `runs_over`, so it uses none of its helpers.
@@ -59,7 +59,7 @@ pub proof fn either_way(line: Loop, center: Point) {
   prove runs_over(line.reversed(), center) == runs_over(line, center)
 }
 
-fn comes_near(edge: Edge, point: Point, radius: Radius = sample_radius) -> Bool {
+pub fn comes_near(edge: Edge, point: Point, radius: Radius = sample_radius) -> Bool {
   claim result == edge_enters_disk(edge, point, radius)
 
   // A sample that lies right on the line is never given a thickness.
