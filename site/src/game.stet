@@ -28,7 +28,8 @@ pub var shows_answer = false
 pub var sketch = saved_sketch()
 pub live line = @sketch.line
 pub live folds = @sketch.folds
-pub live crystal = @line.crystal(@folds)
+live samples = @sketch.samples
+pub live crystal = @line.crystal(@folds, samples: @samples)
 pub live can_close = @line is :open(_) and @crystal is not none
 
 pub live judged = Standing.of(@line, @puzzle, @crystal)
@@ -49,7 +50,11 @@ fn level_at(somewhere: Place) -> Level {
 }
 
 fn saved_sketch() -> Sketch {
-  Sketch(line: @drafts.value.read(@level.name) else first_line(), folds: saved_folds())
+  Sketch(
+    line: @drafts.value.read(@level.name) else first_line(),
+    folds: saved_folds(),
+    samples: @puzzle.samples.map(sample => sample.at),
+  )
 }
 
 fn saved_folds() -> Folds {
@@ -73,7 +78,8 @@ fn catch_up() {
   if @sketch.is_busy() { return }
   @sketch.set_folds(saved_folds())
   if @drafts.value.has(@level.name, @line) { return }
-  @sketch = Sketch(line: @drafts.value.read(@level.name) else return, folds: @folds)
+  @sketch =
+    Sketch(line: @drafts.value.read(@level.name) else return, folds: @folds, samples: @samples)
 }
 
 pub fn go_to(destination: Place) {

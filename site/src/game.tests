@@ -36,10 +36,10 @@ test "a line that's still open doesn't win" {
 
 test "a line that runs over a sample doesn't win until it's dragged clear" {
   tab = open_first_puzzle()
-  draw(tab, circle(1300.0, 0.0, 1500.0))
+  draw(tab, circle(1400.0, 0.0, 1500.0))
   expect samples(tab) == ["At 0, 0: wants 3, and is under the line"]
   expect status(tab) == "The line runs over a sample. Drag it clear."
-  draw(tab, by_hand([(-2, 0), (-8, 0), (-14, 0)]))
+  draw(tab, by_hand([(-1, 0), (-8, 0), (-14, 0)]))
   expect samples(tab) == ["At 0, 0: wants 3, and has 3"] and tab.is_visible("Next")
 }
 

@@ -35,6 +35,8 @@ pub type Sketch {
   pub readonly line: Line,
   // With more than one fold, whatever is drawn is repeated around the slide, to make one line.
   pub readonly folds: Folds,
+  // The middles of the puzzle's samples, which a line is eased off as it closes.
+  pub readonly samples: List<Point>,
   pub readonly snip: Snip = :off,
   // The line as it was when the gesture began.
   before: Line,
@@ -46,8 +48,8 @@ pub type Sketch {
     or (@line is :closed(_) and @folds == 1 and @gesture is :resting | :picking(_))
   claim if @gesture is :picking(_) { @line is :closed(_) and identical(@before, @line) }
 
-pub fn Sketch.new(line: Line = :open(OpenLine {}), folds: Folds = 1) -> Sketch {
-  Sketch { line, folds, before: line }
+pub fn Sketch.new(line: Line = :open(OpenLine {}), folds: Folds = 1, samples: [Point] = []) -> Sketch {
+  Sketch { line, folds, samples, before: line }
 }
 
 pub fn Sketch.is_busy(self) -> Bool { @gesture is not :resting }
@@ -59,11 +61,11 @@ pub fn Sketch.can_snip(self) -> Bool { not @is_busy() and @line is :closed(_) an
 pub fn Sketch.can_back_up(self) -> Bool { not @is_busy() and @line is :open(_) and not @is_blank() }
 pub fn Sketch.can_reverse(self) -> Bool { not @is_busy() and @line is :closed(_) }
 
-// The crystal that the line makes, or would make if it were closed now.
-pub fn Line.crystal(self, folds: Folds) -> Frozen<Crystal>? {
+// The crystal that the line makes, or would make if it were closed now. Only closing eases it.
+pub fn Line.crystal(self, folds: Folds, samples: [Point] = []) -> Frozen<Crystal>? {
   match self {
     :closed(crystal) => crystal
-    :open(open) => Frozen.of(try open.crystal(folds))
+    :open(open) => Frozen.of(try open.crystal(folds, samples: samples))
   }
 }
 
@@ -144,7 +146,7 @@ pub fn Sketch.move(edit self, spot: Vector) {
 pub fn Sketch.release(edit self) {
   // Letting go closes the line into the loop that it showed. Otherwise it leaves all of it as it
   // is, unless it finishes a snip.
-  claim if (old self).is_joining() and (old @line).crystal(@folds) is some(crystal) {
+  claim if (old self).is_joining() and (old @line).crystal(@folds, samples: @samples) is some(crystal) {
     identical(@line, :closed(crystal))
   } else if (old self).kept_by_letting_go() is some(kept) {
     identical(@line, :open(OpenLine { kept }))
@@ -153,7 +155,7 @@ pub fn Sketch.release(edit self) {
   }
 
   if not @is_busy() { return }
-  if @is_joining() and @line.crystal(@folds) is some(crystal) { @line = :closed(crystal) }
+  if @is_joining() and @line.crystal(@folds, samples: @samples) is some(crystal) { @line = :closed(crystal) }
   if replace(edit @gesture, :resting) is :picking(some(tap)) { @pick(tap) }
   if @line != @before { @history.record(@before) }
 }
@@ -171,7 +173,7 @@ pub fn Sketch.cancel(edit self) {
 }
 
 pub fn Sketch.close(edit self) {
-  if not @is_busy() and @line.crystal(@folds) is some(crystal) { @replace(:closed(crystal)) }
+  if not @is_busy() and @line.crystal(@folds, samples: @samples) is some(crystal) { @replace(:closed(crystal)) }
 }
 
 pub fn Sketch.toggle_snip(edit self) {

@@ -2,6 +2,7 @@
 import ../rules/geometry { Point }
 import ./crystal { Crystal, corner_at }
 import ./curve
+import ./easing { eased }
 import ./joining { joined, shortest_joined }
 import ./mending { bridge }
 import ./plane { Vector, distance }
@@ -22,13 +23,18 @@ pub fn OpenLine.tip(self) -> Vector? { @spots().last() }
 // If Back up has left just one corner, that's a starting dot like any other.
 pub fn OpenLine.is_snipped(self) -> Bool { @kept.size >= 2 }
 
-// The crystal that it would make if it were closed now.
-pub fn OpenLine.crystal(self, folds: Folds) -> Crystal? {
+// The crystal that it would make if it were closed now, among samples with these middles.
+pub fn OpenLine.crystal(self, folds: Folds, samples: [Point] = []) -> Crystal? {
   // What a snip kept is exactly where it was, unless the line touches itself and has to be nudged.
   claim if folds == 1 and @is_snipped() and result is some(closed) and not @needs_a_nudge() {
     closed.line.corners()[..@kept.size] == @kept
   }
 
+  kept = if folds == 1 and @is_snipped() { @kept.size } else { 0 }
+  eased(try @uneased(folds), samples, kept: kept)
+}
+
+fn OpenLine.uneased(self, folds: Folds) -> Crystal? {
   spots = @spots()
   if folds > 1 { return Crystal.through(spots, folds: folds) }
   if not @is_snipped() { return Crystal.through(joined(spots) else spots) }

@@ -46,7 +46,8 @@ pub view Help(on.close) {
     <Rules/>
     <p>
       "The number on a sample is the thickness that it wants, and its tag says how many layers it still has to gain or lose. "
-      "The line mustn't run over a sample. The filter changes the colors, but never the verdict."
+      "The line mustn't run over a sample, but a slight graze is forgiven: it's eased clear as the loop closes. "
+      "The filter changes the colors, but never the verdict."
     </p>
     <p>
       "Drag to draw, or tap from point to point, and come back to the starting dot to close the loop. "
