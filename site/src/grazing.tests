@@ -7,10 +7,12 @@ import ./hands {
 }
 import ./notebook { Notebook }
 import ./puzzles/figures { by_hand }
+import ./puzzles/levels { levels }
 import ./rules/geometry { Point }
 import ./shapes/crystal { Crystal }
+import ./shapes/curve
 import ./shapes/easing { least_gap, passes }
-import ./shapes/plane { Vector, at }
+import ./shapes/plane { Vector, at, polar }
 import ./sketch { Line }
 
 with test_tabs
@@ -165,6 +167,27 @@ test "a line that was tapped out in another tab is eased as it closes in this on
   expect samples(tab) == ["At 0, 0: wants 3, and has 3"]
   draw(tab, by_hand([(20, 0)]))
   expect status(tab) == flawless and status(other) == flawless and is_eased(saved_loop(tab), middle)
+}
+
+// Three of its laps pass 2 from the three rings of samples in Four Pearls.
+fn longest_line() -> Line {
+  Line.open_through([4850.0, 4500.0, 3900.0, 3500.0, 2850.0, 2400.0, 1100.0].flat_map(radius => {
+    List.filled_by(35, i => polar(radius, 25.0 + 10.0 * F64(i)))
+  }))
+}
+
+test "the longest line is eased off twelve samples at once" {
+  set_time_limit(120s)
+  var drafts = Notebook {}
+  drafts.write("Four Pearls", longest_line())
+  tab = open_first_puzzle()
+  tab.store(:local, "drafts", json.encode(drafts))
+  tab.click("9. Four Pearls, unsolved")
+  shown = (samples(tab), tally(tab))
+  tab.click("Close loop")
+  closed = saved_loop(tab, puzzle: "Four Pearls")
+  expect curve.length(closed.spots()) > 145_000.0 and (samples(tab), tally(tab)) == shown
+  expect levels[8].puzzle.samples[1..].all(sample => is_eased(closed, sample.at))
 }
 
 test "How to play says that a slight graze is forgiven" {

@@ -1,9 +1,11 @@
 // Drawing on from a snipped line, and closing it.
 import ./hands { in_small_steps }
 import ./puzzles/figures { by_hand }
+import ./rules/disks { grazes, runs_over }
 import ./rules/geometry { Point }
 import ./shapes/crystal { Crystal }
 import ./shapes/curve
+import ./shapes/easing { least_gap }
 import ./shapes/open_line { OpenLine }
 import ./shapes/plane { Vector, at, distance, polar }
 import ./sketch { Sketch }
@@ -179,4 +181,52 @@ test "Back up goes on into what was kept, and the rest of that is still kept" {
   open = OpenLine { ..ring, knots: [ends(ring).0 + at(300.0, 0.0)] }.backed_up()
   expect open.knots.is_empty() and open.kept == ring.kept[..open.kept.size]
   expect 500.0 <= curve.open_length(ring.spots()[open.kept.size - 1..]) < 590.0
+}
+
+const sample = Point { x: 0, y: 0 }
+
+fn kept_along(places: [Vector]) -> OpenLine {
+  OpenLine { kept: in_small_steps(places).map(plane.nearest_point) }
+}
+
+// A clockwise box whose left side is 2 from the sample, with a gap from `loose_end` up to `dot`.
+fn grazing_box(loose_end: F64, dot: F64) -> OpenLine {
+  corners = by_hand([(-2, -20), (20, -20), (20, 20), (-2, 20)])
+  kept_along([at(-200.0, dot)] + corners + [at(-200.0, loose_end)])
+}
+
+// This checks that it does graze the sample, before it's eased.
+fn closed_on_a_graze(open: OpenLine) -> Frozen<Crystal> {
+  expect open.crystal(1) is some(uneased) and grazes(uneased.line, sample)
+  var sketch = Sketch(line: :open(open), samples: [sample])
+  sketch.close()
+  closed(sketch)
+}
+
+// At 190, an end is only just clear of the sample.
+test "a new stretch is eased off a sample, and no kept corner moves, however near it is" {
+  open = grazing_box(each(190.0, 300.0, 500.0, 1500.0), each(-190.0, -400.0, -1500.0))
+  crystal = closed_on_a_graze(open)
+  expect 270.0 <= least_gap(crystal, sample) <= 350.0 and crystal.crossing_spots.is_empty()
+  expect crystal.line.corners()[..open.kept.size] == open.kept
+}
+
+test "if what was kept grazes a sample, the line is left as it is there" {
+  open = grazing_box(each(-1000.0, 100.0), -1500.0)
+  expect open.crystal(1)?.line == closed_on_a_graze(open).line
+}
+
+test "a new stretch isn't eased if that would take it across what was kept" {
+  (x, is_eased) = each((-280.0, false), (-400.0, true))
+  open = kept_along([
+    at(-200.0, -1000.0),
+    at(-200.0, -2000.0),
+    at(x, -2000.0),
+    at(x, 2000.0),
+    at(-200.0, 2000.0),
+    at(-200.0, 1000.0),
+  ])
+  crystal = closed_on_a_graze(open)
+  expect runs_over(crystal.line, sample) != is_eased and crystal.crossing_spots.is_empty()
+  expect is_eased or open.crystal(1)?.line == crystal.line
 }

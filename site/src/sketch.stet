@@ -48,7 +48,11 @@ pub type Sketch {
     or (@line is :closed(_) and @folds == 1 and @gesture is :resting | :picking(_))
   claim if @gesture is :picking(_) { @line is :closed(_) and identical(@before, @line) }
 
-pub fn Sketch.new(line: Line = :open(OpenLine {}), folds: Folds = 1, samples: [Point] = []) -> Sketch {
+pub fn Sketch.new(
+  line: Line = :open(OpenLine {}),
+  folds: Folds = 1,
+  samples: [Point] = [],
+) -> Sketch {
   Sketch { line, folds, samples, before: line }
 }
 
@@ -146,7 +150,8 @@ pub fn Sketch.move(edit self, spot: Vector) {
 pub fn Sketch.release(edit self) {
   // Letting go closes the line into the loop that it showed. Otherwise it leaves all of it as it
   // is, unless it finishes a snip.
-  claim if (old self).is_joining() and (old @line).crystal(@folds, samples: @samples) is some(crystal) {
+  claim if (old self).is_joining()
+      and (old @line).crystal(@folds, samples: @samples) is some(crystal) {
     identical(@line, :closed(crystal))
   } else if (old self).kept_by_letting_go() is some(kept) {
     identical(@line, :open(OpenLine { kept }))
@@ -155,7 +160,10 @@ pub fn Sketch.release(edit self) {
   }
 
   if not @is_busy() { return }
-  if @is_joining() and @line.crystal(@folds, samples: @samples) is some(crystal) { @line = :closed(crystal) }
+  if @is_joining() and @line.crystal(@folds, samples: @samples) is some(crystal) {
+    @line = :closed(crystal)
+  }
+
   if replace(edit @gesture, :resting) is :picking(some(tap)) { @pick(tap) }
   if @line != @before { @history.record(@before) }
 }
@@ -173,7 +181,9 @@ pub fn Sketch.cancel(edit self) {
 }
 
 pub fn Sketch.close(edit self) {
-  if not @is_busy() and @line.crystal(@folds, samples: @samples) is some(crystal) { @replace(:closed(crystal)) }
+  if not @is_busy() and @line.crystal(@folds, samples: @samples) is some(crystal) {
+    @replace(:closed(crystal))
+  }
 }
 
 pub fn Sketch.toggle_snip(edit self) {

@@ -271,6 +271,21 @@ test "a tug leaves the far side of the loop where it was" {
   expect spots.all(spot => spot.y < 0.0 or spot.length().is_near(2000.0, 20.0))
 }
 
+test "a tug elsewhere doesn't bring back a graze that was eased" {
+  (middle, x) = (Point { x: 0, y: 0 }, each(-152.0, -200.0, -265.0))
+  var sketch = Sketch(samples: [middle])
+  sketch.stroke(
+    in_small_steps(
+      by_hand([(10, -20), (20, -20), (20, 20)])
+        + [at(x, 2000.0), at(x, -2000.0), at(1000.0, -2000.0)]
+    )
+  )
+  for step in 0..4 {
+    sketch.stroke(by_hand([(20 + 5 * step, 0), (25 + 5 * step, 0)]))
+    expect sketch.line is :closed(crystal) and not runs_over(crystal.line, middle)
+  }
+}
+
 test "a tap on the line, or a tug that's interrupted, changes nothing" {
   var sketch = Sketch(line: circled().line)
   sketch.stroke([at(0.0, -2000.0)])
