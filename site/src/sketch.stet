@@ -181,6 +181,9 @@ pub fn Sketch.cancel(edit self) {
 }
 
 pub fn Sketch.close(edit self) {
+  // A loop that's already closed is left alone, so a tug's graze is never eased.
+  claim if old @line is :closed(_) { identical(@line, old @line) }
+
   if not @is_busy() and @line.crystal(@folds, samples: @samples) is some(crystal) {
     @replace(:closed(crystal))
   }

@@ -29,8 +29,8 @@ const headings: List<Int> = [1, across, -1, -across]
 type Island = List<Bool>
 
 // The loop that's made by pressing at the first spot, moving through the rest, and letting go.
-// It isn't eased, so that each endless number keeps its puzzle. A flawless loop grazes nothing, so a
-// player gets the same one.
+// It isn't eased, so that each endless number keeps its puzzle. A flawless loop grazes nothing, so
+// a player gets the same one.
 pub fn drawn_by(stroke: [Vector]) -> Loop? {
   var sketch = Sketch()
   sketch.press(try stroke.first())

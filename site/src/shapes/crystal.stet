@@ -64,6 +64,7 @@ pub proof fn neighbors_differ_by_one(crystal: Crystal, i: Size, j: Size, steps: 
 
 pub fn Crystal.with_corners(corners: [Point]) -> Crystal? {
   claim if Loop.through(corners) is some(line) and can_be_cut(line) { result?.line == line }
+  claim if result is some(made) { made.line.edges == loops.edges_through(corners) }
 
   if corners.size >= too_many_spots { return none }
   line = try Loop.through(corners)

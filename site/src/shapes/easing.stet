@@ -1,7 +1,7 @@
 // Forgiving a graze: as a line closes, it's bent away from each sample whose rim it clips.
-import ../rules/disks { comes_near, core_radius, grazes }
+import ../rules/disks { comes_near, core_radius, enters_disk, grazes, is_grazing, runs_over }
 import ../rules/geometry { Edge, Point }
-import ../rules/loops { edges_through }
+import ../rules/loops { crossings_among, edges_through }
 import ./crystal { Crystal, corner_at, longest_line, too_many_spots }
 import ./curve
 import ./plane { Vector, distance, of_point }
@@ -15,8 +15,30 @@ const pushes: List<F64> = [140.0, 137.0, 134.0, 131.0]
 
 // The first `kept` corners are what a snip kept, and stay where they are.
 pub fn eased(take crystal: Crystal, samples: [Point], kept: Size = 0) -> Crystal {
+  claim crossings_among(result.line.edges) == crossings_among(crystal.line.edges)
+  claim every sample in samples {
+    result.line.turns_around(sample) == crystal.line.turns_around(sample)
+  }
+
+  claim (any sample in samples { is_grazing(crystal.line, sample) }) or identical(result, crystal)
+
+  // No sample that was clear ends up under the line.
+  claim every sample in samples {
+    if enters_disk(result.line, sample) { enters_disk(crystal.line, sample) }
+  }
+
+  claim begin_alike(crystal.line.corners(), result.line.corners(), kept)
+
   var corners = crystal.line.corners()
+  prove edges_through(corners) == crystal.line.edges
   for sample in samples {
+    invariant corners == crystal.line.corners()
+      or any it in samples { is_grazing(crystal.line, it) }
+    invariant begin_alike(crystal.line.corners(), corners, kept)
+    invariant every other in samples {
+      if is_over(edges_through(corners), other) { is_over(crystal.line.edges, other) }
+    }
+
     if not grazes(crystal.line, sample) { continue }
     corners = eased_off(corners, sample, samples, kept) else continue
   }
@@ -25,12 +47,31 @@ pub fn eased(take crystal: Crystal, samples: [Point], kept: Size = 0) -> Crystal
   // checked near its sample, and the whole loop is checked once.
   if corners == crystal.line.corners() { return crystal }
   other = Crystal.with_corners(corners) else return crystal
+  prove other.line.edges == edges_through(corners)
+  prove every it in samples {
+    runs_over(other.line, it) == is_over(other.line.edges, it)
+      and runs_over(crystal.line, it) == is_over(crystal.line.edges, it)
+  }
+
   is_alike = other.crossing_spots.size == crystal.crossing_spots.size
     and samples.all(it => other.line.turns_around(it) == crystal.line.turns_around(it))
   if is_alike { other } else { crystal }
 }
 
+spec fn begin_alike(before: [Point], after: [Point], count: Size) -> Bool {
+  if count <= before.size {
+    count <= after.size and every i in 0..count { after[i] == before[i] }
+  }
+}
+
 fn eased_off(corners: [Point], sample: Point, samples: [Point], kept: Size) -> List<Point>? {
+  claim if result is some(bent) { begin_alike(corners, bent, kept) }
+  claim if result is some(bent) {
+    every other in samples {
+      if is_over(edges_through(bent), other) { is_over(edges_through(corners), other) }
+    }
+  }
+
   before = edges_through(corners)
   for push in pushes {
     bent = bent_away(before, sample, kept, push)
@@ -66,8 +107,15 @@ fn crossings_near(edges: [Edge], sample: Point) -> Int? {
 }
 
 fn bent_away(edges: [Edge], sample: Point, kept: Size, push: F64) -> List<Point> {
+  claim if kept <= edges.size {
+    kept <= result.size and every i in 0..kept { result[i] == edges[i].from }
+  }
+
   var corners = List<Point>()
   for i, edge in edges {
+    invariant corners.size >= i and (i >= kept or corners.size == i)
+    invariant every done in 0..min(i, kept) { corners[done] == edges[done].from }
+
     arriving = edges[if i == 0 { edges.size - 1 } else { i - 1 }]
     is_free = i >= kept and is_in_reach(arriving, sample) and is_in_reach(edge, sample)
     corners.push(if is_free { pushed(of_point(edge.from), sample, push) } else { edge.from })

@@ -1,5 +1,7 @@
 // A line that's still being drawn, from its starting dot to its tip.
+import ../rules/disks { is_grazing }
 import ../rules/geometry { Point }
+import ../rules/loops { crossings_among }
 import ./crystal { Crystal, corner_at }
 import ./curve
 import ./easing { eased }
@@ -25,6 +27,20 @@ pub fn OpenLine.is_snipped(self) -> Bool { @kept.size >= 2 }
 
 // The crystal that it would make if it were closed now, among samples with these middles.
 pub fn OpenLine.crystal(self, folds: Folds, samples: [Point] = []) -> Crystal? {
+  // Easing never decides whether it closes, and it changes nothing unless there's a graze.
+  claim (result is none) == (@uneased(folds) is none)
+  claim if @uneased(folds) is some(drawn) and result is some(closed) {
+    identical(closed, drawn) or any sample in samples { is_grazing(drawn.line, sample) }
+  }
+
+  // Nor does it change the crossings, or the turns around any sample's middle.
+  claim if @uneased(folds) is some(drawn) and result is some(closed) {
+    crossings_among(closed.line.edges) == crossings_among(drawn.line.edges)
+      and every sample in samples {
+        closed.line.turns_around(sample) == drawn.line.turns_around(sample)
+      }
+  }
+
   // What a snip kept is exactly where it was, unless the line touches itself and has to be nudged.
   claim if folds == 1 and @is_snipped() and result is some(closed) and not @needs_a_nudge() {
     closed.line.corners()[..@kept.size] == @kept
