@@ -52,6 +52,7 @@ proof fn balance(start: Int, start_weight: Int, end: Int, end_weight: Int) {
 pub proof fn covering_is_lying_along(edge: Edge, point: Point) {
   claim edge.covers(point) == any share: Share { is_at(edge, share, point) }
 
+  // Every place along the edge is covered. The rest finds the place for a point that's covered.
   prove every share: Share {
     if is_at(edge, share, point) { edge.covers(point) }
   } by {
