@@ -42,3 +42,40 @@ Places are given as the page gives a sample's: the slide's radius is 50, and y p
 - The layout in twelve wide windows from 640 by 360 up, with and without touch.
 
 Not tried: any other browser, and two wins within a few milliseconds in two tabs.
+
+## 2027-01-09, a second look, at 0a3122f
+
+The code is the same as above, and so is the way that places and drags are given. This review looked at tapped lines, the studio, the endless puzzles and what a browser can do to the page. Both bugs were seen on the built page in Chromium, with a mouse at 1280 by 720 and with a finger at 390 by 800.
+
+### Bugs, worst first
+
+**4. A closing tap near the edge of the glow can throw away the tap before it, and the win.**
+
+- Input: on First Light, tap (5, -5), (15, -15), (30, -15), (38, 0), (30, 20), (10, 32), (-8, 30), (-12, 14) and (-4, -4). The line goes around the sample, and the tally says 1 of 1. Close it by tapping (2, -8), which is in the glow, 4.2 from the dot.
+- Right answer: flawless, as it is with Close loop, or with a last tap on the dot or at (7, -5). No tap comes within 5.6 of the sample's middle, and the tap at (-4, -4) is 9 from the dot, so it's no overshoot, and README gives no reason to trim it.
+- What it did: the loop leaves out (-4, -4), missing it by 5.2, and cuts across the sample, 0.4 from its middle. The page says "The line runs over a sample. Drag it clear." A last tap at (9, -5), (5, -9), (8, -8) or (8, -2) does the same. Undo brings the open line back.
+- It seldom costs a win. Of 2,369 tapped solutions that were begun a short hop from their last tap, and closed 3 to 4.2 from the dot, 190 missed a tap by more than 1.5, but none changed its verdict. The input above was made by hand.
+
+**5. After some tugs, a rosette stops tugging in all its folds.**
+
+- Input: in Free drawing, with 5 folds, drag from (0, -15) to (15, -40), which makes a star. Tug it from (15, -39) to (15, -29), then back, and so on, for 18 tugs in all.
+- Right answer: the 18th tug moves all five arms alike, as the first 17 do. README says that even a reversed rosette "still tugs in all its folds", and Folds still shows 5.
+- What it did: it moved one arm alone, by 10, and the picture is lopsided, with no word of why. Undo takes that tug back, but the next one again moves a single arm, even after choosing the folds again, or at another place after a reload.
+- It doesn't need tugs in one place. Of 84 random rosettes of 2 to 8 folds, each given up to 40 random tugs of at most about 8, 36 went lopsided, two of them at the 7th tug.
+
+### For the owner to decide
+
+- **Should a tap that slips a little still be one point?** On First Light, tap (0, -20) and (20, 0). Press at (0, 20), slip to (1.7, 20) and lift. Tap (-20, 0) and (0, -20). The slip is 6 pixels on a phone that's 390 wide, and it grows a curl about 5 long: "Every sample is right, but that's 1 crossing too many." Without it the loop is flawless. On a closed loop, and in a snip, a press is a tap until it has moved 3. Of 400 simple polygons in which every tap slipped by 1.7, 256 got a crossing.
+- **Should every tap in the glow close the line?** On First Light, tap (0, -20), (20, 0), (0, 20), (-20, 0), (-5.5, -20), which just misses the glow, and then (-4.3, -20), which is in it. The line stays open, and the page still says to bring it back to its dot. README says only that a closing tap must land in the glow. This is akin to the tiny circle above.
+
+### What else was tried, with no bug found
+
+- The first 400 endless puzzles in the browser: no two are alike, and none took more than about a tenth of a second to appear. Their own tests, with the 43 pinned numbers, pass as JavaScript too. Number 999,999 leads back to 1.
+- A page that comes back by the Back button, or is frozen and thawed, while another tab changes its line. It shows the new line.
+- Storage that the browser blocks, which the page reports. The page also opens with saved lines or jewels that are cut short, and with a place, folds or endless number that's out of range. A line and a jewel in the form from before Snip still open.
+- Opening the help in the middle of a stroke, by mouse and by finger. Shortcuts with nothing focused, after the focused button is disabled, on the slider, and with a capital letter. Drawing and snipping by the keyboard alone, and rosettes begun at the exact middle, in every number of folds.
+- 300 circles that overshoot their dot, 400 polygons tapped with no slip, and 400 circles that were snipped and closed at once. None got a crossing.
+- The twelve puzzles, an endless one, the studio, the first screen and the longest verdict, in 19 wide windows on both sides of each change of layout. All that README promises was in sight.
+- Save a picture of a reversed rosette, whose colors match its regions' numerals.
+
+Not tried: any other browser, a real touch screen, and a screen reader.
