@@ -1,7 +1,10 @@
 // When a line closes by itself, as the page shows it. Places are given in hundreds.
 import test_tabs { BrowserTab }
-import ./hands { color_at, hold_along, in_small_steps, open_first_puzzle, status, tally }
+import ./hands {
+  color_at, draw, hold_along, in_small_steps, open_first_puzzle, saved_loop, status, tally,
+}
 import ./puzzles/figures { by_hand }
+import ./shapes/plane { at }
 
 with test_tabs
 
@@ -119,4 +122,41 @@ test "a short press of Space is a tap, which has to land in the glow" {
   tab.press("left")
   tab.press("space")
   expect tab.is_disabled("Close loop")
+}
+
+const diamond: List<(Int, Int)> = [(0, -20), (20, 0), (0, 20), (-20, 0), (0, -20)]
+
+// One of the diamond's taps slips this far to the right.
+fn tap_out_diamond(tab: BrowserTab, slipping: Size, slip: F64) {
+  for i, spot in by_hand(diamond) {
+    draw(tab, in_small_steps([
+      spot,
+      spot + at(if i == slipping { 100.0 * slip } else { 0.0 }, 0.0),
+    ]))
+  }
+}
+
+test "a tap that slips by less than 3 makes the same loop as one that doesn't" {
+  (slipping, slip) = each((2, 1.7), (2, 2.8), (0, -1.7))
+  tab = open_first_puzzle()
+  tap_out_diamond(tab, slipping, 0.0)
+  steady = saved_loop(tab, "First Light")
+  tab.click("Clear")
+  tap_out_diamond(tab, slipping, slip)
+  expect outcome(tab) == (flawless, "0") and saved_loop(tab, "First Light") == steady
+}
+
+test "a press that gets further is a drag, even among taps" {
+  tab = open_first_puzzle()
+  tap_out_diamond(tab, 2, 6.0)
+  expect outcome(tab) == ("Every sample is right, but that's 1 crossing too many.", "1")
+}
+
+test "a tap that slips into the glow closes the line" {
+  tab = open_first_puzzle()
+  tap_and_stay_open(tab, diamond[..4])
+  hold_through(tab, [(-6, -20), (-4, -20)])
+  expect status(tab) == let_go
+  tab.pointer_up()
+  expect outcome(tab) == (flawless, "0")
 }

@@ -1,6 +1,10 @@
 // What the page tests share: drawing on the slide, and looking at it.
+import json
 import test_tabs { BrowserTab, TestColor, css, open_tab }
+import ./notebook { Notebook }
+import ./shapes/crystal { Crystal }
 import ./shapes/plane { Vector, polar }
+import ./sketch { Line }
 
 pub fn open_first_puzzle(browser: Str = "tab") -> BrowserTab {
   tab = open_tab("/", browser: browser)
@@ -46,6 +50,15 @@ pub fn status(tab: BrowserTab) -> Text { tab.texts(css(".outcome p")).join("") }
 pub fn tally(tab: BrowserTab) -> List<Text> { tab.texts(css(".tally dd")) }
 
 pub fn samples(tab: BrowserTab) -> List<Text> { tab.texts(css("[aria-label=Samples] li")) }
+
+pub fn saved_line(tab: BrowserTab, puzzle: Str) -> Line {
+  drafts = json.try_decode<Notebook>(tab.stored(:local, "drafts") else "")
+  drafts?.read(puzzle) else panic("no line was saved")
+}
+
+pub fn saved_loop(tab: BrowserTab, puzzle: Str) -> Frozen<Crystal> {
+  if saved_line(tab, puzzle) is :closed(crystal) { crystal } else { panic("it's open") }
+}
 
 pub fn color_at(tab: BrowserTab, x: F64, y: F64) -> TestColor {
   pixel = pixel_of(tab, plane.at(x, y))

@@ -2,7 +2,8 @@
 import json
 import test_tabs { BrowserTab, css, open_tab }
 import ./hands {
-  color_at, draw, hold_along, in_small_steps, move_along, open_first_puzzle, samples, status, tally,
+  color_at, draw, hold_along, in_small_steps, move_along, open_first_puzzle, samples, saved_line,
+  saved_loop, status, tally,
 }
 import ./notebook { Notebook }
 import ./puzzles/figures { by_hand }
@@ -21,15 +22,6 @@ const pick_ends = "Tap the two ends of the stretch to cut out."
 const draw_on = "Draw on from the loose end to the dot."
 
 fn drag(tab: BrowserTab, places: [(Int, Int)]) { draw(tab, in_small_steps(by_hand(places))) }
-
-fn saved_line(tab: BrowserTab, puzzle: Str) -> Line {
-  drafts = json.try_decode<Notebook>(tab.stored(:local, "drafts") else "")
-  drafts?.read(puzzle) else panic("no line was saved")
-}
-
-fn saved_loop(tab: BrowserTab, puzzle: Str) -> Frozen<Crystal> {
-  if saved_line(tab, puzzle) is :closed(crystal) { crystal } else { panic("it's open") }
-}
 
 fn tap(tab: BrowserTab, places: [(Int, Int)]) {
   for spot in by_hand(places) { draw(tab, [spot]) }
