@@ -1,10 +1,10 @@
-// What the page tests share: drawing on the slide, and looking at it.
+// What the tests share: drawing on the slide, and looking at it.
 import json
 import test_tabs { BrowserTab, TestColor, css, open_tab }
 import ./notebook { Notebook }
 import ./shapes/crystal { Crystal }
 import ./shapes/plane { Vector, polar }
-import ./sketch { Line }
+import ./sketch { Line, Sketch }
 
 pub fn open_first_puzzle(browser: Str = "tab") -> BrowserTab {
   tab = open_tab("/", browser: browser)
@@ -37,6 +37,13 @@ pub fn move_along(tab: BrowserTab, spots: [Vector]) {
 pub fn draw(tab: BrowserTab, spots: [Vector]) {
   hold_along(tab, spots)
   tab.pointer_up()
+}
+
+// The same gesture, with no page.
+pub fn stroke(edit sketch: Sketch, spots: [Vector]) {
+  sketch.press(spots[0])
+  for spot in spots { sketch.move(spot) }
+  sketch.release()
 }
 
 // A clockwise circle, which ends where it began.

@@ -1,5 +1,5 @@
 // Picking the two ends of a snip, and what it keeps. Places are given in hundreds.
-import ./hands { in_small_steps }
+import ./hands { in_small_steps, stroke }
 import ./puzzles/figures { by_hand }
 import ./puzzles/levels { levels }
 import ./rules/geometry { Point }
@@ -9,12 +9,6 @@ import ./shapes/plane { Vector, at, distance }
 import ./sketch { Line, Sketch }
 
 fn points(places: [(Int, Int)]) -> List<Point> { by_hand(places).map(plane.nearest_point) }
-
-fn stroke(edit sketch: Sketch, spots: [Vector]) {
-  sketch.press(spots[0])
-  for spot in spots { sketch.move(spot) }
-  sketch.release()
-}
 
 fn tap(edit sketch: Sketch, spots: [Vector]) {
   for spot in spots { stroke(edit sketch, [spot]) }
