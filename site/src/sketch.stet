@@ -1,19 +1,17 @@
 // What the player has drawn, and what pressing, moving and letting go do to it.
 import extra/undo
 import ./rules/geometry { Point }
-import ./shapes/crystal { Crystal, longest_line, on_slide }
-import ./shapes/curve { knot_gap }
+import ./shapes/crystal { Crystal, on_slide }
+import ./shapes/curve
 import ./shapes/cutting { Cut, Mark }
 import ./shapes/open_line { OpenLine }
 import ./shapes/plane { Vector, distance }
-import ./shapes/symmetry { Folds, has_folds, repeated }
-import ./shapes/trail { Trail, glow_reach }
+import ./shapes/stroke { Stroke, tap_reach }
+import ./shapes/symmetry { Folds, has_folds }
+import ./shapes/trail { glow_reach }
 
 // A press this close to a closed line takes hold of it.
 const holding_reach = 400.0
-
-// A press on a closed line is a tap until it has moved this far.
-const tap_reach = 2.0 * knot_gap
 
 // An open line has no verdict.
 pub type Line = open(OpenLine) | closed(Frozen<Crystal>)
@@ -25,7 +23,7 @@ pub fn Line.open_through(take knots: List<Vector>) -> Line { :open(OpenLine { kn
 type Gesture =
   | resting
   | pressing(Vector)
-  | stroking(Trail)
+  | stroking(Stroke)
   | tugging(held: Size, start: Vector)
   | picking(tap: Vector?)
 
@@ -117,8 +115,7 @@ pub fn Sketch.press(edit self, spot: Vector) {
   @cancel()
   @before = @line
   if @line is :open(open) {
-    @gesture = :stroking(Trail(open.dot() else on_slide(spot), on_slide(spot)))
-    @add_knot(spot)
+    @draw(Stroke(open, spot, @folds))
   } else if @is_snipping() {
     @gesture = :picking(spot)
   } else if @line.corner_near(spot) is some(held) {
@@ -131,18 +128,14 @@ pub fn Sketch.press(edit self, spot: Vector) {
 pub fn Sketch.move(edit self, spot: Vector) {
   match @gesture {
     :resting => {}
-    :stroking(_) => {
-      @follow(on_slide(spot))
-      @add_knot(spot)
-    }
+    :stroking(stroke) => @draw(stroke.moved_to(spot, @folds))
     :picking(tap) => if tap is some(start) and distance(start, spot) >= tap_reach {
       @gesture = :picking(none)
     }
     :tugging(held, start) => @tug(held, spot - start)
     // A stray tap leaves a finished loop alone, but a real stroke begins a new line.
     :pressing(start) => if distance(start, spot) >= tap_reach {
-      @line = Line.open_through([start, on_slide(spot)])
-      @gesture = :stroking(Trail(start, on_slide(spot)))
+      @draw(Stroke.dragging(start, spot))
     }
   }
 }
@@ -270,30 +263,13 @@ fn tugged_in_folds(spots: [Vector], held: Size, offset: Vector, folds: Folds) ->
   curve.tugged(spots.reversed(), spots.size - 1 - held, offset, folds).reversed()
 }
 
-// Setting out from the dot isn't coming back to it, so a trail only begins once the line has left
-// the glow.
-fn Sketch.follow(edit self, spot: Vector) {
-  :open(open) = @line else return
-  dot = open.dot() else return
-  if edit @gesture is :stroking(stroke) {
-    if open.is_setting_out() { stroke = Trail(dot, spot) } else { stroke.follow(spot) }
-  }
-}
+fn Sketch.draw(edit self, take stroke: Stroke) {
+  proved require @snip is :off
 
-// A pointer that strays off the slide draws along its rim.
-fn Sketch.add_knot(edit self, pointer: Vector) {
-  spot = on_slide(pointer)
-  if edit @line is :open(open) {
-    is_new = open.tip().map(tip => distance(tip, spot) >= knot_gap) else true
-    if is_new and share_of_line(open.spots() + [spot], @folds) <= 0.75 { open.knots.push(spot) }
-  }
+  @line = :open(stroke.line(@folds))
+  @gesture = :stroking(stroke)
 }
 
 pub fn Sketch.is_running_out(self) -> Bool {
-  @line is :open(open) and share_of_line(open.spots(), @folds) > 0.68
-}
-
-// This measures straight from knot to knot. The curve is longer, so it can't be allowed to reach 1.
-fn share_of_line(knots: [Vector], folds: Folds) -> F64 {
-  curve.length(repeated(knots, folds)) / longest_line
+  @line is :open(open) and open.share_of_line(@folds) > 0.68
 }

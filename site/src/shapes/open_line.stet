@@ -2,13 +2,13 @@
 import ../rules/disks { is_grazing }
 import ../rules/geometry { Point }
 import ../rules/loops { crossings_among }
-import ./crystal { Crystal, corner_at }
-import ./curve
+import ./crystal { Crystal, corner_at, longest_line, on_slide }
+import ./curve { knot_gap }
 import ./easing { eased }
 import ./joining { joined, shortest_joined }
 import ./mending { bridge }
 import ./plane { Vector, distance }
-import ./symmetry { Folds }
+import ./symmetry { Folds, repeated }
 import ./trail { is_in_glow }
 
 // Backing up takes off at least this much line.
@@ -24,6 +24,21 @@ pub fn OpenLine.tip(self) -> Vector? { @spots().last() }
 
 // If Back up has left just one corner, that's a starting dot like any other.
 pub fn OpenLine.is_snipped(self) -> Bool { @kept.size >= 2 }
+
+// The line drawn on to the pointer, unless that's beside its tip or the line has run out. A pointer
+// that strays off the slide draws along its rim.
+pub fn OpenLine.with_knot(take self, pointer: Vector, folds: Folds) -> OpenLine {
+  spot = on_slide(pointer)
+  if @tip() is some(tip) and distance(tip, spot) < knot_gap { return self }
+  @knots.push(spot)
+  if @share_of_line(folds) > 0.75 { _ = @knots.pop() }
+  self
+}
+
+// This measures straight from knot to knot. The curve is longer, so it can't be allowed to reach 1.
+pub fn OpenLine.share_of_line(self, folds: Folds) -> F64 {
+  curve.length(repeated(@spots(), folds)) / longest_line
+}
 
 // The crystal that it would make if it were closed now, among samples with these middles.
 pub fn OpenLine.crystal(self, folds: Folds, samples: [Point] = []) -> Crystal? {
