@@ -1,7 +1,7 @@
 // When a line closes by itself, as the page shows it. Places are given in hundreds.
 import test_tabs { BrowserTab }
 import ./hands {
-  color_at, draw, hold_along, in_small_steps, open_first_puzzle, saved_loop, status, tally,
+  color_at, draw, hold_along, in_small_steps, open_first_puzzle, samples, saved_loop, status, tally,
 }
 import ./puzzles/figures { by_hand }
 import ./shapes/plane { at }
@@ -76,6 +76,19 @@ test "a drag that begins in a curl and stops short stays open, with its dot unli
   expect status(tab) == let_go and is_lit(tab, 0.0, 3.0)
   tab.pointer_up()
   expect outcome(tab) == (flawless, "1")
+}
+
+test "a drag that begins in a curl and ends at the edge of the glow keeps the curl" {
+  set_time_limit(240s)
+  tab = open_first_puzzle()
+  tab.click("4. Inner Fire, unsolved")
+  hold_through(tab, [
+    (0, 3), (5, 8), (0, 14), (-22, 24), (-36, 0), (-20, -30), (20, -30), (36, 0), (22, 24), (0, 14),
+    (-5, 8), (-3, 6),
+  ])
+  expect status(tab) == let_go
+  tab.pointer_up()
+  expect outcome(tab) == (flawless, "1") and samples(tab)[0] == "At 0, 8: wants 3, and has 3"
 }
 
 const nearly_around: List<(Int, Int)> = [(0, -20), (12, -16), (20, 0), (0, 20), (-20, 0)]
