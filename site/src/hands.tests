@@ -84,3 +84,9 @@ pub fn in_small_steps(places: [Vector]) -> List<Vector> {
 
   spots
 }
+
+// How near a path comes to a spot.
+pub fn gap_from(path: [Vector], spot: Vector) -> F64 {
+  steps = List.filled_by(path.size, i => plane.nearest_between(path[max(i - 1, 0)], path[i], spot))
+  steps.map(it => plane.distance(it, spot)).min() else panic("a path has spots")
+}

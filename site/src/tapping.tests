@@ -1,5 +1,5 @@
 // What a press does to an open line, whether it's a tap or a drag.
-import ./hands { in_small_steps, stroke }
+import ./hands { gap_from, stroke }
 import ./puzzles/figures { by_hand }
 import ./shapes/plane { Vector, at, distance, polar }
 import ./shapes/symmetry { Folds }
@@ -15,11 +15,6 @@ type Taps = List<Tap> where it.size <= 8
 
 fn slipping(start: Vector, slips: Slips) -> List<Vector> {
   [start] + slips.map(((length, bearing)) => start + polar(F64(length), F64(bearing)))
-}
-
-fn gap_from(path: [Vector], spot: Vector) -> F64 {
-  steps = List.filled_by(path.size, i => plane.nearest_between(path[max(i - 1, 0)], path[i], spot))
-  steps.map(it => distance(it, spot)).min() else panic("a path has spots")
 }
 
 test "however taps slip by less than 3, outside the glow they make the same line as steady ones" (
