@@ -53,6 +53,16 @@ pub fn length(spots: [Vector]) -> F64 {
   open_length(spots) + distance(spots[spots.size - 1], spots[0])
 }
 
+// How near a spot is to the way from the first of the spots to the last.
+pub fn gap_from(spots: [Vector], spot: Vector) -> F64 {
+  var gap = distance(spots[0], spot)
+  for i in 1..spots.size {
+    gap = min(gap, distance(plane.nearest_between(spots[i - 1], spots[i], spot), spot))
+  }
+
+  gap
+}
+
 // The same curve, with its spots at equal distances along it, and as many in each fold.
 pub fn respaced(spots: [Vector], folds: Folds) -> List<Vector> {
   total = length(spots)

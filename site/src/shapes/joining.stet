@@ -2,6 +2,8 @@
 import ../rules/disks { sample_radius }
 import ./curve
 import ./plane { Vector, distance }
+import ./regions
+import ./trail { is_in_glow }
 
 // The ends of a line join if they come this close.
 const joining_reach = 480.0
@@ -9,13 +11,20 @@ const joining_reach = 480.0
 // A line that's shorter than this hasn't been anywhere.
 pub const shortest_joined = 4.0 * joining_reach
 
+// Room for a sample is a little less than its radius, since knots cut corners. It's looked for at
+// places that are this far apart.
+const least_room = 0.9 * F64(sample_radius)
+const room_step = 25.0
+
 // If the line's two ends meet, this is the line between the places where they do. A hand usually
 // overshoots its start, and the tails that are cut off here would cost it a crossing.
 pub fn joined(knots: [Vector]) -> List<Vector>? {
   total = curve.open_length(knots)
   if total < shortest_joined { return none }
   slack = min(total / 5.0, 1500.0)
-  var nearest = joining_reach, ends: (Size, Size)? = none
+
+  // The very edge of the glow is near enough.
+  var nearest = joining_reach.nextafter(1e9), ends: (Size, Size)? = none
   for first in 0..count_within(knots, slack) {
     for last in knots.size - count_within(knots.reversed(), slack)..knots.size {
       gap = distance(knots[first], knots[last])
@@ -49,7 +58,31 @@ pub fn make_a_curl(leading: [Vector], trailing: [Vector]) -> Bool {
     }
   }
 
+  // A curl with a neck is too thin on the whole to be roomy, so its room has to be looked for.
+  back = trailing.find_last_where(knot => is_in_glow(leading[0], knot)) else return false
+  go_around_room(leading, trailing[..=back])
+}
+
+fn go_around_room(leading: [Vector], trailing: [Vector]) -> Bool {
+  outline = leading + trailing
+  rows = steps_across(outline.map(knot => knot.y))
+  for x in steps_across(outline.map(knot => knot.x)) {
+    for y in rows {
+      spot = plane.at(x, y)
+      if regions.holds(outline, spot)
+          and min(curve.gap_from(leading, spot), curve.gap_from(trailing, spot)) > least_room {
+        return true
+      }
+    }
+  }
+
   false
+}
+
+// From the least of the coordinates to the greatest.
+fn steps_across(coordinates: [F64]) -> List<F64> {
+  (some(low), some(high)) = (coordinates.min(), coordinates.max()) else return []
+  List.filled_by(((high - low) / room_step).to_int_clamped(), i => low + F64(i) * room_step)
 }
 
 // A convex outline around a disk has at least half the disk's radius in area for each unit of its

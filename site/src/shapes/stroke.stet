@@ -12,8 +12,17 @@ pub const tap_reach = 2.0 * knot_gap
 // A tap is back once it has been in the dot's glow, wherever it slips after that.
 data Tap { start: Vector, before: OpenLine, is_back: Bool }
 
+// A place in the glow that a drag has been to, and how many knots the line had then.
+data Visit { spot: Vector, knots: Size }
+
 // A tap is followed as a drag too, since it may turn out to have been the start of one.
-pub type Stroke { tap: Tap?, dragged: OpenLine, trail: Trail }
+pub type Stroke {
+  tap: Tap?,
+  dragged: OpenLine,
+  trail: Trail,
+  // The latest time that the pointer was in the glow, if the line's tip lagged outside it.
+  unmarked: Visit? = none,
+}
 
 pub fn Stroke.new(before: OpenLine, start: Vector, folds: Folds) -> Stroke {
   trail = Trail(before.dot() else on_slide(start), on_slide(start))
@@ -33,6 +42,7 @@ pub fn Stroke.dragging(start: Vector, pointer: Vector) -> Stroke {
 pub fn Stroke.moved_to(take self, pointer: Vector, folds: Folds) -> Stroke {
   @follow(on_slide(pointer))
   @dragged = @dragged.with_knot(pointer, folds)
+  @note_any_visit(on_slide(pointer))
   if @tap is some(tap) and distance(tap.start, pointer) >= tap_reach { @tap = none }
   if edit @tap is some(tap) and @trail.is_back() { tap.is_back = true }
   self
@@ -43,16 +53,29 @@ pub fn Stroke.is_back(self) -> Bool { @tap?.is_back else @trail.is_back() }
 
 // The line that letting go now would leave, or close.
 pub fn Stroke.line(self, folds: Folds) -> OpenLine {
-  tap = @tap else return @dragged
-  if folds == 1
-      and tap.is_back
-      and tap.before.dot() is some(dot)
-      and not is_in_glow(dot, on_slide(tap.start)) {
-    on_the_dot = tap.before.with_knot(dot, folds)
-    if on_the_dot.can_join() { return on_the_dot }
+  if folds == 1 and @is_back() and @brought_back() is some(line) and line.can_join() { return line }
+  if @tap is some(tap) { tap.before.with_knot(tap.start, folds) } else { @dragged }
+}
+
+// Closing goes by the knots alone, so they have to show that the pointer came back. This is none if
+// they do already.
+fn Stroke.brought_back(self) -> OpenLine? {
+  if @tap is some(tap) {
+    dot = try tap.before.dot()
+    if is_in_glow(dot, on_slide(tap.start)) { return none }
+    return tap.before.with_knot(dot, 1)
   }
 
-  tap.before.with_knot(tap.start, folds)
+  visit = try @unmarked
+  var line = copy @dragged
+  line.knots.insert(visit.knots, visit.spot)
+  line
+}
+
+fn Stroke.note_any_visit(edit self, spot: Vector) {
+  (some(dot), some(tip)) = (@dragged.dot(), @dragged.tip()) else return
+  if not is_in_glow(dot, spot) { return }
+  @unmarked = if is_in_glow(dot, tip) { none } else { Visit { spot, knots: @dragged.knots.size } }
 }
 
 // Setting out from the dot isn't coming back to it, so a trail only begins once the line has left
