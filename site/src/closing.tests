@@ -4,7 +4,8 @@ import ./hands {
   color_at, draw, hold_along, in_small_steps, open_first_puzzle, samples, saved_loop, status, tally,
 }
 import ./puzzles/figures { by_hand }
-import ./shapes/plane { at }
+import ./shapes/crystal { Crystal }
+import ./shapes/plane { Vector, at }
 
 with test_tabs
 
@@ -172,4 +173,34 @@ test "a tap that slips into the glow closes the line" {
   expect status(tab) == let_go
   tab.pointer_up()
   expect outcome(tab) == (flawless, "0")
+}
+
+// The loops that the taps make with a last tap on the dot, and then with one at `last`.
+fn closed_both_ways(taps: [Vector], last: Vector) -> List<Frozen<Crystal>> {
+  tab = open_first_puzzle()
+  var loops = List<Frozen<Crystal>>()
+  for closing in [taps[0], last] {
+    for tap in taps { draw(tab, [tap]) }
+    expect status(tab) == come_back
+    draw(tab, [closing])
+    expect status(tab) == flawless
+    loops.push(saved_loop(tab, "First Light"))
+    tab.click("Clear")
+  }
+
+  loops
+}
+
+test "a closing tap at the edge of the glow keeps the tap before it" {
+  set_time_limit(120s)
+  taps = by_hand([
+    (5, -5), (15, -15), (30, -15), (38, 0), (30, 20), (10, 32), (-8, 30), (-12, 14), (-4, -4),
+  ])
+  loops = closed_both_ways(taps, by_hand([each((2, -8), (9, -5), (5, -9), (8, -2))])[0])
+  expect loops[1] == loops[0]
+}
+
+test "a tap in the glow closes the line, even if it's just beside a tap that missed" {
+  loops = closed_both_ways(by_hand(diamond[..4]) + [at(-550.0, -2000.0)], at(-430.0, -2000.0))
+  expect loops[1] == loops[0]
 }
