@@ -1,5 +1,6 @@
 // What a press does to an open line, whether it's a tap or a drag.
-import ./hands { gap_from, stroke }
+import random
+import ./hands { gap_from, in_small_steps, stroke }
 import ./puzzles/figures { by_hand }
 import ./shapes/plane { Vector, at, distance, polar }
 import ./shapes/symmetry { Folds }
@@ -64,4 +65,68 @@ test "a press that gets 3 from where it began is a drag from its start, even if 
   }
 
   expect sketch.line == Line.open_through(knots)
+}
+
+type InTheGlow = Int where 0 <= it < 480
+type ByTheDot = Int where 481 <= it <= 1500
+type LastTaps = List<(ByTheDot, Bearing)> where it.size <= 3
+
+test "where a tap on the dot closes a line, a tap anywhere in the glow makes the same loop" (
+  last_taps: LastTaps,
+  is_snipped: Bool,
+  from_the_dot: InTheGlow,
+  bearing: Bearing,
+  slips: Slips,
+) {
+  set_time_limit(120s)
+  ring = List.filled_by(9, i => polar(2000.0, 36.0 * F64(i)))
+  kept = if is_snipped { ring[..3].map(plane.nearest_point) } else { [] }
+  knots = ring[kept.size..] + last_taps.map(((gap, way)) => ring[0] + polar(F64(gap), F64(way)))
+  var on_the_dot = Sketch(line: :open(OpenLine { kept, knots }))
+  var elsewhere = copy on_the_dot
+  stroke(edit on_the_dot, ring[..1])
+  stroke(edit elsewhere, slipping(ring[0] + polar(F64(from_the_dot), F64(bearing)), slips))
+  expect on_the_dot.line is :closed(_) and elsewhere.line == on_the_dot.line
+}
+
+fn loop_after(taps: [Vector], closing: [Vector]) -> List<Vector> {
+  var sketch = Sketch()
+  for tap in taps { stroke(edit sketch, [tap]) }
+  stroke(edit sketch, closing)
+  if sketch.line is :closed(crystal) { crystal.spots() } else { panic("it's open") }
+}
+
+// The taps go around the middle, and the first and last hops are short. Smoothing rounds off a
+// tap's corner by more or less, as the line beside it changes.
+test "a drag that ends in the glow keeps every tap that a tap on the dot would" (seed: u32) {
+  var rng = random.new(seed)
+  dot = diamond[0]
+  second = dot + polar(500.0 + 700.0 * rng.float(), 45.0 + 90.0 * rng.float())
+  last = dot + polar(800.0 + 400.0 * rng.float(), 200.0 + 140.0 * rng.float())
+  taps = [dot, second] + List.filled_by(8, i => polar(3000.0, 50.0 + 36.0 * F64(i))) + [last]
+  press = if rng.chance(0.5) { last } else { dot + polar(800.0, 270.0 + 150.0 * rng.float()) }
+  ending = dot + polar(150.0 + 329.0 * rng.float().sqrt(), 360.0 * rng.float())
+  (tapped, dragged) = (loop_after(taps, [dot]), loop_after(taps, in_small_steps([press, ending])))
+  for tap in taps {
+    expect gap_from(dragged, tap) < gap_from(tapped, tap) + 200.0
+  }
+}
+
+test "a drag back into the glow keeps a tap that went past the dot, on a snipped line too" {
+  (start, taps) =
+    (by_hand([(0, -20), (0, -40), (-30, -40), (-30, -20)]), by_hand([(-9, -19), (9, -19)]))
+  var sketch = Sketch(
+    line: each(Line.open_through(start), :open(OpenLine { kept: start.map(plane.nearest_point) }))
+  )
+  for tap in taps { stroke(edit sketch, [tap]) }
+  stroke(edit sketch, in_small_steps(by_hand([(9, -19), (3, -21)])))
+  expect sketch.line is :closed(crystal) and crystal.spots().any(spot => spot.x > 600.0)
+}
+
+// The keyboard's pen moves 4 at a time, so it leaves knots as far apart as taps do.
+test "a drag in long steps that overshoots, and comes back into the glow, is still trimmed" {
+  around = List.filled_by(32, i => polar(2000.0, 11.25 * F64(i)))
+  var sketch = Sketch()
+  stroke(edit sketch, around + by_hand([(0, -19), (4, -19), (8, -19), (4, -18)]))
+  expect sketch.line is :closed(crystal) and crystal.crossing_spots.is_empty()
 }

@@ -57,6 +57,17 @@ pub fn Stroke.line(self, folds: Folds) -> OpenLine {
   if @tap is some(tap) { tap.before.with_knot(tap.start, folds) } else { @dragged }
 }
 
+// Where a tap right on the dot would close the line, one anywhere in the glow closes the same line.
+pub proof fn closing_taps_are_alike(before: OpenLine, dot: Vector, spot: Vector) {
+  require before.dot() == dot, is_in_glow(dot, on_slide(spot))
+  claim if Stroke(before, spot, 1) returns tap {
+    tap.is_back()
+      and if before.with_knot(dot, 1).can_join() {
+        if tap.line(1) returns line { identical(line, before.with_knot(dot, 1)) }
+      }
+  }
+}
+
 // Closing goes by the knots alone, so they have to show that the pointer came back. This is none if
 // they do already.
 fn Stroke.brought_back(self) -> OpenLine? {
