@@ -1,6 +1,6 @@
 // Closing a line whose end has come back to its start.
 import ../rules/disks { sample_radius }
-import ./curve
+import ./curve { knot_gap }
 import ./plane { Vector, distance }
 import ./regions
 import ./trail { is_in_glow }
@@ -10,6 +10,9 @@ const joining_reach = 480.0
 
 // A line that's shorter than this hasn't been anywhere.
 pub const shortest_joined = 4.0 * joining_reach
+
+// A drag leaves its knots closer together than this, unless it's quick.
+const shortest_hop = 2.0 * knot_gap
 
 // Room for a sample is a little less than its radius, since knots cut corners. It's looked for at
 // places that are this far apart.
@@ -22,11 +25,12 @@ pub fn joined(knots: [Vector]) -> List<Vector>? {
   total = curve.open_length(knots)
   if total < shortest_joined { return none }
   slack = min(total / 5.0, 1500.0)
+  (first_hop, last_hop) = hops_to_keep(knots, slack) else (knots.size, 0)
 
   // The very edge of the glow is near enough.
   var nearest = joining_reach.nextafter(1e9), ends: (Size, Size)? = none
-  for first in 0..count_within(knots, slack) {
-    for last in knots.size - count_within(knots.reversed(), slack)..knots.size {
+  for first in 0..min(count_within(knots, slack), first_hop) {
+    for last in max(tail_start(knots, slack), last_hop + 1)..knots.size {
       gap = distance(knots[first], knots[last])
       if gap < nearest and not make_a_curl(knots[..=first], knots[last..]) {
         (nearest, ends) = (gap, (first, last))
@@ -39,12 +43,27 @@ pub fn joined(knots: [Vector]) -> List<Vector>? {
 
   // With some room before the join, the curve eases into it and doesn't kink.
   while kept.size > 8
+      and first + kept.size > last_hop + 1
       and distance(kept[kept.size - 1], kept[0]) < 2.5 * nearest
       and ends_as_it_began(kept) {
     _ = kept.pop()
   }
 
   if kept.size < 3 { none } else { kept }
+}
+
+// A tap on the dot would keep every tap, so a line that ends elsewhere in the glow has to as well.
+// These are the first and last knots that it hops to, before its tail of this length gets to the
+// glow. It's none for a line that ends right by the dot, since it's as if that had been tapped.
+pub fn hops_to_keep(knots: [Vector], tail: F64) -> (Size, Size)? {
+  (dot, tip) = (knots[0], knots[knots.size - 1])
+  if distance(dot, tip) < knot_gap or not is_in_glow(dot, tip) { return none }
+  start = tail_start(knots, tail)
+  arrival = start + try knots[start..].find_where(knot => is_in_glow(dot, knot))
+  hops = List
+    .filled_by(arrival, i => Size(i))
+    .filter(i => i > 0 and distance(knots[i - 1], knots[i]) >= shortest_hop)
+  (try hops.first(), try hops.last())
 }
 
 // Whether the two tails come together again, around enough room for a sample. They're then a curl
@@ -96,6 +115,11 @@ fn is_roomy(outline: [Vector]) -> Bool {
 fn ends_as_it_began(knots: [Vector]) -> Bool {
   arriving = knots[knots.size - 1] - knots[knots.size - 2]
   arriving.normalize_or_zero().dot((knots[1] - knots[0]).normalize_or_zero()) > 0.7
+}
+
+// The first of the knots that are within this length of line from the last.
+fn tail_start(knots: [Vector], length: F64) -> Size {
+  knots.size - count_within(knots.reversed(), length)
 }
 
 // How many of the knots are within this length of line from the first.

@@ -1,6 +1,6 @@
 // Filling the gap in a snipped line. Only the new stretch is trimmed and smoothed.
 import ./curve
-import ./joining { make_a_curl }
+import ./joining { hops_to_keep, make_a_curl }
 import ./plane { Vector, distance }
 import ./trail { glow_reach, longest_overshoot }
 
@@ -9,7 +9,8 @@ pub fn bridge(kept: [Vector], knots: [Vector]) -> List<Vector> {
   require kept.size >= 2
 
   (dot, loose_end) = (kept[0], kept[kept.size - 1])
-  arriving = without_overshoot(loose_end, knots, dot)
+  (_, last_hop) = hops_to_keep(kept + knots, longest_overshoot) else (0, 0)
+  arriving = without_overshoot(loose_end, knots, dot, spared: max(last_hop + 1 - kept.size, 0))
 
   // A press that misses the loose end overshoots too, as it's seen from the other direction.
   all = kept + without_overshoot(dot, arriving.reversed(), loose_end).reversed()
@@ -19,7 +20,13 @@ pub fn bridge(kept: [Vector], knots: [Vector]) -> List<Vector> {
 }
 
 // If the way from `start` through the knots ends by passing `goal`, these are the knots until then.
-fn without_overshoot(start: Vector, knots: [Vector], goal: Vector) -> List<Vector> {
+// The first `spared` of them are no overshoot, wherever they go.
+fn without_overshoot(
+  start: Vector,
+  knots: [Vector],
+  goal: Vector,
+  spared: Size = 0,
+) -> List<Vector> {
   way = [start] + knots
   var rest = curve.open_length(way), farthest = 0.0
   var nearest = glow_reach, count = knots.size, room = 0.0
@@ -31,7 +38,8 @@ fn without_overshoot(start: Vector, knots: [Vector], goal: Vector) -> List<Vecto
     reach = min(glow_reach, farthest / 2.0)
     passing = plane.nearest_between(way[i], knot, goal)
     gap = distance(passing, goal)
-    if gap < min(nearest, reach)
+    if i >= spared
+        and gap < min(nearest, reach)
         and distance(passing, knot) + rest <= longest_overshoot + glow_reach
         and not make_a_curl([goal], [passing] + knots[i..]) {
       (nearest, count, room) = (gap, i, reach)

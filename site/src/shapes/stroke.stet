@@ -58,25 +58,21 @@ pub fn Stroke.line(self, folds: Folds) -> OpenLine {
 }
 
 // Where a tap right on the dot would close the line, one anywhere in the glow closes the same line.
-pub proof fn closing_taps_are_alike(before: OpenLine, dot: Vector, spot: Vector) {
-  require before.dot() == dot, is_in_glow(dot, on_slide(spot))
-  claim if Stroke(before, spot, 1) returns tap {
-    tap.is_back()
-      and if before.with_knot(dot, 1).can_join() {
-        if tap.line(1) returns line { identical(line, before.with_knot(dot, 1)) }
-      }
+pub proof fn closing_taps_are_alike(before: OpenLine, spot: Vector) {
+  claim if before.dot() is some(dot) and is_in_glow(dot, on_slide(spot)) {
+    if Stroke(before, spot, 1) returns tap {
+      tap.is_back()
+        and if before.with_knot(dot, 1).can_join() {
+          if tap.line(1) returns line { identical(line, before.with_knot(dot, 1)) }
+        }
+    }
   }
 }
 
-// Closing goes by the knots alone, so they have to show that the pointer came back. This is none if
-// they do already.
+// Closing goes by the knots alone, so they have to show that the pointer came back. A tap is put
+// right on the dot. For a drag, this is none if it left a knot in the glow.
 fn Stroke.brought_back(self) -> OpenLine? {
-  if @tap is some(tap) {
-    dot = try tap.before.dot()
-    if is_in_glow(dot, on_slide(tap.start)) { return none }
-    return tap.before.with_knot(dot, 1)
-  }
-
+  if @tap is some(tap) { return tap.before.with_knot(try tap.before.dot(), 1) }
   visit = try @unmarked
   var line = copy @dragged
   line.knots.insert(visit.knots, visit.spot)
