@@ -1,7 +1,8 @@
 import test_tabs { BrowserTab, TestColor, css, open_tab }
-import ../hands { circle, color_at, draw, status }
+import ../hands { circle, color_at, draw, in_small_steps, saved_loop, status }
 import ../puzzles/figures { by_hand }
 import ../shapes/plane { polar }
+import ../tugging { lopsidedness, to_and_fro }
 
 with test_tabs
 
@@ -12,6 +13,22 @@ test "in five folds, one stroke makes a star of five points, which is there afte
   expect status(tab).starts_with("6 regions and 5 crossings.")
   tab.reload()
   expect status(tab).starts_with("6 regions and 5 crossings.")
+}
+
+test "a star still tugs in all its folds after many tugs, a Reverse and a reload" {
+  set_time_limit(240s)
+  tab = open_tab("/")
+  tab.set_reduced_motion(true)
+  tab.click("Free drawing")
+  draw(tab, in_small_steps(by_hand([(0, -15), (15, -40)])))
+  for tug in 1..=24 {
+    before = saved_loop(tab, "The Studio")
+    draw(tab, to_and_fro([(15, -39), (15, -29)], tug))
+    after = saved_loop(tab, "The Studio")
+    expect after != before and lopsidedness(after.spots(), 5) <= 50.0
+    if tug == 10 { tab.click("Reverse") }
+    if tug == 17 { tab.reload() }
+  }
 }
 
 test "with one fold a loop is drawn as in a puzzle, and wins nothing" {
