@@ -1,10 +1,12 @@
 // Reshaping a closed loop, many times over.
+import random { Rng }
 import ./hands { gap_from, in_small_steps, stroke }
 import ./notebook { Notebook }
 import ./puzzles/figures { by_hand }
-import ./shapes/plane { Vector, distance }
+import ./shapes/crystal { Crystal }
+import ./shapes/plane { Vector, distance, polar }
 import ./shapes/symmetry { Folds }
-import ./sketch { Sketch }
+import ./sketch { Line, Sketch }
 
 fn loop_of(sketch: Sketch) -> List<Vector> {
   if sketch.line is :closed(crystal) { crystal.spots() } else { panic("it's open") }
@@ -49,4 +51,66 @@ test "a star tugs in all five folds 100 times, with or without a Reverse and a r
     if is_interrupted and tug == 10 { sketch.reverse() }
     if is_interrupted and tug == 17 { sketch = reloaded(sketch) }
   }
+}
+
+fn anywhere(edit rng: Rng, within: F64) -> Vector {
+  polar(within * rng.float(), 360.0 * rng.float())
+}
+
+// A rosette's strands all meet in the middle, and a line that's pulled off the slide follows the
+// rim.
+type Pull = short | long | to_the_middle | off_the_slide
+
+fn goal_of(pull: Pull, from: Vector, edit rng: Rng) -> Vector {
+  match pull {
+    :short => from + anywhere(edit rng, 400.0)
+    :long => from + anywhere(edit rng, 2000.0)
+    :to_the_middle => Vector.zero()
+    :off_the_slide => from.normalize_or_zero() * 5600.0
+  }
+}
+
+type Deed = tug(Pull) | reverse | undo | redo | reload
+type Deeds = List<Deed> where it.size <= 12
+type SeveralFolds = Int where 2 <= it <= 8
+
+// Rounding and a nudge or two are all that may come between the folds, so any drift soon shows.
+test "whatever is done to a rosette, each tug moves every fold alike" (
+  folds: SeveralFolds,
+  deeds: Deeds,
+  seed: u32,
+) {
+  set_time_limit(240s)
+  var rng = random.new(seed), sketch = Sketch(folds: folds)
+  start = polar(1000.0, 0.0) + anywhere(edit rng, 500.0)
+  stroke(edit sketch, in_small_steps([start, start + polar(1500.0, 90.0 * rng.float())]))
+  sketch = reloaded(sketch)
+  for deed in deeds {
+    match deed {
+      :tug(pull) => for _ in 0..3 {
+        from = rng.choice(loop_of(sketch)) else panic("a loop has corners")
+        stroke(edit sketch, [from, goal_of(pull, from, edit rng)])
+      }
+      :reverse => sketch.reverse()
+      :undo => sketch.undo()
+      :redo => sketch.redo()
+      :reload => sketch = reloaded(sketch)
+    }
+
+    expect lopsidedness(loop_of(sketch), folds) <= 20.0
+  }
+}
+
+// Tugs used to let each fold's corners slide along the line, by up to 0.8 before any was lopsided.
+test "a saved star whose folds have drifted along the line still tugs in all of them" {
+  spots = loop_of(star())
+  slid = List.filled_by(spots.size, i => {
+    spots[i].mix(spots[(i + 1) % spots.size], 0.9 * F64(i * 5 / spots.size % 2))
+  })
+
+  crystal = Crystal.along(slid) else panic("it's no loop")
+  var sketch = Sketch(line: :closed(Frozen.of(crystal)), folds: 5)
+  if each(false, true) { sketch.reverse() }
+  stroke(edit sketch, by_hand([(15, -39), (15, -29)]))
+  expect worst_miss(spots, loop_of(sketch)) > 500.0 and lopsidedness(loop_of(sketch), 5) <= 50.0
 }
