@@ -2,13 +2,13 @@
 import extra/undo
 import ./rules/geometry { Point }
 import ./shapes/crystal { Crystal, on_slide }
-import ./shapes/curve
 import ./shapes/cutting { Cut, Mark }
 import ./shapes/open_line { OpenLine }
 import ./shapes/plane { Vector, distance }
 import ./shapes/stroke { Stroke, tap_reach }
-import ./shapes/symmetry { Folds, has_folds }
+import ./shapes/symmetry { Folds }
 import ./shapes/trail { glow_reach }
+import ./shapes/tugging
 
 // A press this close to a closed line takes hold of it.
 const holding_reach = 400.0
@@ -251,16 +251,9 @@ fn Sketch.tug(edit self, held: Size, offset: Vector) {
   :closed(crystal) = @before else return
   if offset.length() < 20.0 {
     @line = @before
-  } else if Crystal.along(tugged_in_folds(crystal.spots(), held, offset, @folds)) is some(tugged) {
+  } else if tugging.tugged(crystal, held, offset, @folds) is some(tugged) {
     @line = :closed(Frozen.of(tugged))
   }
-}
-
-// A rosette's folds follow one another clockwise, unless it has been reversed.
-fn tugged_in_folds(spots: [Vector], held: Size, offset: Vector, folds: Folds) -> List<Vector> {
-  if has_folds(spots, folds) { return curve.tugged(spots, held, offset, folds) }
-  if not has_folds(spots.reversed(), folds) { return curve.tugged(spots, held, offset, 1) }
-  curve.tugged(spots.reversed(), spots.size - 1 - held, offset, folds).reversed()
 }
 
 fn Sketch.draw(edit self, take stroke: Stroke) {

@@ -3,8 +3,10 @@ import ./puzzles/figures { arm, by_hand, spirograph }
 import ./puzzles/levels { levels }
 import ./remarks
 import ./rules/disks { runs_over }
+import ./shapes/curve
 import ./shapes/joining { joined }
 import ./shapes/plane { at, polar }
+import ./shapes/symmetry { has_folds }
 
 fn Sketch.stroke(edit self, spots: [Vector]) {
   @press(spots[0])

@@ -3,7 +3,7 @@ import ./plane { Vector, distance }
 import ./symmetry { Folds }
 
 // The distance between neighboring spots on a finished curve. It's short enough to look smooth.
-const spacing = 90.0
+pub const spacing = 90.0
 
 // A stroke leaves a knot each time that it has gone this far, and anything shorter is a tap.
 pub const knot_gap = 150.0
@@ -69,6 +69,16 @@ pub fn respaced(spots: [Vector], folds: Folds) -> List<Vector> {
   spread_along(spots, total, (total / spacing / F64(folds)).ceil().to_int_clamped() * folds)
 }
 
+// Spots at equal distances along the curve through the knots, after one knot and before a later one.
+pub fn respaced_between(knots: [Vector], from: Size, to: Size) -> List<Vector> {
+  var stretch = List<Vector>()
+  for i in from..to { stretch.append(span(knots, i)) }
+  stretch.push(knots[to % knots.size])
+  total = open_length(stretch)
+  if total <= spacing { return [] }
+  spread_along(stretch, total, (total / spacing).ceil().to_int_clamped())[1..]
+}
+
 // This many spots, at equal distances along the first `total` of the curve.
 fn spread_along(spots: [Vector], total: F64, count: Int) -> List<Vector> {
   var even = List<Vector>(), walked = 0.0
@@ -113,21 +123,4 @@ fn relaxed(spots: [Vector], amount: F64) -> List<Vector> {
     between = spots[(i + spots.size - 1) % spots.size].mix(spots[(i + 1) % spots.size], 0.5)
     spots[i].mix(between, amount)
   })
-}
-
-// Pulls one spot by `offset`, and its copy in each other fold likewise. Its neighbors along the
-// curve follow, and a longer pull brings more of them. A strand that merely passes nearby stays
-// where it is.
-pub fn tugged(spots: [Vector], held: Size, offset: Vector, folds: Folds) -> List<Vector> {
-  slack = 480.0 + 0.3 * offset.length()
-  var pulled: List<Vector> = spots
-  for fold, pull in symmetry.repeated([offset], folds) {
-    center = held + fold * spots.size / folds
-    for i in 0..spots.size {
-      apart = min((i - center).floor_mod(spots.size), (center - i).floor_mod(spots.size))
-      pulled[i] += pull * (-(F64(apart) * spacing / slack).powi(2) / 2.0).exp()
-    }
-  }
-
-  respaced(through(pulled), folds)
 }

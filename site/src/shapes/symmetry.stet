@@ -15,10 +15,10 @@ pub fn repeated(spots: [Vector], folds: Folds) -> List<Vector> {
 }
 
 // Whether the curve is its first part repeated, as nearly as the eye can tell.
-pub fn has_folds(spots: [Vector], folds: Folds) -> Bool {
+pub fn has_folds(spots: [Vector], folds: Folds, within: F64 = 40.0) -> Bool {
   if spots.size % folds != 0 { return false }
   for i, spot in repeated(spots[..spots.size / folds], folds) {
-    if distance(spot, spots[i]) > 40.0 { return false }
+    if distance(spot, spots[i]) > within { return false }
   }
 
   true
