@@ -14,6 +14,7 @@ import ./shapes/curve
 import ./shapes/easing { least_gap, passes }
 import ./shapes/plane { Vector, at, polar }
 import ./sketch { Line }
+import ./tugging { grazing_box, left_side, to_and_fro }
 
 with test_tabs
 
@@ -155,6 +156,19 @@ test "a tug isn't eased, by letting go, by Close loop's key, by Reverse or by a 
 
   tab.reload()
   expect status(tab) == runs_over and saved_loop(tab) == tugged
+}
+
+test "tugs on the far side of a loop don't bring back a graze" {
+  set_time_limit(480s)
+  tab = open_first_puzzle()
+  draw(tab, in_small_steps(grazing_box))
+  at_first = left_side(saved_loop(tab).spots())
+  for tug in 1..=30 {
+    draw(tab, to_and_fro([(20, 0), (23, 0)], tug))
+    expect status(tab) == flawless
+  }
+
+  expect left_side(saved_loop(tab).spots()) == at_first
 }
 
 test "a line that was tapped out in another tab is eased as it closes in this one" {

@@ -3,8 +3,9 @@ import random { Rng }
 import ./hands { gap_from, in_small_steps, stroke }
 import ./notebook { Notebook }
 import ./puzzles/figures { by_hand }
+import ./puzzles/levels { levels }
 import ./shapes/crystal { Crystal }
-import ./shapes/plane { Vector, distance, polar }
+import ./shapes/plane { Vector, at, distance, polar }
 import ./shapes/symmetry { Folds }
 import ./sketch { Line, Sketch }
 
@@ -113,4 +114,28 @@ test "a saved star whose folds have drifted along the line still tugs in all of 
   if each(false, true) { sketch.reverse() }
   stroke(edit sketch, by_hand([(15, -39), (15, -29)]))
   expect worst_miss(spots, loop_of(sketch)) > 500.0 and lopsidedness(loop_of(sketch), 5) <= 50.0
+}
+
+// Its left side is 1.6 from First Light's sample.
+pub const grazing_box: List<Vector> = by_hand([(10, -20), (20, -20), (20, 20)])
+  + [at(-160.0, 2000.0), at(-160.0, -2000.0), at(1000.0, -2000.0)]
+
+pub fn left_side(corners: [Vector]) -> List<Vector> {
+  corners.filter(spot => spot.x < 0.0 and spot.y.abs() <= 1000.0)
+}
+
+test "100 tugs on the right of a box leave its left side where it was, and clear of the sample" {
+  set_time_limit(240s)
+  puzzle = levels[0].puzzle
+  var sketch = Sketch(samples: puzzle.samples.map(sample => sample.at))
+  stroke(edit sketch, in_small_steps(grazing_box))
+  at_first = loop_of(sketch)
+  for tug in 1..=100 {
+    path = to_and_fro([(20, 0), (23, 0)], tug)
+    stroke(edit sketch, in_small_steps(path))
+    expect sketch.line is :closed(crystal) and puzzle.judge(crystal.line).grade == :flawless
+    expect gap_from(loop_of(sketch), path[1]) < 50.0
+  }
+
+  expect worst_miss(left_side(loop_of(sketch)), at_first) <= 5.0
 }
