@@ -5,6 +5,7 @@ import ./notebook { Notebook }
 import ./puzzles/figures { by_hand }
 import ./puzzles/levels { levels }
 import ./shapes/crystal { Crystal }
+import ./shapes/curve
 import ./shapes/plane { Vector, at, distance, polar }
 import ./shapes/symmetry { Folds }
 import ./sketch { Line, Sketch }
@@ -138,4 +139,70 @@ test "100 tugs on the right of a box leave its left side where it was, and clear
   }
 
   expect worst_miss(left_side(loop_of(sketch)), at_first) <= 5.0
+}
+
+// The edges that are more than this much line from the held corner, and from its copy in each fold.
+fn edges_beyond(corners: [Vector], held: Int, folds: Folds, reach: F64) -> List<(Vector, Vector)> {
+  around = corners[held..] + corners[..=held]
+  (size, fold_length) = (corners.size / folds, curve.length(corners) / F64(folds))
+  var edges = List<(Vector, Vector)>()
+  for i in 0..corners.size {
+    walked = curve.open_length(around[i - i % size..=i])
+    if walked > reach and fold_length - walked - distance(around[i], around[i + 1]) > reach {
+      edges.push((around[i], around[i + 1]))
+    }
+  }
+
+  edges
+}
+
+type Answer = Int where 0 <= it < 12
+type Pulls = List<Pull> where 1 <= it.size <= 6
+
+// In several folds, the answer's first third is drawn as a rosette.
+test "a tug leaves all line that's out of its reach exactly where it was" (
+  answer: Answer,
+  folds: Folds,
+  pulls: Pulls,
+  seed: u32,
+) {
+  set_time_limit(240s)
+  knots = levels[answer].answer
+  crystal = Crystal.through(knots[..knots.size / min(folds, 3)], folds: folds) else return
+  var rng = random.new(seed), sketch = Sketch(line: :closed(Frozen.of(crystal)), folds: folds)
+  for pull in pulls {
+    if rng.chance(0.3) { sketch.reverse() }
+    before = loop_of(sketch)
+    held = rng.below(before.size)
+    goal = goal_of(pull, before[held], edit rng)
+    stroke(edit sketch, [before[held], goal])
+    after = loop_of(sketch)
+    reach = 2100.0 + 1.2 * distance(before[held], goal)
+    for (from, to) in edges_beyond(before, held, folds, reach) {
+      expect after.find(from) is some(i) and after[(i + 1) % after.size] == to
+    }
+  }
+}
+
+// A rosette that runs through the middle has to be nudged there after each tug.
+test "a nudge that a tug calls for moves no line that's out of its reach" {
+  var sketch = Sketch(folds: each(3, 4, 6))
+  stroke(edit sketch, in_small_steps(by_hand([(0, -10), (-10, -45), (10, -45), (3, -10)])))
+  far_out = loop_of(sketch).filter(spot => spot.length() > 4300.0)
+  for _ in 0..10 {
+    nearest = loop_of(sketch).min_by(spot => spot.length()) else panic("a loop has corners")
+    stroke(edit sketch, [nearest, Vector.zero()])
+    expect far_out.all(spot => loop_of(sketch).has(spot))
+    sketch.undo()
+  }
+}
+
+test "the line by the hand follows it in a bell curve" {
+  var sketch = Sketch()
+  stroke(edit sketch, in_small_steps(by_hand([
+    (0, -40), (20, -40), (20, 40), (-20, 40), (-20, -40), (0, -40),
+  ])))
+  stroke(edit sketch, by_hand([(20, 0), (30, 0)]))
+  bell = [(3000.0, 0.0), (2814.0, 500.0), (2440.0, 1000.0), (2157.0, 1500.0), (2037.0, 2000.0)]
+  expect worst_miss(bell.flat_map(((x, y)) => [at(x, y), at(x, -y)]), loop_of(sketch)) < 40.0
 }
