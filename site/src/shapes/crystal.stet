@@ -103,25 +103,45 @@ pub fn Crystal.through(knots: [Vector], folds: Folds = 1) -> Crystal? {
 
 // The loop begins with any corners that were `kept` from another, and goes on through the spots.
 pub fn Crystal.along(spots: [Vector], kept: [Point] = []) -> Crystal? {
-  all = kept.map(plane.of_point) + spots
-  if not (3 <= all.size < too_many_spots) or curve.length(all) > longest_line { return none }
+  if not can_be_a_loop(kept.map(plane.of_point) + spots) { return none }
   Crystal.nudged(kept + spots.map(corner_at))
+}
+
+// A pinned corner mustn't move at all.
+pub data Corner { at: Point, is_pinned: Bool = false }
+
+pub fn Crystal.reshaped(corners: [Corner]) -> Crystal? {
+  claim if result is some(made) {
+    every corner in corners { not corner.is_pinned or made.line.corners().has(corner.at) }
+  }
+
+  points = corners.map(corner => corner.at)
+  if not can_be_a_loop(points.map(plane.of_point)) { return none }
+  Crystal.nudged(points, pinned: corners.map(corner => corner.is_pinned))
+}
+
+fn can_be_a_loop(spots: [Vector]) -> Bool {
+  3 <= spots.size < too_many_spots and curve.length(spots) <= longest_line
 }
 
 pub fn corner_at(spot: Vector) -> Point { plane.nearest_point(on_slide(spot)) }
 
 // Where a curve happens to touch itself exactly, its corners are nudged by less than a pixel, until
 // it either crosses or misses. The same curve is always nudged in the same way.
-fn Crystal.nudged(take corners: List<Point>) -> Crystal? {
+fn Crystal.nudged(take corners: List<Point>, pinned: [Bool] = []) -> Crystal? {
   claim if Crystal.with_corners(old corners) is not none { result?.line.corners() == old corners }
+  claim if result is some(made) { are_pinned_alike(old corners, made.line.corners(), pinned) }
 
   spec given = corners
   var rng = random.new(1)
   for round in 0..24 {
     invariant if round == 0 { corners == given } else { Crystal.with_corners(given) is none }
+    invariant are_pinned_alike(given, corners, pinned)
 
     if Crystal.with_corners(corners) is some(crystal) { return crystal }
-    for i in corners_to_nudge(corners) {
+    for i in corners_to_nudge(corners, pinned) {
+      invariant are_pinned_alike(given, corners, pinned)
+
       corners[i] =
         plane.nearest_point(plane.of_point(corners[i]) + plane.polar(4.0, rng.float() * 360.0))
     }
@@ -130,11 +150,16 @@ fn Crystal.nudged(take corners: List<Point>) -> Crystal? {
   none
 }
 
-// These are the corners that lie on another edge. If none does, then three strands meet at a point,
-// which is rare enough that it will do to nudge them all.
-fn corners_to_nudge(corners: [Point]) -> List<Size> {
+spec fn are_pinned_alike(before: [Point], after: [Point], pinned: [Bool]) -> Bool {
+  after.size == before.size
+    and every i in 0..before.size { pinned.get(i) != true or after[i] == before[i] }
+}
+
+// These are the corners that lie on another edge. If none does but a pinned one, or three strands
+// meet at a point, that's rare enough that it will do to nudge all that aren't pinned.
+fn corners_to_nudge(corners: [Point], pinned: [Bool]) -> List<Size> {
   edges = loops.edges_through(corners)
-  positions = List.filled_by(corners.size, i => Size(i))
+  positions = List.filled_by(corners.size, i => Size(i)).filter(i => pinned.get(i) != true)
   touching = positions.filter(i => edges.count(edge => edge.covers(corners[i])) > 2)
   if touching.is_empty() { positions } else { touching }
 }

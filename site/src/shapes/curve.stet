@@ -69,7 +69,8 @@ pub fn respaced(spots: [Vector], folds: Folds) -> List<Vector> {
   spread_along(spots, total, (total / spacing / F64(folds)).ceil().to_int_clamped() * folds)
 }
 
-// Spots at equal distances along the curve through the knots, after one knot and before a later one.
+// Spots at equal distances along the curve through the knots, after one knot and before a later
+// one.
 pub fn respaced_between(knots: [Vector], from: Size, to: Size) -> List<Vector> {
   var stretch = List<Vector>()
   for i in from..to { stretch.append(span(knots, i)) }

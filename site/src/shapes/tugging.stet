@@ -1,27 +1,52 @@
 // Reshaping a loop by pulling one of its corners.
-import ./crystal { Crystal, on_slide }
+import ../rules/geometry { Point }
+import ./crystal { Corner, Crystal, corner_at, on_slide }
 import ./curve { spacing }
 import ./plane { Vector, turned }
 import ./symmetry { Folds, has_folds }
 
-// A corner may be this far from its copy in another fold. Rounding needs far less, but a rosette may
-// have been saved with its corners slid along the line.
+// A pull fades along the line as a bell curve does, and this many slacks away it has all but gone.
+const slacks_reached = 4.0
+
+// A corner may be this far from its copy in another fold. Rounding needs far less, but a rosette
+// may have been saved with its corners slid along the line.
 const most_drift = 120.0
 
 // The loop has `folds` parts alike, each of `size` corners and `turn` degrees on from the last.
 data Tug { held: Size, offset: Vector, folds: Folds, size: Size, turn: F64 }
 
-// Pulls one corner by `offset`, and in a rosette its copy in each other fold likewise. Its neighbors
-// along the line follow, and a longer pull brings more of them. A strand that merely passes nearby
-// stays where it is. It's none if the line can't stretch that far.
+// Pulls one corner by `offset`, and in a rosette its copy in each other fold likewise. Its
+// neighbors along the line follow, and a longer pull brings more of them. A strand that merely
+// passes nearby stays where it is. It's none if the line can't stretch that far.
 pub fn tugged(crystal: Crystal, held: Size, offset: Vector, folds: Folds) -> Crystal? {
-  tug = Tug.of(crystal.spots(), held, offset, folds)
-  first_fold = tug.first_fold(crystal.spots())
+  // A corner that's out of reach is still a corner, exactly where it was.
+  claim if result is some(after) {
+    every i, corner in crystal.line.corners() {
+      Tug.of(crystal.spots(), held, offset, folds).reaches(i) or after.line.corners().has(corner)
+    }
+  }
 
-  // Every fold is a copy of the first, or rounding would part them further with each tug.
-  var spots = List<Vector>()
-  for fold in 0..tug.folds { spots.append(first_fold.map(it => turned(it, tug.turn * F64(fold)))) }
-  Crystal.along(spots)
+  tug = Tug.of(crystal.spots(), held, offset, folds)
+  stretches = tug.stretches(crystal.spots())
+  var corners = List<Corner>()
+  for i, corner in crystal.line.corners() {
+    invariant tug.pins(crystal.line.corners()[..i], corners)
+
+    if not tug.reaches(i) { corners.push(Corner { at: corner, is_pinned: true }) }
+
+    // Every fold gets copies of the first's, or rounding would part them further with each tug.
+    for spot in stretches[i % tug.size] {
+      invariant tug.pins(crystal.line.corners()[..=i], corners)
+
+      corners.push(Corner { at: corner_at(turned(spot, tug.turn * F64(i / tug.size))) })
+    }
+  }
+
+  Crystal.reshaped(corners)
+}
+
+spec fn Tug.pins(self, before: [Point], after: [Corner]) -> Bool {
+  every i, at in before { @reaches(i) or after.has(Corner { at, is_pinned: true }) }
 }
 
 // A rosette's folds follow one another clockwise, unless it has been reversed.
@@ -33,19 +58,25 @@ fn Tug.of(spots: [Vector], held: Size, offset: Vector, wanted: Folds) -> Tug {
   Tug { held, offset, folds, size: spots.size / folds, turn }
 }
 
-// How far a corner is along the line from the held one, in slacks, when it's this many corners away.
+// How far a corner is along the line from the held one, in slacks, when it's this many corners
+// away.
 fn Tug.slacks(self, corners: Int) -> F64 {
   F64(corners) * spacing / (480.0 + 0.3 * @offset.length())
 }
 
+fn Tug.reaches(self, corner: Size) -> Bool { @slacks(apart(corner, @held, @size)) < slacks_reached }
+
 // How many steps there are between two places in a ring of this size.
-fn apart(a: Int, b: Int, size: Size) -> Int { min((a - b).floor_mod(size), (b - a).floor_mod(size)) }
+fn apart(a: Int, b: Int, size: Size) -> Int {
+  min((a - b).floor_mod(size), (b - a).floor_mod(size))
+}
 
 fn Tug.pulled(self, spots: [Vector]) -> List<Vector> {
   List.filled_by(spots.size, i => {
     var spot = spots[i]
     for fold in 0..@folds {
       slacks = @slacks(apart(i, @held + fold * @size, spots.size))
+      if slacks >= slacks_reached { continue }
       spot += turned(@offset, @turn * F64(fold)) * (-slacks.powi(2) / 2.0).exp()
     }
 
@@ -53,15 +84,22 @@ fn Tug.pulled(self, spots: [Vector]) -> List<Vector> {
   })
 }
 
-fn Tug.first_fold(self, spots: [Vector]) -> List<Vector> {
+// For each corner of the first fold, the new spots that take its place, or that follow it if it's
+// out of reach.
+fn Tug.stretches(self, spots: [Vector]) -> List<List<Vector>> {
   pulled = @pulled(spots)
-  var even = List<Vector>(), from: Size = 0
+  var stretches = List.filled(@size, List<Vector>()), from: Size = 0
   for to in 1..=@size {
-    // Respacing cuts corners, so it runs up to the held one, which may be a sharp point.
-    if to < @size and to != @held % @size { continue }
-    even.append([pulled[from]] + curve.respaced_between(pulled, from, to))
+    // Respacing cuts bends, so it stops at the held corner, which may be a sharp point. It stops at
+    // the first too, so that the line's arrows and facets begin where they did.
+    if to < @size and to != @held % @size and @reaches(to) { continue }
+    if @reaches(from) { stretches[from].push(pulled[from]) }
+    if @reaches(from) or @reaches(from + 1) {
+      stretches[from].append(curve.respaced_between(pulled, from, to))
+    }
+
     from = to
   }
 
-  even
+  stretches
 }
