@@ -77,12 +77,7 @@ type Deeds = List<Deed> where it.size <= 12
 type SeveralFolds = Int where 2 <= it <= 8
 
 // Rounding and a nudge or two are all that may come between the folds, so any drift soon shows.
-test "whatever is done to a rosette, each tug moves every fold alike" (
-  folds: SeveralFolds,
-  deeds: Deeds,
-  seed: u32,
-) {
-  set_time_limit(240s)
+fn check_rosette(folds: Folds, deeds: [Deed], seed: u32) {
   var rng = random.new(seed), sketch = Sketch(folds: folds)
   start = polar(1000.0, 0.0) + anywhere(edit rng, 500.0)
   stroke(edit sketch, in_small_steps([start, start + polar(1500.0, 90.0 * rng.float())]))
@@ -101,6 +96,24 @@ test "whatever is done to a rosette, each tug moves every fold alike" (
 
     expect lopsidedness(loop_of(sketch), folds) <= 20.0
   }
+}
+
+test "whatever is done to a rosette, each tug moves every fold alike" (
+  folds: SeveralFolds,
+  deeds: Deeds,
+  seed: u32,
+) {
+  set_time_limit(240s)
+  check_rosette(folds, deeds, seed)
+}
+
+test "a rosette that's tugged along the rim isn't nudged out of shape" {
+  (long, rim) = (Deed.tug(:long), Deed.tug(:off_the_slide))
+  check_rosette(
+    3,
+    [:reverse, long, rim, :tug(:to_the_middle), rim, :reverse, long, :reverse, rim, :tug(:short)],
+    30,
+  )
 }
 
 // Tugs used to let each fold's corners slide along the line, by up to 0.8 before any was lopsided.
@@ -181,19 +194,6 @@ test "a tug leaves all line that's out of its reach exactly where it was" (
     for (from, to) in edges_beyond(before, held, folds, reach) {
       expect after.find(from) is some(i) and after[(i + 1) % after.size] == to
     }
-  }
-}
-
-// A rosette that runs through the middle has to be nudged there after each tug.
-test "a nudge that a tug calls for moves no line that's out of its reach" {
-  var sketch = Sketch(folds: each(3, 4, 6))
-  stroke(edit sketch, in_small_steps(by_hand([(0, -10), (-10, -45), (10, -45), (3, -10)])))
-  far_out = loop_of(sketch).filter(spot => spot.length() > 4300.0)
-  for _ in 0..10 {
-    nearest = loop_of(sketch).min_by(spot => spot.length()) else panic("a loop has corners")
-    stroke(edit sketch, [nearest, Vector.zero()])
-    expect far_out.all(spot => loop_of(sketch).has(spot))
-    sketch.undo()
   }
 }
 

@@ -155,13 +155,17 @@ spec fn are_pinned_alike(before: [Point], after: [Point], pinned: [Bool]) -> Boo
     and every i in 0..before.size { pinned.get(i) != true or after[i] == before[i] }
 }
 
-// These are the corners that lie on another edge. If none does but a pinned one, or three strands
-// meet at a point, that's rare enough that it will do to nudge all that aren't pinned.
+// These are the corners that lie on another edge, and for a pinned one, the start of that edge. If
+// none does, then three strands meet at a point, which is rare enough that it will do to nudge all
+// that aren't pinned.
 fn corners_to_nudge(corners: [Point], pinned: [Bool]) -> List<Size> {
   edges = loops.edges_through(corners)
-  positions = List.filled_by(corners.size, i => Size(i)).filter(i => pinned.get(i) != true)
+  positions = List.filled_by(corners.size, i => Size(i))
   touching = positions.filter(i => edges.count(edge => edge.covers(corners[i])) > 2)
-  if touching.is_empty() { positions } else { touching }
+  stuck = touching.filter(i => pinned.get(i) == true)
+  loose = positions.filter(i => pinned.get(i) != true)
+  to_blame = loose.filter(i => touching.has(i) or stuck.any(it => edges[i].covers(corners[it])))
+  if to_blame.is_empty() { loose } else { to_blame }
 }
 
 pub fn on_slide(spot: Vector) -> Vector {

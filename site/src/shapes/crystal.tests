@@ -60,3 +60,15 @@ test "a reversed crystal has the same shape and opposite counts, and reverses ba
   expect other.regions.all(region => region.turns == -crystal.line.turns_around(region.inside))
   expect other.reversed() == crystal
 }
+
+// In the first, the fourth corner lies on the first edge. In the second, three strands meet.
+test "a pinned corner isn't nudged, whether it's in the way or not" {
+  places = each(
+    [(-20, 0), (20, 0), (20, 20), (0, 0), (-20, 20)].list(),
+    [(-20, 0), (20, 0), (10, 20), (-10, -20), (10, -20), (-10, 20)].list(),
+  )
+  points = places.map(((x, y)) => plane.nearest_point(at(F64(x), F64(y)) * 100.0))
+  corners = List.filled_by(points.size, i => Corner { at: points[i], is_pinned: i >= 2 })
+  made = (Crystal.reshaped(corners) else panic("no crystal")).line.corners()
+  expect made[..2] != points[..2] and made[2..] == points[2..]
+}
