@@ -40,6 +40,11 @@ pub fn Stroke.dragging(start: Vector, pointer: Vector) -> Stroke {
 }
 
 pub fn Stroke.moved_to(take self, pointer: Vector, folds: Folds) -> Stroke {
+  // A slip of less than 3 leaves a tap as it was, unless it takes it into the glow.
+  claim if old @tap is some(tap) and distance(tap.start, pointer) < tap_reach {
+    result.tap is not none and (result.is_back() or identical(result.tap, old @tap))
+  }
+
   @follow(on_slide(pointer))
   @dragged = @dragged.with_knot(pointer, folds)
   @note_any_visit(on_slide(pointer))
