@@ -1,5 +1,7 @@
 # Reviews
 
+Bugs 1, 3, 4 and 5 have since been fixed, as have a tap that slips and a tap in the glow that didn't close the line. README.md gives bug 2 as a limit, along with Close loop's lost curl, the very short line and Skip.
+
 ## 2027-01-09, at ddf6b9c
 
 Places are given as the page gives a sample's: the slide's radius is 50, and y points down. A drag goes straight from each place to the next, in steps of about 0.5. Each case that gives its steps was seen on the built page in Chromium, with a mouse in a window of 1280 by 720.
