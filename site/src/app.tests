@@ -1,5 +1,7 @@
 import test_tabs { BrowserTab, css, open_blank_tab, open_tab, wait }
-import ./hands { circle, color_at, draw, hold_along, pixel_of, slide, status, open_first_puzzle }
+import ./helpers/eyes { color_at, status }
+import ./helpers/hands { draw, open_first_puzzle, pixel_of, slide }
+import ./helpers/paths { circle }
 import ./puzzles/levels { levels }
 import ./puzzles/wild
 import ./shapes/plane { at }

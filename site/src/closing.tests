@@ -1,8 +1,9 @@
 // When a line closes by itself, as the page shows it. Places are given in hundreds.
 import test_tabs { BrowserTab }
-import ./hands {
-  color_at, draw, hold_along, in_small_steps, open_first_puzzle, samples, saved_loop, status, tally,
-}
+import ./helpers/drafts { saved_loop }
+import ./helpers/eyes { color_at, samples, status, tally }
+import ./helpers/hands { draw, hold_along, hold_through, open_first_puzzle, slide }
+import ./helpers/paths { in_small_steps }
 import ./puzzles/figures { by_hand }
 import ./shapes/crystal { Crystal }
 import ./shapes/plane { Vector, at }
@@ -29,10 +30,6 @@ fn tap_and_close(tab: BrowserTab, place: (Int, Int)) {
   hold_along(tab, by_hand([place]))
   expect status(tab) == let_go
   tab.pointer_up()
-}
-
-fn hold_through(tab: BrowserTab, places: [(Int, Int)]) {
-  hold_along(tab, in_small_steps(by_hand(places)))
 }
 
 fn is_lit(tab: BrowserTab, x: F64, y: F64) -> Bool {
@@ -130,7 +127,7 @@ test "a drag that only comes back to its first stretch is left for Close loop, w
 test "a short press of Space is a tap, which has to land in the glow" {
   tab = open_first_puzzle()
   tap_and_stay_open(tab, [(-8, 0), (0, 0), (20, 10), (0, 30), (-20, 20)])
-  tab.focus(hands.slide())
+  tab.focus(slide())
   tab.press("space")
   expect status(tab) == come_back
   tab.press("left")
@@ -154,10 +151,10 @@ test "a tap that slips by less than 3 makes the same loop as one that doesn't" {
   (slipping, slip) = each((2, 1.7), (2, 2.8), (0, -1.7))
   tab = open_first_puzzle()
   tap_out_diamond(tab, slipping, 0.0)
-  steady = saved_loop(tab, "First Light")
+  steady = saved_loop(tab)
   tab.click("Clear")
   tap_out_diamond(tab, slipping, slip)
-  expect outcome(tab) == (flawless, "0") and saved_loop(tab, "First Light") == steady
+  expect outcome(tab) == (flawless, "0") and saved_loop(tab) == steady
 }
 
 test "a press that gets further is a drag, even among taps" {
@@ -184,7 +181,7 @@ fn closed_both_ways(taps: [Vector], last: Vector) -> List<Frozen<Crystal>> {
     expect status(tab) == come_back
     draw(tab, [closing])
     expect status(tab) == flawless
-    loops.push(saved_loop(tab, "First Light"))
+    loops.push(saved_loop(tab))
     tab.click("Clear")
   }
 

@@ -1,5 +1,7 @@
 import test_tabs { BrowserTab, css }
-import ./hands { circle, hold_along, open_first_puzzle, pixel_of, slide, status }
+import ./helpers/eyes { status }
+import ./helpers/hands { hold_along, open_first_puzzle, pixel_of, slide }
+import ./helpers/paths { circle }
 
 with test_tabs
 

@@ -1,6 +1,8 @@
 // Closing a drag that began in a curl, or that ends in one.
 import random
-import ./hands { gap_from, in_small_steps, stroke }
+import ./helpers/hands { stroke }
+import ./helpers/paths { in_small_steps }
+import ./helpers/rulers { gap_from }
 import ./puzzles/figures { by_hand }
 import ./puzzles/levels { levels }
 import ./rules/disks { runs_over }

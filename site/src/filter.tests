@@ -1,5 +1,7 @@
 import test_tabs { BrowserTab, css, open_tab, wait }
-import ./hands { circle, color_at, draw, hold_along, move_along, open_first_puzzle, slide, status }
+import ./helpers/eyes { color_at, status }
+import ./helpers/hands { draw, hold_along, move_along, open_first_puzzle, slide }
+import ./helpers/paths { circle }
 import ./puzzles/figures { by_hand }
 import ./shapes/plane { Vector, at, polar }
 

@@ -1,5 +1,7 @@
 import test_tabs { BrowserTab, css, open_tab, wait }
-import ./hands { circle, color_at, draw, samples, status, tally, open_first_puzzle }
+import ./helpers/eyes { color_at, samples, status, tally }
+import ./helpers/hands { draw, open_first_puzzle }
+import ./helpers/paths { circle }
 import ./puzzles/figures { by_hand }
 import ./puzzles/flawless
 

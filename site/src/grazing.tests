@@ -1,41 +1,23 @@
-// Forgiving a graze, as the page shows it. Places are given in hundreds.
-import json
+// Forgiving a graze, as the page shows it. Titles and places are in hundreds.
 import test_tabs { BrowserTab, css, open_tab }
-import ./eyes { read_figures }
-import ./hands {
-  color_at, draw, hold_along, in_small_steps, open_first_puzzle, samples, status, tally,
-}
-import ./notebook { Notebook }
+import ./helpers/drafts { plant_line, saved_line, saved_loop }
+import ./helpers/eyes { color_at, read_figures, samples, status, tally }
+import ./helpers/hands { drag, draw, hold_along, open_first_puzzle }
+import ./helpers/paths { box, in_small_steps, to_and_fro }
+import ./helpers/rulers { least_gap, left_side, passes }
 import ./puzzles/figures { by_hand }
 import ./puzzles/levels { levels }
 import ./rules/geometry { Point }
 import ./shapes/crystal { Crystal }
 import ./shapes/curve
-import ./shapes/easing { least_gap, passes }
 import ./shapes/plane { Vector, at, polar }
 import ./sketch { Line }
-import ./tugging { grazing_box, left_side, to_and_fro }
 
 with test_tabs
 
 const flawless = "Flawless! No loop could do it with fewer crossings."
 const runs_over = "The line runs over a sample. Drag it clear."
 const middle = Point { x: 0, y: 0 }
-
-fn drag(tab: BrowserTab, places: [(Int, Int)]) { draw(tab, in_small_steps(by_hand(places))) }
-
-fn box(x: Int) -> List<(Int, Int)> {
-  [(10, -20), (20, -20), (20, 20), (x, 20), (x, -20), (10, -20)]
-}
-
-fn saved_line(tab: BrowserTab, slot: Str = "drafts", puzzle: Str = "First Light") -> Line {
-  notebook = json.try_decode<Notebook>(tab.stored(:local, slot) else "")
-  notebook?.read(puzzle) else panic("no line was saved")
-}
-
-fn saved_loop(tab: BrowserTab, puzzle: Str = "First Light") -> Frozen<Crystal> {
-  if saved_line(tab, puzzle: puzzle) is :closed(crystal) { crystal } else { panic("it's open") }
-}
 
 // Whether the line passes between 2.7 and 3.5 from the sample, this many times.
 fn is_eased(crystal: Crystal, sample: Point, times: Int = 1) -> Bool {
@@ -54,7 +36,7 @@ fn shows_wire(tab: BrowserTab, x: F64, y: F64) -> Bool {
 test "the box at -2 is eased to the left and wins, in one step, and is saved as it's eased" {
   set_time_limit(480s)
   tab = open_first_puzzle()
-  drag(tab, box(-2))
+  draw(tab, in_small_steps(box(-200.0)))
   expect status(tab) == flawless and samples(tab) == ["At 0, 0: wants 3, and has 3"]
   closed = saved_loop(tab)
   expect is_eased(closed, middle) and beside_the_middle(closed).all(spot => spot.x < 0.0)
@@ -71,7 +53,7 @@ test "the box at -2 is eased to the left and wins, in one step, and is saved as 
 test "the box at 2 is eased to the right, though that doesn't win" {
   set_time_limit(480s)
   tab = open_first_puzzle()
-  drag(tab, box(2))
+  draw(tab, in_small_steps(box(200.0)))
   expect samples(tab) == ["At 0, 0: wants 3, and has 2"]
   expect status(tab).starts_with("1 sample has the wrong thickness.")
   expect is_eased(saved_loop(tab), middle)
@@ -83,17 +65,17 @@ test "the box at 2 is eased to the right, though that doesn't win" {
 
 test "the boxes at -1 and -3 aren't moved" {
   set_time_limit(480s)
-  (x, words) = each((-1, runs_over), (-3, flawless))
+  (x, words) = each((-100.0, runs_over), (-300.0, flawless))
   tab = open_first_puzzle()
-  drag(tab, box(x))
+  draw(tab, in_small_steps(box(x)))
   expect status(tab) == words
-  expect beside_the_middle(saved_loop(tab)).all(spot => spot.x == 100.0 * F64(x))
+  expect beside_the_middle(saved_loop(tab)).all(spot => spot.x == x)
 }
 
 test "an open line shows what easing would give, but only wins by Close loop" {
   set_time_limit(480s)
   tab = open_first_puzzle()
-  drag(tab, box(-2)[..5])
+  draw(tab, in_small_steps(box(-200.0)[..5]))
   drawn = saved_line(tab)
   expect drawn is :open(open) and open.knots.all(knot => knot.x >= -200.0)
   expect samples(tab) == ["At 0, 0: wants 3, and has 3"] and tally(tab)[1] == "1 of 1"
@@ -114,7 +96,7 @@ test "a sample's tag allows for easing in the middle of a stroke" {
 test "the box at -2 is eased when it's drawn backward too, and Reverse then wins" {
   set_time_limit(480s)
   tab = open_first_puzzle()
-  drag(tab, box(-2).reversed())
+  draw(tab, in_small_steps(box(-200.0).reversed()))
   expect samples(tab) == ["At 0, 0: wants 3, and has 1"]
     and status(tab).ends_with("Choose Reverse.")
   tab.click("Reverse")
@@ -145,7 +127,7 @@ test "a line is eased off both of the twins" {
 test "a tug isn't eased, by letting go, by Close loop's key, by Reverse or by a reload" {
   set_time_limit(480s)
   tab = open_first_puzzle()
-  drag(tab, box(-6))
+  draw(tab, in_small_steps(box(-600.0)))
   drag(tab, [(-6, 0), (-2, 0)])
   tugged = saved_loop(tab)
   expect status(tab) == runs_over and 150.0 < least_gap(tugged, middle) < 270.0
@@ -161,7 +143,7 @@ test "a tug isn't eased, by letting go, by Close loop's key, by Reverse or by a 
 test "tugs on the far side of a loop don't bring back a graze" {
   set_time_limit(480s)
   tab = open_first_puzzle()
-  draw(tab, in_small_steps(grazing_box))
+  draw(tab, in_small_steps(box(-160.0)))
   at_first = left_side(saved_loop(tab).spots())
   for tug in 1..=30 {
     draw(tab, to_and_fro([(20, 0), (23, 0)], tug))
@@ -192,10 +174,8 @@ fn longest_line() -> Line {
 
 test "the longest line is eased off twelve samples at once" {
   set_time_limit(120s)
-  var drafts = Notebook {}
-  drafts.write("Four Pearls", longest_line())
   tab = open_first_puzzle()
-  tab.store(:local, "drafts", json.encode(drafts))
+  plant_line(tab, longest_line(), puzzle: "Four Pearls")
   tab.click("9. Four Pearls, unsolved")
   shown = (samples(tab), tally(tab))
   tab.click("Close loop")

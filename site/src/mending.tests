@@ -1,11 +1,11 @@
 // Drawing on from a snipped line, and closing it.
-import ./hands { in_small_steps }
+import ./helpers/paths { in_small_steps }
+import ./helpers/rulers { least_gap }
 import ./puzzles/figures { by_hand }
 import ./rules/disks { grazes, runs_over }
 import ./rules/geometry { Point }
 import ./shapes/crystal { Crystal }
 import ./shapes/curve
-import ./shapes/easing { least_gap }
 import ./shapes/open_line { OpenLine }
 import ./shapes/plane { Vector, at, distance, polar }
 import ./sketch { Sketch }
@@ -190,7 +190,7 @@ fn kept_along(places: [Vector]) -> OpenLine {
 }
 
 // A clockwise box whose left side is 2 from the sample, with a gap from `loose_end` up to `dot`.
-fn grazing_box(loose_end: F64, dot: F64) -> OpenLine {
+fn box_with_gap(loose_end: F64, dot: F64) -> OpenLine {
   corners = by_hand([(-2, -20), (20, -20), (20, 20), (-2, 20)])
   kept_along([at(-200.0, dot)] + corners + [at(-200.0, loose_end)])
 }
@@ -205,14 +205,14 @@ fn closed_on_a_graze(open: OpenLine) -> Frozen<Crystal> {
 
 // At 190, an end is only just clear of the sample.
 test "a new stretch is eased off a sample, and no kept corner moves, however near it is" {
-  open = grazing_box(each(190.0, 300.0, 500.0, 1500.0), each(-190.0, -400.0, -1500.0))
+  open = box_with_gap(each(190.0, 300.0, 500.0, 1500.0), each(-190.0, -400.0, -1500.0))
   crystal = closed_on_a_graze(open)
   expect 270.0 <= least_gap(crystal, sample) <= 350.0 and crystal.crossing_spots.is_empty()
   expect crystal.line.corners()[..open.kept.size] == open.kept
 }
 
 test "if what was kept grazes a sample, the line is left as it is there" {
-  open = grazing_box(each(-1000.0, 100.0), -1500.0)
+  open = box_with_gap(each(-1000.0, 100.0), -1500.0)
   expect open.crystal(1)?.line == closed_on_a_graze(open).line
 }
 

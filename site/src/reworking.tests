@@ -1,15 +1,14 @@
 // Snip, Back up and Reverse, as the page shows them. Places are given in hundreds.
-import json
 import test_tabs { BrowserTab, css, open_tab }
-import ./hands {
-  color_at, draw, hold_along, in_small_steps, move_along, open_first_puzzle, samples, saved_line,
-  saved_loop, status, tally,
+import ./helpers/drafts { plant_line, saved_line, saved_loop, saved_open_line }
+import ./helpers/eyes { color_at, is_striped, samples, status, tally }
+import ./helpers/hands {
+  drag, draw, hold_along, move_along, open_first_puzzle, pixel_of, slide, tap,
 }
-import ./notebook { Notebook }
+import ./helpers/paths { circle, in_small_steps }
 import ./puzzles/figures { by_hand }
 import ./shapes/crystal { Crystal }
 import ./shapes/gems
-import ./shapes/open_line { OpenLine }
 import ./shapes/plane { Vector, distance, polar }
 import ./shapes/symmetry
 import ./sketch { Line, Sketch }
@@ -21,18 +20,8 @@ const wrong_way = "The shape is right, but it runs the wrong way. Choose Reverse
 const pick_ends = "Tap the two ends of the stretch to cut out."
 const draw_on = "Draw on from the loose end to the dot."
 
-fn drag(tab: BrowserTab, places: [(Int, Int)]) { draw(tab, in_small_steps(by_hand(places))) }
-
-fn tap(tab: BrowserTab, places: [(Int, Int)]) {
-  for spot in by_hand(places) { draw(tab, [spot]) }
-}
-
 fn is_near(spot: Vector?, x: Int, y: Int, reach: F64 = 100.0) -> Bool {
   spot is some(found) and distance(found, by_hand([(x, y)])[0]) <= reach
-}
-
-fn saved_open_line(tab: BrowserTab, puzzle: Str) -> OpenLine {
-  if saved_line(tab, puzzle) is :open(open) { open } else { panic("it's closed") }
 }
 
 const backward_diamond: List<(Int, Int)> = [(0, -20), (-20, 0), (0, 20), (20, 0), (0, -20)]
@@ -67,29 +56,20 @@ test "Reverse is only for a closed loop that isn't being held, and twice over ch
   tab = open_first_puzzle()
   expect tab.is_disabled("Reverse")
   draw(tab, by_hand(backward_diamond[..4]))
-  open = saved_line(tab, "First Light")
+  open = saved_line(tab)
   tab.press("r")
-  expect tab.is_disabled("Reverse") and saved_line(tab, "First Light") == open
+  expect tab.is_disabled("Reverse") and saved_line(tab) == open
   tab.click("Close loop")
-  closed = saved_line(tab, "First Light")
+  closed = saved_line(tab)
   hold_along(tab, by_hand([(0, -20)]))
   expect tab.is_disabled("Reverse")
   tab.press("r")
   tab.pointer_up()
-  expect saved_line(tab, "First Light") == closed
+  expect saved_line(tab) == closed
   tab.press("r")
   expect status(tab) == flawless
   tab.press("r")
-  expect saved_line(tab, "First Light") == closed
-}
-
-fn is_striped(tab: BrowserTab, spot: Vector) -> Bool {
-  across = List.filled_by(8, i => {
-    color = color_at(tab, spot.x + 25.0 * F64(i), spot.y)
-    max(color.r, max(color.g, color.b))
-  })
-
-  (across.max() else 0) - (across.min() else 0) > 60
+  expect saved_line(tab) == closed
 }
 
 // The studio's base is 2, and this rosette's petals lie up to three deep.
@@ -99,20 +79,20 @@ test "a reversed rosette is as far below the base as it was above, and tugs in a
   tab.set_reduced_motion(true)
   tab.click("Free drawing")
   draw(tab, [polar(1000.0, 0.0), polar(3300.0, 40.0), polar(4000.0, 108.0), polar(3300.0, 176.0)])
-  (before, summary) = (saved_loop(tab, "The Studio"), status(tab))
+  (before, summary) = (saved_loop(tab, puzzle: "The Studio"), status(tab))
   deepest = gems.cut(before.regions.first_where(it => it.turns == 3) else panic("none has 5")).heart
   expect not is_striped(tab, deepest)
   expect tab.is_disabled("Snip")
   tab.press("s")
   tab.click("Reverse")
-  after = saved_loop(tab, "The Studio")
+  after = saved_loop(tab, puzzle: "The Studio")
   expect status(tab) == summary and is_striped(tab, deepest)
   layers = Set.of(before.regions.map(it => (2 + it.turns, 2 + after.line.turns_around(it.inside))))
   expect layers == Set.of([(3, 1), (4, 0), (5, -1)])
   draw(tab, [polar(4000.0, 108.0), polar(4700.0, 108.0)])
   for fold in 0..5 {
     tip = polar(4700.0, 108.0 + 72.0 * F64(fold))
-    expect saved_loop(tab, "The Studio").spots().any(spot => distance(spot, tip) < 150.0)
+    expect saved_loop(tab, puzzle: "The Studio").spots().any(spot => distance(spot, tip) < 150.0)
   }
 }
 
@@ -120,7 +100,7 @@ test "Back up takes a long tapped stretch whole, and the line goes on from there
   tab = open_first_puzzle()
   tap(tab, [(0, -20), (20, 0), (0, 20), (40, 20)])
   tab.click("Back up")
-  expect is_near(saved_open_line(tab, "First Light").tip(), 0, 20, reach: 20.0)
+  expect is_near(saved_open_line(tab).tip(), 0, 20, reach: 20.0)
   tap(tab, [(-20, 0), (0, -20)])
   expect status(tab) == flawless
 }
@@ -129,11 +109,11 @@ test "Back up takes about 8 off a drag, and Undo puts it back" {
   set_time_limit(240s)
   tab = open_first_puzzle()
   drag(tab, [(0, -20), (20, 0), (0, 20), (-40, 20)])
-  drawn = saved_line(tab, "First Light")
+  drawn = saved_line(tab)
   tab.click("Back up")
-  expect is_near(saved_open_line(tab, "First Light").tip(), -30, 20, reach: 200.0)
+  expect is_near(saved_open_line(tab).tip(), -30, 20, reach: 200.0)
   tab.click("Undo")
-  expect saved_line(tab, "First Light") == drawn
+  expect saved_line(tab) == drawn
 }
 
 test "Backspace leaves the slide blank if there's less than 8, and does nothing in a stroke" {
@@ -144,7 +124,7 @@ test "Backspace leaves the slide blank if there's less than 8, and does nothing 
   expect tab.is_disabled("Back up")
   tab.press("backspace")
   tab.pointer_up()
-  expect saved_open_line(tab, "First Light").knots.size == 2
+  expect saved_open_line(tab).knots.size == 2
   tab.press("backspace")
   expect status(tab).starts_with("Drag on the slide") and tab.is_disabled("Back up")
 }
@@ -153,7 +133,7 @@ test "backing up into the dot's glow doesn't close the line" {
   tab = open_first_puzzle()
   draw(tab, by_hand([(0, -20), (20, 0), (0, 20), (-20, 0), (0, -20), (25, -35)]))
   tab.click("Back up")
-  expect is_near(saved_open_line(tab, "First Light").tip(), 0, -20) and not tab.is_visible("Next")
+  expect is_near(saved_open_line(tab).tip(), 0, -20) and not tab.is_visible("Next")
 }
 
 const shield: List<(Int, Int)> = [
@@ -167,13 +147,12 @@ const fish: List<(Int, Int)> = [
 // A long drag in small steps takes a browser most of a minute. So this makes it in a sketch, and
 // gives the page the line as a saved one.
 fn open_with(puzzle: Str, button: Str, places: [(Int, Int)]) -> BrowserTab {
-  var sketch = Sketch(), drafts = Notebook {}
+  var sketch = Sketch()
   sketch.press(by_hand(places)[0])
   for spot in in_small_steps(by_hand(places)) { sketch.move(spot) }
   sketch.release()
-  drafts.write(puzzle, sketch.line)
   tab = open_first_puzzle()
-  tab.store(:local, "drafts", json.encode(drafts))
+  plant_line(tab, sketch.line, puzzle: puzzle)
   tab.click(button)
   tab
 }
@@ -198,22 +177,22 @@ test "the shield is snipped and redrawn, and Undo goes back a step at a time" {
   set_time_limit(480s)
   tab = draw_shield()
   expect tally(tab)[1] == "3 of 4"
-  drawn = saved_line(tab, "Backspin")
+  drawn = saved_line(tab, puzzle: "Backspin")
   snip(tab, [(-10, -25), (10, -25)])
-  snipped = saved_line(tab, "Backspin")
+  snipped = saved_line(tab, puzzle: "Backspin")
   drag(tab, [(10, -25), (10, 0), (-10, 0), (-10, -25)])
   expect status(tab) == flawless and tally(tab)[2] == "0 limit 0"
   expect tab.is_visible("2. Backspin, flawless")
   tab.click("Undo")
-  expect saved_line(tab, "Backspin") == snipped and status(tab) == draw_on
+  expect saved_line(tab, puzzle: "Backspin") == snipped and status(tab) == draw_on
   tab.click("Undo")
-  expect saved_line(tab, "Backspin") == drawn and tally(tab)[1] == "3 of 4"
+  expect saved_line(tab, puzzle: "Backspin") == drawn and tally(tab)[1] == "3 of 4"
 }
 
 test "a snip leaves a loose end where the gap begins, and a dot where it ends" {
   tab = open_shield()
   snip(tab, each([(-10, -25), (10, -25)], [(10, -25), (-10, -25)]))
-  open = saved_open_line(tab, "Backspin")
+  open = saved_open_line(tab, puzzle: "Backspin")
   expect is_near(open.tip(), 10, -25) and is_near(open.dot(), -10, -25)
   expect status(tab) == draw_on and tab.is_disabled("Snip") and tab.is_disabled("Reverse")
   expect tab.is_enabled("Back up")
@@ -222,7 +201,7 @@ test "a snip leaves a loose end where the gap begins, and a dot where it ends" {
 test "a snipped line is the same after a reload, or in a second tab" {
   set_time_limit(120s)
   first = open_shield()
-  drawn = saved_loop(first, "Backspin").spots()
+  drawn = saved_loop(first, puzzle: "Backspin").spots()
   is_reloaded = each(true, false)
   tab = if is_reloaded { first } else { open_tab("/") }
   snip(first, [(-10, -25), (10, -25)])
@@ -232,7 +211,7 @@ test "a snipped line is the same after a reload, or in a second tab" {
   tap(tab, [(-10, -25)])
   expect status(tab) == flawless
   kept = drawn.filter(spot => spot.y > -2000.0 or spot.x.abs() > 1020.0)
-  expect saved_loop(tab, "Backspin").spots().filter(spot => kept.has(spot)) == kept
+  expect saved_loop(tab, puzzle: "Backspin").spots().filter(spot => kept.has(spot)) == kept
 }
 
 test "snipping out a curl wins only once the line is closed" {
@@ -251,7 +230,7 @@ test "kept ends that cross aren't trimmed as tails" {
   snip(tab, [(8, -28), (-8, -28)])
   tab.click("Close loop")
   expect status(tab) == "Every sample is right, but that's 1 crossing too many."
-  crystal = saved_loop(tab, "First Light")
+  crystal = saved_loop(tab)
   expect is_near(crystal.crossing_spots.first(), 0, -20)
   expect crystal.spots().all(spot => spot.y > -3400.0)
 }
@@ -265,10 +244,10 @@ fn is_red(tab: BrowserTab, x: F64, y: F64) -> Bool {
 test "misses and drags leave a snip waiting, the filter turns, and Escape calls it off" {
   set_time_limit(480s)
   tab = draw_shield()
-  drawn = saved_line(tab, "Backspin")
+  drawn = saved_line(tab, puzzle: "Backspin")
   snip(tab, [(0, 0)])
   drag(tab, [(0, 0), (15, 5)])
-  expect saved_line(tab, "Backspin") == drawn and status(tab) == pick_ends
+  expect saved_line(tab, puzzle: "Backspin") == drawn and status(tab) == pick_ends
   expect not is_red(tab, 10.0, -25.0)
   tap(tab, [(10, -25), (9, -25)])
   expect is_red(tab, 10.0, -25.0) and status(tab) == pick_ends
@@ -276,7 +255,7 @@ test "misses and drags leave a snip waiting, the filter turns, and Escape calls 
   expect tab.value("Filter") == "40" and is_red(tab, 10.0, -25.0)
   tab.press("escape")
   expect not is_red(tab, 10.0, -25.0) and status(tab).starts_with("1 sample has the wrong")
-  expect saved_line(tab, "Backspin") == drawn
+  expect saved_line(tab, puzzle: "Backspin") == drawn
   tab.click("Undo")
   expect tab.is_disabled("Clear") and tab.is_disabled("Undo")
 }
@@ -299,7 +278,7 @@ test "the stretch that would go is shown while the mouse is near the line" {
 
 test "a snip can be made with the keyboard alone, whose pen shows what would go" {
   tab = open_shield()
-  tab.focus(hands.slide())
+  tab.focus(slide())
   tab.press("s")
   for key in ["up", "up", "up", "up", "up", "up", "space", "left", "left", "left"] {
     tab.press(key)
@@ -307,7 +286,7 @@ test "a snip can be made with the keyboard alone, whose pen shows what would go"
 
   expect is_red(tab, -6.0, -25.0) and not is_red(tab, 6.0, -25.0)
   tab.press("space")
-  open = saved_open_line(tab, "Backspin")
+  open = saved_open_line(tab, puzzle: "Backspin")
   expect is_near(open.tip(), 0, -25) and is_near(open.dot(), -12, -25)
 }
 
@@ -316,9 +295,9 @@ test "a finger picks the two ends, and the loose end is marked" {
   tab.click("Snip")
   for spot in by_hand([(-10, -24), (10, -26)]) {
     expect color_at(tab, 1000.0, -2730.0).r < 100
-    pixel = hands.pixel_of(tab, spot)
-    tab.finger_down(hands.slide(), pixel.x, pixel.y)
-    tab.finger_move(hands.slide(), pixel.x + 3.0, pixel.y)
+    pixel = pixel_of(tab, spot)
+    tab.finger_down(slide(), pixel.x, pixel.y)
+    tab.finger_move(slide(), pixel.x + 3.0, pixel.y)
     tab.finger_up()
   }
 
@@ -360,17 +339,15 @@ test "the longest loop can be reversed, snipped and closed" {
   set_time_limit(120s)
   knots = List.filled_by(72, i => polar(4800.0 - 25.0 * F64(i), 30.0 * F64(i)))
   spiral = Crystal.through(knots) else panic("it's no loop")
-  var drafts = Notebook {}
-  drafts.write("First Light", :closed(Frozen.of(spiral)))
   tab = open_first_puzzle()
-  tab.store(:local, "drafts", json.encode(drafts))
+  plant_line(tab, :closed(Frozen.of(spiral)))
   tab.click("Reverse")
   tab.click("Snip")
   for knot in [knots[2], knots[4]] { draw(tab, [knot]) }
   expect status(tab) == "The line is running out. Close the loop, or undo."
-  kept = saved_open_line(tab, "First Light").kept
+  kept = saved_open_line(tab).kept
   tab.click("Close loop")
-  expect kept.size > 1500 and saved_loop(tab, "First Light").line.corners()[..kept.size] == kept
+  expect kept.size > 1500 and saved_loop(tab).line.corners()[..kept.size] == kept
 }
 
 test "a snip doesn't hide that Reverse would win" {
@@ -387,7 +364,7 @@ test "the studio snips in one fold, and more folds call that off or repeat what 
   tab = open_tab("/")
   tab.click("Free drawing")
   tab.click("1 fold")
-  draw(tab, hands.circle(2500.0, 0.0, 1000.0))
+  draw(tab, circle(2500.0, 0.0, 1000.0))
   snip(tab, [(15, 0)])
   tab.click("3 folds")
   expect status(tab).starts_with("1 region") and tab.is_disabled("Snip")
@@ -397,7 +374,7 @@ test "the studio snips in one fold, and more folds call that off or repeat what 
   tab.click("3 folds")
   expect status(tab) == "Add more points, or choose Close loop."
   tab.click("Close loop")
-  expect symmetry.has_folds(saved_loop(tab, "The Studio").spots(), 3)
+  expect symmetry.has_folds(saved_loop(tab, puzzle: "The Studio").spots(), 3)
 }
 
 test "How to play lists the three tools' keys" {

@@ -1,4 +1,4 @@
-import ./hands { in_small_steps }
+import ./helpers/paths { in_small_steps }
 import ./puzzles/figures { arm, by_hand, spirograph }
 import ./puzzles/levels { levels }
 import ./remarks

@@ -1,5 +1,6 @@
 // Picking the two ends of a snip, and what it keeps. Places are given in hundreds.
-import ./hands { in_small_steps, stroke }
+import ./helpers/hands { stroke }
+import ./helpers/paths { in_small_steps }
 import ./puzzles/figures { by_hand }
 import ./puzzles/levels { levels }
 import ./rules/geometry { Point }

@@ -1,11 +1,13 @@
 // What a press does to an open line, whether it's a tap or a drag.
 import random
-import ./hands { gap_from, in_small_steps, stroke }
+import ./helpers/hands { stroke }
+import ./helpers/paths { in_small_steps }
+import ./helpers/rulers { gap_from }
 import ./puzzles/figures { by_hand }
+import ./shapes/open_line { OpenLine }
 import ./shapes/plane { Vector, at, distance, polar }
 import ./shapes/symmetry { Folds }
 import ./sketch { Line, Sketch }
-import ./shapes/open_line { OpenLine }
 
 type Near = Int where -30 <= it <= 30
 type Bearing = Int where 0 <= it < 360

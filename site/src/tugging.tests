@@ -1,6 +1,8 @@
 // Reshaping a closed loop, many times over.
 import random { Rng }
-import ./hands { gap_from, in_small_steps, stroke }
+import ./helpers/hands { stroke }
+import ./helpers/paths { box, in_small_steps, to_and_fro }
+import ./helpers/rulers { gap_from, left_side, lopsidedness, worst_miss }
 import ./notebook { Notebook }
 import ./puzzles/figures { by_hand }
 import ./puzzles/levels { levels }
@@ -14,17 +16,6 @@ fn loop_of(sketch: Sketch) -> List<Vector> {
   if sketch.line is :closed(crystal) { crystal.spots() } else { panic("it's open") }
 }
 
-// The most that any of the spots misses the loop by.
-fn worst_miss(spots: [Vector], corners: [Vector]) -> F64 {
-  around = corners + corners[..1]
-  spots.map(spot => gap_from(around, spot)).max() else panic("there are no spots")
-}
-
-// How far the loop is from itself, when it's turned by one fold.
-pub fn lopsidedness(corners: [Vector], folds: Folds) -> F64 {
-  worst_miss(corners.map(spot => plane.turned(spot, 360.0 / F64(folds))), corners)
-}
-
 fn reloaded(sketch: Sketch) -> Sketch {
   var drafts = Notebook {}
   drafts.write("The Studio", sketch.line)
@@ -35,11 +26,6 @@ fn star() -> Sketch {
   var sketch = Sketch(folds: 5)
   stroke(edit sketch, in_small_steps(by_hand([(0, -15), (15, -40)])))
   sketch
-}
-
-// The way that a hand goes on each of many tugs, which is there and back in turn.
-pub fn to_and_fro(there: [(Int, Int)], tug: Int) -> List<Vector> {
-  by_hand(if tug % 2 == 1 { there.list() } else { there.reversed() })
 }
 
 test "a star tugs in all five folds 100 times, with or without a Reverse and a reload" {
@@ -130,19 +116,11 @@ test "a saved star whose folds have drifted along the line still tugs in all of 
   expect worst_miss(spots, loop_of(sketch)) > 500.0 and lopsidedness(loop_of(sketch), 5) <= 50.0
 }
 
-// Its left side is 1.6 from First Light's sample.
-pub const grazing_box: List<Vector> = by_hand([(10, -20), (20, -20), (20, 20)])
-  + [at(-160.0, 2000.0), at(-160.0, -2000.0), at(1000.0, -2000.0)]
-
-pub fn left_side(corners: [Vector]) -> List<Vector> {
-  corners.filter(spot => spot.x < 0.0 and spot.y.abs() <= 1000.0)
-}
-
 test "100 tugs on the right of a box leave its left side where it was, and clear of the sample" {
   set_time_limit(240s)
   puzzle = levels[0].puzzle
   var sketch = Sketch(samples: puzzle.samples.map(sample => sample.at))
-  stroke(edit sketch, in_small_steps(grazing_box))
+  stroke(edit sketch, in_small_steps(box(-160.0)))
   at_first = loop_of(sketch)
   for tug in 1..=100 {
     path = to_and_fro([(20, 0), (23, 0)], tug)

@@ -1,9 +1,9 @@
 // These read the canvas back, and compare it with colors and shapes that were worked out by hand.
-import json
 import test_tabs { BrowserTab, TestColor, css }
-import ../eyes { read_figures }
-import ../hands { color_at, draw, open_first_puzzle }
-import ../notebook { Notebook }
+import ../helpers/drafts { saved_line }
+import ../helpers/eyes { brightness, color_at, is_striped, read_figures }
+import ../helpers/hands { draw, open_first_puzzle }
+import ../helpers/paths { circle }
 import ../puzzles/figures { by_hand }
 import ../shapes/regions
 
@@ -64,13 +64,11 @@ test "the key gives each thickness the color that the canvas does" {
 
 test "turning the filter lights a region, and leaves the outside dark" {
   tab = open_first_puzzle()
-  draw(tab, hands.circle(0.0, 0.0, 2500.0).reversed())
+  draw(tab, circle(0.0, 0.0, 2500.0).reversed())
   expect brightness(color_at(tab, 0.0, 900.0)) < 110
   tab.type("Filter", "90")
   expect brightness(color_at(tab, 0.0, 900.0)) > 240 and brightness(color_at(tab, 0.0, 4000.0)) < 70
 }
-
-fn brightness(color: TestColor) -> Int { max(color.r, max(color.g, color.b)) }
 
 test "the crossings are ringed only when there are too many" {
   tab = open_first_puzzle()
@@ -95,15 +93,13 @@ test "a region is striped only if it has fewer than no layers" {
   tab.click(if is_overdrawn { "6. Ribbon, unsolved" } else { "1. First Light, unsolved" })
   draw(tab, twice_backward())
   tab.type("Filter", "90")
-  across = List.filled_by(8, i => brightness(color_at(tab, 25.0 * F64(i), 1100.0)))
-  expect ((across.max() else 0) - (across.min() else 0) > 60) == is_overdrawn
+  expect is_striped(tab, plane.at(0.0, 1100.0)) == is_overdrawn
 }
 
 // The numeral of the region that holds each spot. Only its place is taken from the program, and
 // that has to be away from the samples.
 fn numerals(tab: BrowserTab, puzzle: Str, spots: [(Int, Int)]) -> List<Text> {
-  drafts = json.try_decode<Notebook>(tab.stored(:local, "drafts") else "")
-  crystal = drafts?.read(puzzle)?.crystal(1) else panic("no loop was drawn")
+  crystal = saved_line(tab, puzzle: puzzle).crystal(1) else panic("no loop was drawn")
   by_hand(spots).map(spot => {
     region =
       crystal.regions.first_where(it => regions.holds(it.outline, spot)) else panic("it's outside")

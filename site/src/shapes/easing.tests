@@ -1,5 +1,6 @@
 import random
-import ../hands { in_small_steps }
+import ../helpers/paths { in_small_steps }
+import ../helpers/rulers { least_gap, passes }
 import ../puzzles/figures { by_hand }
 import ../puzzles/levels { levels }
 import ../rules/disks { runs_over }
@@ -7,31 +8,8 @@ import ./plane { at, polar }
 
 const middle = Point { x: 0, y: 0 }
 
-// How near each of the line's edges comes to the sample's middle.
-fn gaps(crystal: Crystal, sample: Point) -> List<F64> {
-  crystal.line.edges.map(edge => {
-    nearest = plane.nearest_between(of_point(edge.from), of_point(edge.to), of_point(sample))
-    distance(nearest, of_point(sample))
-  })
-}
-
-pub fn least_gap(crystal: Crystal, sample: Point) -> F64 {
-  gaps(crystal, sample).min() else panic("a loop has edges")
-}
-
-// The same, for each time that the line passes within 400.
-pub fn passes(crystal: Crystal, sample: Point) -> List<F64> {
-  var found = List<F64>(), nearest = 400.0
-  for gap in gaps(crystal, sample) + [400.0] {
-    nearest = min(nearest, gap)
-    if gap >= 400.0 and nearest < 400.0 { found.push(replace(edit nearest, 400.0)) }
-  }
-
-  found
-}
-
 // The edges that reach more than 800 from each of the samples.
-pub fn far_edges(crystal: Crystal, samples: [Point]) -> List<Edge> {
+fn far_edges(crystal: Crystal, samples: [Point]) -> List<Edge> {
   crystal.line.edges.filter(edge => samples.all(sample => {
     [edge.from, edge.to].any(end => distance(of_point(end), of_point(sample)) > 800.0)
   }))

@@ -1,5 +1,7 @@
 import test_tabs { css, open_tab, role, wait }
-import ../hands { circle, color_at, draw, open_first_puzzle }
+import ../helpers/eyes { brightness, color_at }
+import ../helpers/hands { draw, open_first_puzzle }
+import ../helpers/paths { circle }
 
 with test_tabs
 
@@ -8,7 +10,7 @@ test "a newcomer sees a jewel light up, and doesn't see the welcome again after 
   tab.set_frame_rate(5)
   wait(3s)
   middle = color_at(tab, 0.0, 0.0)
-  expect tab.value("Filter") == "90" and max(middle.r, max(middle.g, middle.b)) > 180
+  expect tab.value("Filter") == "90" and brightness(middle) > 180
   tab.click("Play the first puzzle")
   tab.reload()
   expect tab.texts(css("h2")) == ["First Light"] and tab.is_disabled("Clear")

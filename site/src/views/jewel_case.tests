@@ -1,5 +1,7 @@
 import test_tabs { BrowserTab, css, open_blank_tab, open_tab }
-import ../hands { circle, draw, hold_along, status, tally, open_first_puzzle }
+import ../helpers/eyes { status, tally }
+import ../helpers/hands { draw, hold_along, open_first_puzzle }
+import ../helpers/paths { circle }
 import ../puzzles/levels { flawless_answer }
 import ../shapes/plane { at }
 

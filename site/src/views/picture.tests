@@ -1,5 +1,6 @@
 import test_tabs { BrowserTab, becomes_true }
-import ../hands { circle, draw, open_first_puzzle }
+import ../helpers/hands { draw, open_first_puzzle }
+import ../helpers/paths { circle }
 
 with test_tabs
 

@@ -1,8 +1,11 @@
 import test_tabs { BrowserTab, TestColor, css, open_tab }
-import ../hands { circle, color_at, draw, in_small_steps, saved_loop, status }
+import ../helpers/drafts { saved_loop }
+import ../helpers/eyes { color_at, status }
+import ../helpers/hands { draw }
+import ../helpers/paths { circle, in_small_steps, to_and_fro }
+import ../helpers/rulers { lopsidedness }
 import ../puzzles/figures { by_hand }
 import ../shapes/plane { polar }
-import ../tugging { lopsidedness, to_and_fro }
 
 with test_tabs
 
@@ -22,9 +25,9 @@ test "a star still tugs in all its folds after many tugs, a Reverse and a reload
   tab.click("Free drawing")
   draw(tab, in_small_steps(by_hand([(0, -15), (15, -40)])))
   for tug in 1..=24 {
-    before = saved_loop(tab, "The Studio")
+    before = saved_loop(tab, puzzle: "The Studio")
     draw(tab, to_and_fro([(15, -39), (15, -29)], tug))
-    after = saved_loop(tab, "The Studio")
+    after = saved_loop(tab, puzzle: "The Studio")
     expect after != before and lopsidedness(after.spots(), 5) <= 50.0
     if tug == 10 { tab.click("Reverse") }
     if tug == 17 { tab.reload() }

@@ -1,7 +1,26 @@
-// Reads the figures that are painted on the canvas, from its pixels.
-import test_tabs { BrowserTab, TestColor }
+// Reads what the page shows: its words, and the colors and figures on its canvas.
+import test_tabs { BrowserTab, TestColor, css }
+import ../shapes/plane { Vector }
 import ./hands { pixel_of, slide }
-import ./shapes/plane { Vector }
+
+pub fn status(tab: BrowserTab) -> Text { tab.texts(css(".outcome p")).join("") }
+
+// The base, the samples that are right, and the crossings.
+pub fn tally(tab: BrowserTab) -> List<Text> { tab.texts(css(".tally dd")) }
+
+pub fn samples(tab: BrowserTab) -> List<Text> { tab.texts(css("[aria-label=Samples] li")) }
+
+pub fn color_at(tab: BrowserTab, x: F64, y: F64) -> TestColor {
+  pixel = pixel_of(tab, plane.at(x, y))
+  tab.color_at(slide(), pixel.x, pixel.y)
+}
+
+pub fn brightness(color: TestColor) -> Int { max(color.r, max(color.g, color.b)) }
+
+pub fn is_striped(tab: BrowserTab, spot: Vector) -> Bool {
+  across = List.filled_by(8, i => brightness(color_at(tab, spot.x + 25.0 * F64(i), spot.y)))
+  (across.max() else 0) - (across.min() else 0) > 60
+}
 
 // Each figure's ink, in five rows. These are rough enough to suit any bold, plain font.
 const shapes: List<(Text, Text)> = [

@@ -1,0 +1,32 @@
+// The ways that the tests' hands go. A place is in hundreds, and a spot is in the code's units.
+import ../puzzles/figures { by_hand }
+import ../shapes/plane { Vector, at, polar }
+
+// Straight from each place to the next, in the small steps of a real drag.
+pub fn in_small_steps(places: [Vector]) -> List<Vector> {
+  var spots: List<Vector> = places[..1]
+  for i in 1..places.size {
+    steps = (plane.distance(places[i - 1], places[i]) / 50.0).ceil().to_int_clamped()
+    for step in 1..=steps {
+      spots.push(places[i - 1].mix(places[i], F64(step) / F64(steps)))
+    }
+  }
+
+  spots
+}
+
+// A clockwise circle, which ends where it began.
+pub fn circle(x: F64, y: F64, radius: F64) -> List<Vector> {
+  List.filled_by(13, i => plane.at(x, y) + polar(radius, 30.0 * F64(i)))
+}
+
+// Clockwise around First Light's sample, with its left side at this x.
+pub fn box(left: F64) -> List<Vector> {
+  by_hand([(10, -20), (20, -20), (20, 20)])
+    + [at(left, 2000.0), at(left, -2000.0), at(1000.0, -2000.0)]
+}
+
+// The way that a hand goes on each of many tugs, which is there and back in turn.
+pub fn to_and_fro(there: [(Int, Int)], tug: Int) -> List<Vector> {
+  by_hand(if tug % 2 == 1 { there.list() } else { there.reversed() })
+}
