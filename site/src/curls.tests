@@ -1,8 +1,8 @@
 // Closing a drag that began in a curl, or that ends in one.
 import random
-import ./helpers/hands { stroke }
 import ./helpers/paths { in_small_steps }
 import ./helpers/rulers { gap_from }
+import ./helpers/sketches { loop_of, stroke }
 import ./puzzles/figures { by_hand }
 import ./puzzles/levels { levels }
 import ./rules/disks { runs_over }
@@ -22,8 +22,7 @@ test "Inner Fire's curl is kept, wherever in the glow the drag ends" {
   (puzzle, last) = (levels[3].puzzle, each((-3, 6), (-4, 5), (-2, 5), (0, 3)))
   var sketch = Sketch(samples: puzzle.samples.map(sample => sample.at))
   stroke(edit sketch, in_small_steps(by_hand(around_inner_fire + [last])))
-  :closed(crystal) = sketch.line else panic("it's open")
-  verdict = puzzle.judge(crystal.line)
+  verdict = puzzle.judge(loop_of(sketch.line).line)
   expect verdict.grade == :flawless and verdict.crossings == 1 and verdict.readings[0] == :layers(3)
 }
 
@@ -51,7 +50,7 @@ fn track(curl: Curl, radius: F64) -> List<Vector> {
 fn check_curl_is_kept(path: [Vector], kept: [Point] = []) {
   var sketch = Sketch(line: :open(OpenLine { kept }), samples: [middle])
   stroke(edit sketch, in_small_steps(path))
-  :closed(crystal) = sketch.line else panic("it's open")
+  crystal = loop_of(sketch.line)
   drawn = kept.map(plane.of_point) + path
   if gap_from(drawn + drawn[..1], Vector.zero()) < 280.0 { return }
   meant = Crystal.along(drawn) else panic("the path is no loop")

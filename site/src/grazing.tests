@@ -5,6 +5,7 @@ import ./helpers/eyes { color_at, read_figures, samples, status, tally }
 import ./helpers/hands { drag, draw, hold_along, open_first_puzzle }
 import ./helpers/paths { box, in_small_steps, to_and_fro }
 import ./helpers/rulers { least_gap, left_side, passes }
+import ./helpers/sketches { open_through }
 import ./puzzles/figures { by_hand }
 import ./puzzles/levels { levels }
 import ./rules/geometry { Point }
@@ -167,7 +168,7 @@ test "a line that was tapped out in another tab is eased as it closes in this on
 
 // Three of its laps pass 2 from the three rings of samples in Four Pearls.
 fn longest_line() -> Line {
-  Line.open_through([4850.0, 4500.0, 3900.0, 3500.0, 2850.0, 2400.0, 1100.0].flat_map(radius => {
+  open_through([4850.0, 4500.0, 3900.0, 3500.0, 2850.0, 2400.0, 1100.0].flat_map(radius => {
     List.filled_by(35, i => polar(radius, 25.0 + 10.0 * F64(i)))
   }))
 }

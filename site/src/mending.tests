@@ -1,6 +1,7 @@
 // Drawing on from a snipped line, and closing it.
 import ./helpers/paths { in_small_steps }
 import ./helpers/rulers { least_gap }
+import ./helpers/sketches { loop_of, stroke }
 import ./puzzles/figures { by_hand }
 import ./rules/disks { grazes, runs_over }
 import ./rules/geometry { Point }
@@ -8,7 +9,7 @@ import ./shapes/crystal { Crystal }
 import ./shapes/curve
 import ./shapes/open_line { OpenLine }
 import ./shapes/plane { Vector, at, distance, polar }
-import ./sketch { Sketch }
+import ./sketch { Line, Sketch }
 
 // What's left of a clockwise ring of radius 25, with a gap of this length at its top. The loose end
 // is on the gap's left, and the dot is on its right.
@@ -22,20 +23,14 @@ fn ends(open: OpenLine) -> (Vector, Vector) {
   (open.tip() else panic("it's blank"), open.dot() else panic("it's blank"))
 }
 
-fn after_stroke(open: OpenLine, spots: [Vector]) -> Sketch {
+fn after_stroke(open: OpenLine, spots: [Vector]) -> Line {
   var sketch = Sketch(line: :open(open))
-  sketch.press(spots[0])
-  for spot in spots { sketch.move(spot) }
-  sketch.release()
-  sketch
+  stroke(edit sketch, spots)
+  sketch.line
 }
 
-fn after_drag(open: OpenLine, places: [Vector]) -> Sketch {
+fn after_drag(open: OpenLine, places: [Vector]) -> Line {
   after_stroke(open, in_small_steps(places))
-}
-
-fn closed(sketch: Sketch) -> Frozen<Crystal> {
-  if sketch.line is :closed(crystal) { crystal } else { panic("it's open") }
 }
 
 test "with nothing drawn, the gap is bridged and no kept corner moves" {
@@ -77,7 +72,7 @@ fn check_mending(it: Attempt) {
     passing,
     passing + heading * (100.0 * F64(it.overshoot)),
   ])
-  crystal = closed(after_stroke(open, going + coming))
+  crystal = loop_of(after_stroke(open, going + coming))
   expect crystal.line.corners()[..161] == open.kept
   between = Point { x: 0, y: if it.is_outward { -3500 } else { -1100 } }
   expect crystal.line.turns_around(between) == if it.is_outward { 1 } else { 0 }
@@ -122,7 +117,7 @@ test "a press beyond the loose end, or a drag that slides back to the dot, costs
 
 test "a drag that begins back along the kept line and runs on along its start is trimmed" {
   open = ring_with_gap(1500.0)
-  crystal = closed(after_stroke(open, List.filled_by(45, i => {
+  crystal = loop_of(after_stroke(open, List.filled_by(45, i => {
     polar(2500.0 + 120.0 * (F64(i) / 3.0).sin(), 2.0 * F64(i) - 44.0)
   })))
 
@@ -134,39 +129,41 @@ test "a curl that's drawn just before the dot is no overshoot" {
   (loose_end, dot) = ends(open)
   middle = dot + at(-100.0, 320.0)
   curl = List.filled_by(25, i => middle + polar(320.0, 15.0 * F64(i) - 20.0))
-  crystal = closed(after_drag(open, [loose_end] + curl + [dot + at(100.0, 150.0)]))
+  crystal = loop_of(after_drag(open, [loose_end] + curl + [dot + at(100.0, 150.0)]))
   expect crystal.line.turns_around(plane.nearest_point(middle)) == 2
 }
 
 test "a line that stops short of the glow stays open, with all that was drawn" {
   open = ring_with_gap(2000.0)
   (loose_end, dot) = ends(open)
-  sketch = after_drag(open, [loose_end, dot - at(520.0, 0.0)])
-  expect sketch.line is :open(left) and left.kept == open.kept and left.knots.size >= 7
+  line = after_drag(open, [loose_end, dot - at(520.0, 0.0)])
+  expect line is :open(left) and left.kept == open.kept and left.knots.size >= 7
 }
 
 test "from a loose end that's in the glow, setting out doesn't close, and making for the dot does" {
   open = ring_with_gap(400.0)
   (loose_end, dot) = ends(open)
-  expect after_drag(open, [loose_end, loose_end - at(0.0, 1000.0)]).line is :open(_)
-  expect closed(after_drag(open, [loose_end, dot + at(900.0, 0.0)])).crossing_spots.is_empty()
-  expect closed(after_stroke(open, [dot])).crossing_spots.is_empty()
+  expect after_drag(open, [loose_end, loose_end - at(0.0, 1000.0)]) is :open(_)
+  expect loop_of(after_drag(open, [loose_end, dot + at(900.0, 0.0)])).crossing_spots.is_empty()
+  expect loop_of(after_stroke(open, [dot])).crossing_spots.is_empty()
 }
 
 test "a small bump across a short gap isn't taken for an overshoot" {
   open = ring_with_gap(500.0)
   (loose_end, dot) = ends(open)
-  var sketch = after_stroke(open, [at(0.0, -3300.0)])
+  var sketch = Sketch(line: :open(open))
+  stroke(edit sketch, [at(0.0, -3300.0)])
   sketch.close()
-  expect closed(sketch).line.turns_around(Point { x: 0, y: -3100 }) == 1
+  expect loop_of(sketch.line).line.turns_around(Point { x: 0, y: -3100 }) == 1
   dragged = after_drag(open, [loose_end, at(0.0, -3100.0), dot - at(0.0, 300.0)])
-  expect closed(dragged).line.turns_around(Point { x: 0, y: -2800 }) == 1
+  expect loop_of(dragged).line.turns_around(Point { x: 0, y: -2800 }) == 1
 }
 
 test "what was kept counts toward the line's length" {
   spiral = List.filled_by(1200, i => polar(4900.0 - F64(i), 1.25 * F64(i)))
   open = OpenLine { kept: spiral.map(plane.nearest_point) }
-  sketch = after_stroke(open, [at(0.0, 0.0)])
+  var sketch = Sketch(line: :open(open))
+  stroke(edit sketch, [at(0.0, 0.0)])
   expect sketch.line == :open(open) and sketch.is_running_out()
 }
 
@@ -200,7 +197,7 @@ fn closed_on_a_graze(open: OpenLine) -> Frozen<Crystal> {
   expect open.crystal(1) is some(uneased) and grazes(uneased.line, sample)
   var sketch = Sketch(line: :open(open), samples: [sample])
   sketch.close()
-  closed(sketch)
+  loop_of(sketch.line)
 }
 
 // At 190, an end is only just clear of the sample.

@@ -1,14 +1,11 @@
+import ./helpers/sketches { crystal_through, open_through }
 import ./puzzles/figures { arm, spirograph }
 import ./shapes/curve
 import ./shapes/plane { Vector, at }
 
-fn crystal_through(knots: [Vector]) -> Frozen<Crystal> {
-  Frozen.of(Crystal.through(knots) else panic("no crystal"))
-}
-
 test "a line reads back exactly as it was written" {
   line: Line =
-    each(Line.closed(crystal_through(levels[7].answer)), Line.open_through([at(-5.0, 4000.0)]))
+    each(Line.closed(crystal_through(levels[7].answer)), open_through([at(-5.0, 4000.0)]))
   var notebook = Notebook {}
   notebook.write("Daisy", line)
   expect json.decode<Notebook>(json.encode(notebook)).read("Daisy") == line
@@ -29,7 +26,7 @@ test "lines and jewels that were saved before there was Snip still open" {
     `{"lines": {"open": {"is_closed": false, "spots": [[0, 100], [900, 0]]}, `
       + `"closed": {"is_closed": true, "spots": [[-900, -900], [900, -900], [0, 900]]}}}`
   )
-  expect notebook.read("open") == Line.open_through([at(0.0, 100.0), at(900.0, 0.0)])
+  expect notebook.read("open") == open_through([at(0.0, 100.0), at(900.0, 0.0)])
   expect notebook.jewel("closed", levels[0].puzzle) is not none
 }
 
@@ -61,7 +58,7 @@ test "an open line, a wrong loop and one with too many crossings are never kept"
   notebook.keep_best(
     "it",
     levels[0].puzzle,
-    each(Line.open_through(levels[0].answer), Line.closed(backward), Line.closed(curly)),
+    each(open_through(levels[0].answer), Line.closed(backward), Line.closed(curly)),
   )
   expect notebook.lines.is_empty()
 }

@@ -6,8 +6,8 @@ import ./helpers/hands {
   drag, draw, hold_along, move_along, open_first_puzzle, pixel_of, slide, tap,
 }
 import ./helpers/paths { circle, in_small_steps }
+import ./helpers/sketches { crystal_through, stroke }
 import ./puzzles/figures { by_hand }
-import ./shapes/crystal { Crystal }
 import ./shapes/gems
 import ./shapes/plane { Vector, distance, polar }
 import ./shapes/symmetry
@@ -148,9 +148,7 @@ const fish: List<(Int, Int)> = [
 // gives the page the line as a saved one.
 fn open_with(puzzle: Str, button: Str, places: [(Int, Int)]) -> BrowserTab {
   var sketch = Sketch()
-  sketch.press(by_hand(places)[0])
-  for spot in in_small_steps(by_hand(places)) { sketch.move(spot) }
-  sketch.release()
+  stroke(edit sketch, in_small_steps(by_hand(places)))
   tab = open_first_puzzle()
   plant_line(tab, sketch.line, puzzle: puzzle)
   tab.click(button)
@@ -338,9 +336,8 @@ test "holding R or S down doesn't go back and forth" {
 test "the longest loop can be reversed, snipped and closed" {
   set_time_limit(120s)
   knots = List.filled_by(72, i => polar(4800.0 - 25.0 * F64(i), 30.0 * F64(i)))
-  spiral = Crystal.through(knots) else panic("it's no loop")
   tab = open_first_puzzle()
-  plant_line(tab, :closed(Frozen.of(spiral)))
+  plant_line(tab, :closed(crystal_through(knots)))
   tab.click("Reverse")
   tab.click("Snip")
   for knot in [knots[2], knots[4]] { draw(tab, [knot]) }

@@ -17,7 +17,6 @@ const holding_reach = 400.0
 pub type Line = open(OpenLine) | closed(Frozen<Crystal>)
 
 pub fn Line.blank() -> Line { :open(OpenLine {}) }
-pub fn Line.open_through(take knots: List<Vector>) -> Line { :open(OpenLine { knots }) }
 
 // While snipping, a press is picking. It has no tap once it has become a drag.
 type Gesture =

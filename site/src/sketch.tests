@@ -1,4 +1,5 @@
-import ./helpers/paths { in_small_steps }
+import ./helpers/paths { box, in_small_steps }
+import ./helpers/sketches { corners_of, loop_of, open_through, stroke }
 import ./puzzles/figures { arm, by_hand, spirograph }
 import ./puzzles/levels { levels }
 import ./remarks
@@ -7,12 +8,6 @@ import ./shapes/curve
 import ./shapes/joining { joined }
 import ./shapes/plane { at, polar }
 import ./shapes/symmetry { has_folds }
-
-fn Sketch.stroke(edit self, spots: [Vector]) {
-  @press(spots[0])
-  for spot in spots { @move(spot) }
-  @release()
-}
 
 // Part of a circle, which widens as it goes by `drift` for each degree.
 fn arc(from: Int, to: Int, drift: F64 = 0.0) -> List<Vector> {
@@ -27,7 +22,7 @@ fn Sketch.summary(self) -> (Int, Int)? {
 
 fn circled() -> Sketch {
   var sketch = Sketch()
-  sketch.stroke(arc(0, 355))
+  stroke(edit sketch, arc(0, 355))
   sketch
 }
 
@@ -35,13 +30,13 @@ test "a stroke that comes back to its start closes" { expect circled().summary()
 
 test "overshooting the start, on either side, costs no crossing" {
   var sketch = Sketch()
-  sketch.stroke(arc(0, each(360, 375, 400), drift: each(-0.9, 0.0, 0.9)))
+  stroke(edit sketch, arc(0, each(360, 375, 400), drift: each(-0.9, 0.0, 0.9)))
   expect sketch.summary() == (1, 0)
 }
 
 test "a tight circle that stops a little short of its start still solves the first puzzle" {
   var sketch = Sketch()
-  sketch.stroke(List.filled_by(64, i => polar(450.0, 5.0 * F64(i))))
+  stroke(edit sketch, List.filled_by(64, i => polar(450.0, 5.0 * F64(i))))
   expect sketch.line is :closed(crystal) and levels[0].puzzle.judge(crystal.line).grade == :flawless
 }
 
@@ -58,7 +53,7 @@ const all_around: List<Vector> = by_hand([(20, -15), (25, 15), (-25, 15), (-20, 
 test "a stroke that begins and ends in a small curl keeps the curl" {
   track = curl(400.0, all_around)
   var sketch = Sketch()
-  sketch.stroke(track + [track[0]])
+  stroke(edit sketch, track + [track[0]])
   expect sketch.summary() == (2, 1)
 }
 
@@ -82,10 +77,11 @@ test "wherever a figure is begun and ended, closing it keeps what it circles and
   }
 
   var sketch = Sketch()
-  sketch.stroke(
-    List.filled_by(track.size + 1 + overshoot, i => track[(start + i).floor_mod(track.size)])
+  stroke(
+    edit sketch,
+    List.filled_by(track.size + 1 + overshoot, i => track[(start + i).floor_mod(track.size)]),
   )
-  closed = (if sketch.line is :closed(crystal) { crystal } else { panic("it's open") }).line
+  closed = loop_of(sketch.line).line
   meant = (Crystal.along(track) else panic("the figure is no loop")).line
   expect closed.crossings().size == meant.crossings().size
   for x in -1200..=1200 by 200 {
@@ -106,7 +102,7 @@ test "an answer that's tapped out from any start stays open until a tap lands in
     taps = (track[start..] + track[..start]).chunks(15).map(spots => spots[0])
     var sketch = Sketch()
     for tap in taps + [taps[0]] {
-      sketch.stroke([tap])
+      stroke(edit sketch, [tap])
       if sketch.line is :closed(_) {
         expect distance(tap, taps[0]) <= 480.0
         break
@@ -150,7 +146,7 @@ test "whatever is tapped or dragged, a line closes by itself just when it has co
   set_time_limit(120s)
   dot = by_hand([start])[0]
   var sketch = Sketch()
-  sketch.stroke(in_small_steps([dot] + by_hand([(0, 0), (30, 0), (0, 40), (-40, 0)])))
+  stroke(edit sketch, in_small_steps([dot] + by_hand([(0, 0), (30, 0), (0, 40), (-40, 0)])))
   for touch in touches {
     path = touch.places.map(((x, y)) => at(F64(x), F64(y)) * 100.0)
     sketch.press(path[0])
@@ -186,9 +182,8 @@ fn Sketch.is_held_open(self) -> Bool { @line is :open(open) and joined(open.knot
 
 test "a tap counts where it lands, even if that's too near the last knot to leave one" {
   (tip, tap, closes) = each((-510.0, -530.0, true), (-530.0, -510.0, false))
-  var sketch =
-    Sketch(line: Line.open_through(most_of_a_ring + by_hand([(0, -16)]) + [at(tip, -2000.0)]))
-  sketch.stroke([at(tap, -2000.0)])
+  var sketch = Sketch(line: open_through(most_of_a_ring + by_hand([(0, -16)]) + [at(tip, -2000.0)]))
+  stroke(edit sketch, [at(tap, -2000.0)])
   expect if closes { sketch.line is :closed(_) } else { sketch.is_held_open() }
 }
 
@@ -197,49 +192,49 @@ test "a drag may go 15 past the glow and no more, however quick or shaky it is" 
   (past, closes) = each((1490.0, true), (1510.0, false))
   (from, to) = (at(-1800.0, -1616.0), at(-1000.0 + 288.0 + past, -1616.0))
   trembling = List.filled_by(200, i => to - at(F64(i % 2) * 5.0, 0.0))
-  var sketch = Sketch(line: Line.open_through(most_of_a_ring))
-  sketch.stroke(each([from, to][..], in_small_steps([from, to])[..]) + trembling)
+  var sketch = Sketch(line: open_through(most_of_a_ring))
+  stroke(edit sketch, each([from, to][..], in_small_steps([from, to])[..]) + trembling)
   expect if closes { sketch.line is :closed(_) } else { sketch.is_held_open() }
 }
 
 test "setting out through the glow isn't coming back to it" {
   var sketch = Sketch()
-  sketch.stroke(in_small_steps(by_hand([(0, 0), (4, 0), (0, 3), (0, -4), (8, -6), (7, 0)])))
+  stroke(edit sketch, in_small_steps(by_hand([(0, 0), (4, 0), (0, 3), (0, -4), (8, -6), (7, 0)])))
   expect sketch.is_held_open()
 }
 
 test "a line that has run out closes for a tap on its dot, and for none elsewhere" {
   laps = List.filled_by(13, i => polar(4900.0 - 20.0 * F64(i), 120.0 * F64(i)))
-  var sketch = Sketch(line: Line.open_through(laps + [laps[0] + at(0.0, 100.0)]))
+  var sketch = Sketch(line: open_through(laps + [laps[0] + at(0.0, 100.0)]))
   before = copy sketch.line
-  sketch.stroke([at(0.0, 4000.0)])
+  stroke(edit sketch, [at(0.0, 4000.0)])
   expect sketch.line == before and sketch.is_held_open()
-  sketch.stroke([laps[0]])
+  stroke(edit sketch, [laps[0]])
   expect sketch.line is :closed(_)
 }
 
 test "a line can be drawn in several strokes" {
   var sketch = Sketch()
-  sketch.stroke(arc(0, 180))
+  stroke(edit sketch, arc(0, 180))
   expect sketch.summary() is none
-  sketch.stroke(arc(185, 355))
+  stroke(edit sketch, arc(185, 355))
   expect sketch.summary() == (1, 0)
 }
 
 test "a line can be tapped out, and a tap on its start closes it" {
   var sketch = Sketch()
-  for degrees in [0.0, -120.0, -240.0] { sketch.stroke([polar(2000.0, degrees)]) }
+  for degrees in [0.0, -120.0, -240.0] { stroke(edit sketch, [polar(2000.0, degrees)]) }
   expect sketch.summary() is none
-  sketch.stroke([polar(2100.0, 3.0)])
+  stroke(edit sketch, [polar(2100.0, 3.0)])
   expect sketch.summary() == (-1, 0)
 }
 
 test "Close needs three knots, and is one step to undo" {
   var sketch = Sketch()
-  for degrees in [0.0, 120.0] { sketch.stroke([polar(2000.0, degrees)]) }
+  for degrees in [0.0, 120.0] { stroke(edit sketch, [polar(2000.0, degrees)]) }
   sketch.close()
   expect sketch.summary() is none
-  sketch.stroke([polar(2000.0, 240.0)])
+  stroke(edit sketch, [polar(2000.0, 240.0)])
   sketch.close()
   sketch.close()
   expect sketch.summary() == (1, 0)
@@ -249,17 +244,17 @@ test "Close needs three knots, and is one step to undo" {
 
 test "a tap leaves a loop alone, and a stroke begins another that Undo takes back" {
   var sketch = circled()
-  sketch.stroke([at(0.0, 0.0), at(50.0, 0.0)])
+  stroke(edit sketch, [at(0.0, 0.0), at(50.0, 0.0)])
   expect sketch.line == circled().line
-  sketch.stroke([at(0.0, 0.0), at(900.0, 0.0)])
-  expect sketch.line == Line.open_through([at(0.0, 0.0), at(900.0, 0.0)])
+  stroke(edit sketch, [at(0.0, 0.0), at(900.0, 0.0)])
+  expect sketch.line == open_through([at(0.0, 0.0), at(900.0, 0.0)])
   sketch.undo()
   expect sketch.line == circled().line
 }
 
 test "a closed line can be tugged past a point, in one step that Undo takes back" {
   var sketch = circled()
-  sketch.stroke([at(0.0, -2100.0), at(0.0, -1000.0), at(0.0, 800.0)])
+  stroke(edit sketch, [at(0.0, -2100.0), at(0.0, -1000.0), at(0.0, 800.0)])
   expect sketch.summary() == (0, 0)
   sketch.undo()
   expect sketch.line == circled().line
@@ -267,8 +262,8 @@ test "a closed line can be tugged past a point, in one step that Undo takes back
 
 test "a tug leaves the far side of the loop where it was" {
   var sketch = circled()
-  sketch.stroke([at(0.0, -2000.0), at(0.0, -3000.0)])
-  spots = (sketch.line.crystal(1) else panic("it's closed")).spots()
+  stroke(edit sketch, [at(0.0, -2000.0), at(0.0, -3000.0)])
+  spots = corners_of(sketch.line)
   expect spots.any(spot => distance(spot, at(0.0, -3000.0)) < 100.0)
   expect spots.all(spot => spot.y < 0.0 or spot.length().is_near(2000.0, 20.0))
 }
@@ -276,21 +271,16 @@ test "a tug leaves the far side of the loop where it was" {
 test "a tug elsewhere doesn't bring back a graze that was eased" {
   (middle, x) = (Point { x: 0, y: 0 }, each(-152.0, -200.0, -265.0))
   var sketch = Sketch(samples: [middle])
-  sketch.stroke(
-    in_small_steps(
-      by_hand([(10, -20), (20, -20), (20, 20)])
-        + [at(x, 2000.0), at(x, -2000.0), at(1000.0, -2000.0)]
-    )
-  )
+  stroke(edit sketch, in_small_steps(box(x)))
   for step in 0..4 {
-    sketch.stroke(by_hand([(20 + 5 * step, 0), (25 + 5 * step, 0)]))
+    stroke(edit sketch, by_hand([(20 + 5 * step, 0), (25 + 5 * step, 0)]))
     expect sketch.line is :closed(crystal) and not runs_over(crystal.line, middle)
   }
 }
 
 test "a tap on the line, or a tug that's interrupted, changes nothing" {
   var sketch = Sketch(line: circled().line)
-  sketch.stroke([at(0.0, -2000.0)])
+  stroke(edit sketch, [at(0.0, -2000.0)])
   sketch.press(at(0.0, -2000.0))
   sketch.move(at(0.0, -3000.0))
   sketch.cancel()
@@ -299,14 +289,14 @@ test "a tap on the line, or a tug that's interrupted, changes nothing" {
 
 test "a line that has run out can still be closed" {
   var sketch = Sketch()
-  sketch.stroke(List.filled_by(400, i => polar(4900.0, 131.0 * F64(i))))
+  stroke(edit sketch, List.filled_by(400, i => polar(4900.0, 131.0 * F64(i))))
   sketch.close()
   expect sketch.summary() is not none
 }
 
 fn rosette() -> Sketch {
   var sketch = Sketch(folds: 5)
-  sketch.stroke([
+  stroke(edit sketch, [
     polar(1500.0, 0.0), polar(3500.0, 40.0), polar(3500.0, 80.0), polar(1500.0, 120.0),
   ])
   sketch
@@ -323,29 +313,25 @@ test "with five folds, one stroke makes a closed line that repeats five times" {
 
 test "a tug on a symmetric line pulls every fold" {
   var sketch = rosette()
-  sketch.stroke([polar(3500.0, 40.0), polar(4200.0, 30.0)])
+  stroke(edit sketch, [polar(3500.0, 40.0), polar(4200.0, 30.0)])
   expect sketch.line != rosette().line and sketch.has_five_folds()
 }
 
 test "a tug on a reversed rosette pulls every fold, just as it would have before" {
   folds: Folds = each(2..=8)
   var forward = Sketch(folds: folds)
-  forward.stroke([
+  stroke(edit forward, [
     polar(1500.0, 0.0), polar(3500.0, 20.0), polar(3500.0, 50.0), polar(1500.0, 70.0),
   ])
   var backward = copy forward
   backward.reverse()
   expect backward.line != forward.line
   pull = [polar(3500.0, 20.0), polar(4200.0, 15.0)]
-  forward.stroke(pull)
-  backward.stroke(pull)
-  (meant, found) = (forward.corners(), backward.corners().reversed())
+  stroke(edit forward, pull)
+  stroke(edit backward, pull)
+  (meant, found) = (corners_of(forward.line), corners_of(backward.line).reversed())
   expect has_folds(found, folds) and found.any(spot => distance(spot, pull[1]) < 150.0)
   expect found.all(spot => meant.any(other => distance(spot, other) < 60.0))
-}
-
-fn Sketch.corners(self) -> List<Vector> {
-  if @line is :closed(crystal) { crystal.spots() } else { panic("it's open") }
 }
 
 type Near = Int where -5 <= it <= 5
@@ -374,7 +360,7 @@ fn Sketch.take_step(edit self, step: Step) {
     :close => @close()
     :clear => @replace(Line.blank())
     :snip => @toggle_snip()
-    :tap(x, y) => @stroke([at(F64(x), F64(y)) * 700.0])
+    :tap(x, y) => stroke(edit self, [at(F64(x), F64(y)) * 700.0])
     :back_up => @back_up()
     :reverse => @reverse()
     :fold(folds) => @set_folds(folds)

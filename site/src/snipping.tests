@@ -1,6 +1,6 @@
 // Picking the two ends of a snip, and what it keeps. Places are given in hundreds.
-import ./helpers/hands { stroke }
 import ./helpers/paths { in_small_steps }
+import ./helpers/sketches { corners_of, crystal_through, stroke, tap_each }
 import ./puzzles/figures { by_hand }
 import ./puzzles/levels { levels }
 import ./rules/geometry { Point }
@@ -11,10 +11,6 @@ import ./sketch { Line, Sketch }
 
 fn points(places: [(Int, Int)]) -> List<Point> { by_hand(places).map(plane.nearest_point) }
 
-fn tap(edit sketch: Sketch, spots: [Vector]) {
-  for spot in spots { stroke(edit sketch, [spot]) }
-}
-
 fn square() -> Line {
   corners = points([(-20, -20), (20, -20), (20, 20), (-20, 20)])
   :closed(Frozen.of(Crystal.with_corners(corners) else panic("it's no loop")))
@@ -24,7 +20,7 @@ fn square() -> Line {
 fn snipping(spots: [Vector]) -> Sketch {
   var sketch = Sketch(line: square())
   sketch.toggle_snip()
-  tap(edit sketch, spots)
+  tap_each(edit sketch, spots)
   sketch
 }
 
@@ -100,7 +96,7 @@ test "a snip is called off by any change to the line, but not by a tool that doe
   }
 
   sketch.toggle_snip()
-  tap(edit sketch, by_hand([(0, -20)]))
+  tap_each(edit sketch, by_hand([(0, -20)]))
   before = copy sketch.line
   perform(edit sketch, deed)
   expect sketch.is_snipping() == (sketch.line == before and deed is not :snip | :escape | :fold)
@@ -115,10 +111,6 @@ test "a press that's under way when the snip is called off does nothing" {
   expect sketch.line == square() and not sketch.is_snipping()
 }
 
-fn loop_of(sketch: Sketch) -> List<Vector> {
-  if sketch.line is :closed(crystal) { crystal.spots() } else { panic("it's open") }
-}
-
 type Answer = Int where 0 <= it < 12
 type Percent = Int where 0 <= it < 100
 type Near = Int where -30 <= it <= 30
@@ -131,10 +123,9 @@ test "however often a loop is snipped and closed, the longer stretch stays where
   reworks: Reworks,
 ) {
   set_time_limit(120s)
-  crystal = Crystal.through(levels[answer].answer) else panic("it's no loop")
-  var sketch = Sketch(line: :closed(Frozen.of(crystal)))
+  var sketch = Sketch(line: :closed(crystal_through(levels[answer].answer)))
   for rework in reworks {
-    before = loop_of(sketch)
+    before = corners_of(sketch.line)
     (first, second) = (rework.first * before.size / 100, rework.second * before.size / 100)
     around = before[first..] + before[..=first]
     middle = (second - first).floor_mod(before.size)
@@ -143,7 +134,7 @@ test "however often a loop is snipped and closed, the longer stretch stays where
     if lengths.any(it => it < 300.0) or lengths[0].is_near(lengths[1], 0.01) { continue }
     longer = if lengths[0] > lengths[1] { forward } else { backward }
     sketch.toggle_snip()
-    tap(edit sketch, [before[first], before[second]])
+    tap_each(edit sketch, [before[first], before[second]])
     expect sketch.line is :open(open) and open.spots() == longer
     if rework.by_way_of is some((x, y)) {
       stroke(
@@ -153,7 +144,7 @@ test "however often a loop is snipped and closed, the longer stretch stays where
     }
 
     sketch.close()
-    after = loop_of(sketch)
+    after = corners_of(sketch.line)
 
     // A nudge moves a corner by about 4.
     for i, spot in longer { expect distance(after[i], spot) <= 15.0 }

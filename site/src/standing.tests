@@ -1,3 +1,4 @@
+import ./helpers/sketches { open_through }
 import ./puzzles/levels { levels }
 import ./rules/puzzle { Sample }
 import ./shapes/plane { Vector, at }
@@ -10,7 +11,7 @@ test "each answer is backward once it's reversed, but not while it's open" {
   other = line.reversed() else panic("it can't be reversed")
   expect not Standing.of(line, level.puzzle, none).is_backward
   expect Standing.of(other, level.puzzle, none).is_backward
-  open = Line.open_through(level.answer.reversed())
+  open = open_through(level.answer.reversed())
   expect not Standing.of(open, level.puzzle, open.crystal(1)).is_backward
 }
 

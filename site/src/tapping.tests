@@ -1,13 +1,13 @@
 // What a press does to an open line, whether it's a tap or a drag.
 import random
-import ./helpers/hands { stroke }
 import ./helpers/paths { in_small_steps }
 import ./helpers/rulers { gap_from }
+import ./helpers/sketches { corners_of, open_through, stroke, tap_each }
 import ./puzzles/figures { by_hand }
 import ./shapes/open_line { OpenLine }
 import ./shapes/plane { Vector, at, distance, polar }
 import ./shapes/symmetry { Folds }
-import ./sketch { Line, Sketch }
+import ./sketch { Sketch }
 
 type Near = Int where -30 <= it <= 30
 type Bearing = Int where 0 <= it < 360
@@ -49,7 +49,7 @@ test "a tap closes the line just if it lands in the glow or slips into it" (
 ) {
   path = slipping(diamond[0] + polar(F64(from_the_dot), F64(bearing)), slips)
   gap = gap_from(path, diamond[0])
-  var sketch = Sketch(line: Line.open_through(diamond))
+  var sketch = Sketch(line: open_through(diamond))
   stroke(edit sketch, path)
   expect (sketch.line is :closed(_)) == (gap < 480.0) or gap.is_near(480.0, 0.01)
 }
@@ -60,13 +60,13 @@ test "a press that gets 3 from where it began is a drag from its start, even if 
 ) {
   start = at(-1000.0, 1000.0)
   path = slipping(start, slips) + [start + at(300.0, 0.0)] + slipping(start, later)
-  var sketch = Sketch(line: Line.open_through(diamond)), knots = copy diamond
+  var sketch = Sketch(line: open_through(diamond)), knots = copy diamond
   stroke(edit sketch, path)
   for spot in path {
     if distance(knots[knots.size - 1], spot) >= 150.0 { knots.push(spot) }
   }
 
-  expect sketch.line == Line.open_through(knots)
+  expect sketch.line == open_through(knots)
 }
 
 type InTheGlow = Int where 0 <= it < 480
@@ -93,9 +93,9 @@ test "where a tap on the dot closes a line, a tap anywhere in the glow makes the
 
 fn loop_after(taps: [Vector], closing: [Vector]) -> List<Vector> {
   var sketch = Sketch()
-  for tap in taps { stroke(edit sketch, [tap]) }
+  tap_each(edit sketch, taps)
   stroke(edit sketch, closing)
-  if sketch.line is :closed(crystal) { crystal.spots() } else { panic("it's open") }
+  corners_of(sketch.line)
 }
 
 // The taps go around the middle, and the first and last hops are short. Smoothing rounds off a
@@ -118,9 +118,9 @@ test "a drag back into the glow keeps a tap that went past the dot, on a snipped
   (start, taps) =
     (by_hand([(0, -20), (0, -40), (-30, -40), (-30, -20)]), by_hand([(-9, -19), (9, -19)]))
   var sketch = Sketch(
-    line: each(Line.open_through(start), :open(OpenLine { kept: start.map(plane.nearest_point) }))
+    line: each(open_through(start), :open(OpenLine { kept: start.map(plane.nearest_point) }))
   )
-  for tap in taps { stroke(edit sketch, [tap]) }
+  tap_each(edit sketch, taps)
   stroke(edit sketch, in_small_steps(by_hand([(9, -19), (3, -21)])))
   expect sketch.line is :closed(crystal) and crystal.spots().any(spot => spot.x > 600.0)
 }

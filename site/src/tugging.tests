@@ -1,8 +1,8 @@
 // Reshaping a closed loop, many times over.
 import random { Rng }
-import ./helpers/hands { stroke }
 import ./helpers/paths { box, in_small_steps, to_and_fro }
 import ./helpers/rulers { gap_from, left_side, lopsidedness, worst_miss }
+import ./helpers/sketches { corners_of, stroke }
 import ./notebook { Notebook }
 import ./puzzles/figures { by_hand }
 import ./puzzles/levels { levels }
@@ -11,10 +11,6 @@ import ./shapes/curve
 import ./shapes/plane { Vector, at, distance, polar }
 import ./shapes/symmetry { Folds }
 import ./sketch { Line, Sketch }
-
-fn loop_of(sketch: Sketch) -> List<Vector> {
-  if sketch.line is :closed(crystal) { crystal.spots() } else { panic("it's open") }
-}
 
 fn reloaded(sketch: Sketch) -> Sketch {
   var drafts = Notebook {}
@@ -35,7 +31,8 @@ test "a star tugs in all five folds 100 times, with or without a Reverse and a r
   for tug in 1..=100 {
     path = to_and_fro([(15, -39), (15, -29)], tug)
     stroke(edit sketch, path)
-    expect lopsidedness(loop_of(sketch), 5) <= 50.0 and gap_from(loop_of(sketch), path[1]) < 400.0
+    expect lopsidedness(corners_of(sketch.line), 5) <= 50.0
+      and gap_from(corners_of(sketch.line), path[1]) < 400.0
     if is_interrupted and tug == 10 { sketch.reverse() }
     if is_interrupted and tug == 17 { sketch = reloaded(sketch) }
   }
@@ -71,7 +68,7 @@ fn check_rosette(folds: Folds, deeds: [Deed], seed: u32) {
   for deed in deeds {
     match deed {
       :tug(pull) => for _ in 0..3 {
-        from = rng.choice(loop_of(sketch)) else panic("a loop has corners")
+        from = rng.choice(corners_of(sketch.line)) else panic("a loop has corners")
         stroke(edit sketch, [from, goal_of(pull, from, edit rng)])
       }
       :reverse => sketch.reverse()
@@ -80,7 +77,7 @@ fn check_rosette(folds: Folds, deeds: [Deed], seed: u32) {
       :reload => sketch = reloaded(sketch)
     }
 
-    expect lopsidedness(loop_of(sketch), folds) <= 20.0
+    expect lopsidedness(corners_of(sketch.line), folds) <= 20.0
   }
 }
 
@@ -104,7 +101,7 @@ test "a rosette that's tugged along the rim isn't nudged out of shape" {
 
 // Tugs used to let each fold's corners slide along the line, by up to 0.8 before any was lopsided.
 test "a saved star whose folds have drifted along the line still tugs in all of them" {
-  spots = loop_of(star())
+  spots = corners_of(star().line)
   slid = List.filled_by(spots.size, i => {
     spots[i].mix(spots[(i + 1) % spots.size], 0.9 * F64(i * 5 / spots.size % 2))
   })
@@ -113,7 +110,8 @@ test "a saved star whose folds have drifted along the line still tugs in all of 
   var sketch = Sketch(line: :closed(Frozen.of(crystal)), folds: 5)
   if each(false, true) { sketch.reverse() }
   stroke(edit sketch, by_hand([(15, -39), (15, -29)]))
-  expect worst_miss(spots, loop_of(sketch)) > 500.0 and lopsidedness(loop_of(sketch), 5) <= 50.0
+  expect worst_miss(spots, corners_of(sketch.line)) > 500.0
+    and lopsidedness(corners_of(sketch.line), 5) <= 50.0
 }
 
 test "100 tugs on the right of a box leave its left side where it was, and clear of the sample" {
@@ -121,15 +119,15 @@ test "100 tugs on the right of a box leave its left side where it was, and clear
   puzzle = levels[0].puzzle
   var sketch = Sketch(samples: puzzle.samples.map(sample => sample.at))
   stroke(edit sketch, in_small_steps(box(-160.0)))
-  at_first = loop_of(sketch)
+  at_first = corners_of(sketch.line)
   for tug in 1..=100 {
     path = to_and_fro([(20, 0), (23, 0)], tug)
     stroke(edit sketch, in_small_steps(path))
     expect sketch.line is :closed(crystal) and puzzle.judge(crystal.line).grade == :flawless
-    expect gap_from(loop_of(sketch), path[1]) < 50.0
+    expect gap_from(corners_of(sketch.line), path[1]) < 50.0
   }
 
-  expect worst_miss(left_side(loop_of(sketch)), at_first) <= 5.0
+  expect worst_miss(left_side(corners_of(sketch.line)), at_first) <= 5.0
 }
 
 // The edges that are more than this much line from the held corner, and from its copy in each fold.
@@ -163,11 +161,11 @@ test "a tug leaves all line that's out of its reach exactly where it was" (
   var rng = random.new(seed), sketch = Sketch(line: :closed(Frozen.of(crystal)), folds: folds)
   for pull in pulls {
     if rng.chance(0.3) { sketch.reverse() }
-    before = loop_of(sketch)
+    before = corners_of(sketch.line)
     held = rng.below(before.size)
     goal = goal_of(pull, before[held], edit rng)
     stroke(edit sketch, [before[held], goal])
-    after = loop_of(sketch)
+    after = corners_of(sketch.line)
     reach = 2100.0 + 1.2 * distance(before[held], goal)
     for (from, to) in edges_beyond(before, held, folds, reach) {
       expect after.find(from) is some(i) and after[(i + 1) % after.size] == to
@@ -182,5 +180,6 @@ test "the line by the hand follows it in a bell curve" {
   ])))
   stroke(edit sketch, by_hand([(20, 0), (30, 0)]))
   bell = [(3000.0, 0.0), (2814.0, 500.0), (2440.0, 1000.0), (2157.0, 1500.0), (2037.0, 2000.0)]
-  expect worst_miss(bell.flat_map(((x, y)) => [at(x, y), at(x, -y)]), loop_of(sketch)) < 40.0
+  expect worst_miss(bell.flat_map(((x, y)) => [at(x, y), at(x, -y)]), corners_of(sketch.line))
+    < 40.0
 }

@@ -5,6 +5,7 @@ import ../notebook { Notebook }
 import ../shapes/crystal { Crystal }
 import ../shapes/open_line { OpenLine }
 import ../sketch { Line }
+import ./sketches { loop_of }
 
 pub fn saved_line(tab: BrowserTab, puzzle: Str = "First Light", slot: Str = "drafts") -> Line {
   notebook = json.try_decode<Notebook>(tab.stored(:local, slot) else "")
@@ -12,7 +13,7 @@ pub fn saved_line(tab: BrowserTab, puzzle: Str = "First Light", slot: Str = "dra
 }
 
 pub fn saved_loop(tab: BrowserTab, puzzle: Str = "First Light") -> Frozen<Crystal> {
-  if saved_line(tab, puzzle: puzzle) is :closed(crystal) { crystal } else { panic("it's open") }
+  loop_of(saved_line(tab, puzzle: puzzle))
 }
 
 pub fn saved_open_line(tab: BrowserTab, puzzle: Str = "First Light") -> OpenLine {

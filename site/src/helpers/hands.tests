@@ -2,7 +2,6 @@
 import test_tabs { BrowserTab, css, open_tab }
 import ../puzzles/figures { by_hand }
 import ../shapes/plane { Vector }
-import ../sketch { Sketch }
 import ./paths { in_small_steps }
 
 pub fn open_first_puzzle(browser: Str = "tab") -> BrowserTab {
@@ -46,11 +45,4 @@ pub fn drag(tab: BrowserTab, places: [(Int, Int)]) { draw(tab, in_small_steps(by
 
 pub fn tap(tab: BrowserTab, places: [(Int, Int)]) {
   for spot in by_hand(places) { draw(tab, [spot]) }
-}
-
-// The same gesture, with no page.
-pub fn stroke(edit sketch: Sketch, spots: [Vector]) {
-  sketch.press(spots[0])
-  for spot in spots { sketch.move(spot) }
-  sketch.release()
 }

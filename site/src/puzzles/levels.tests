@@ -1,8 +1,8 @@
+import ../helpers/sketches { crystal_through }
 import ../rules/puzzle { Verdict }
-import ../shapes/crystal { Crystal }
 
 fn verdict_on(level: Level, knots: [Vector]) -> Verdict {
-  level.puzzle.judge((Crystal.through(knots) else panic("the knots make no loop")).line)
+  level.puzzle.judge(crystal_through(knots).line)
 }
 
 test "the answer that a puzzle shows solves it" {

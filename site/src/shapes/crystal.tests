@@ -1,10 +1,9 @@
+import ../helpers/sketches { crystal_through }
 import ./plane { at, polar }
 
 fn ring(radius: F64, laps: Int) -> List<Vector> {
   List.filled_by(8 * laps, i => polar(radius, 45.0 * F64(i)))
 }
-
-fn crystal_through(knots: [Vector]) -> Crystal { Crystal.through(knots) else panic("no crystal") }
 
 test "knots around a circle make that circle" {
   crystal = crystal_through(ring(2000.0, 1))
