@@ -1,9 +1,9 @@
 // Closing a drag that began in a curl, or that ends in one.
 import random
 import ./helpers/paths { in_small_steps }
-import ./helpers/rulers { gap_from }
+import ./helpers/rulers { gap_from, turns_and_crossings }
 import ./helpers/sketches { loop_of, stroke }
-import ./puzzles/figures { by_hand }
+import ./puzzles/figures { arm, by_hand, spirograph }
 import ./puzzles/levels { levels }
 import ./rules/disks { runs_over }
 import ./rules/geometry { Point }
@@ -28,12 +28,14 @@ test "Inner Fire's curl is kept, wherever in the glow the drag ends" {
 
 const middle = Point { x: 0, y: 0 }
 
+// The rest of a loop that has a curl inside it.
+const all_around: List<Vector> = by_hand([(20, -15), (25, 15), (-25, 15), (-20, -15)])
+
 type Curl = inside | outside | pointed | necked
 
 // A loop with a clockwise curl around the middle. It begins at the curl's far end, and its spots
 // are about 90 apart.
 fn track(curl: Curl, radius: F64) -> List<Vector> {
-  around = by_hand([(20, -15), (25, 15), (-25, 15), (-20, -15)])
   half = match curl {
     :inside | :outside => [at(0.0, radius), at(-radius, 0.0), at(0.0, -1.5 * radius)].list()
     :pointed => [at(0.0, 1.4 * radius), at(-1.4 * radius, 0.0), at(0.0, -1.5 * radius)].list()
@@ -41,7 +43,7 @@ fn track(curl: Curl, radius: F64) -> List<Vector> {
       List.filled_by(17, i => polar(radius, 180.0 + 10.0 * F64(i))) + [at(0.0, -radius - 600.0)]
   }
 
-  rest = if curl == :outside { by_hand([(15, -30), (-15, -30)]) } else { around }
+  rest = if curl == :outside { by_hand([(15, -30), (-15, -30)]) } else { all_around }
   knots = half + rest + half[1..].reversed().map(knot => at(-knot.x, knot.y))
   curve.respaced(if curl is :inside | :outside { curve.through(knots) } else { knots }, 1)
 }
@@ -96,4 +98,56 @@ test "a curl at the end of a snip's new stretch is kept, wherever in the glow it
 test "a drag that ends at the very edge of the glow closes, however far behind its last knot is" {
   path = by_hand([(0, -20), (20, 0), (0, 20), (-20, 0), (each(-20..=-12), -20)])
   check_curl_is_kept(path + [at(-480.0, -2000.0)])
+}
+
+// A clockwise curl of this radius around the middle, which begins at its tip. The rest of the loop
+// lies between the two times that it passes the curl's crossing.
+fn curled(radius: F64, rest: [Vector]) -> List<Vector> {
+  crossing = at(0.0, -1.5 * radius)
+  knots = [at(0.0, radius), at(-radius, 0.0), crossing] + rest + [crossing, at(radius, 0.0)]
+  curve.respaced(curve.through(knots), 1)
+}
+
+test "a stroke that begins and ends in a small curl keeps the curl" {
+  track = curled(400.0, all_around)
+  var sketch = Sketch()
+  stroke(edit sketch, track + [track[0]])
+  expect turns_and_crossings(sketch.line) == (2, 1)
+}
+
+type Figure = ring | curl_inside | curl_outside
+type Radius = Int where 400 <= it <= 900
+
+// These count spots along the figure, which are about 90 apart.
+type Start = Int where -15 <= it <= 15
+type Overshoot = Int where -3 <= it <= 10
+
+test "wherever a figure is begun and ended, closing it keeps what it circles and adds no crossing" (
+  figure: Figure,
+  radius: Radius,
+  start: Start,
+  overshoot: Overshoot,
+) {
+  track = match figure {
+    :ring => curve.respaced(curve.through(spirograph([arm(F64(radius), 1)])), 1)
+    :curl_inside => curled(F64(radius), all_around)
+    :curl_outside => curled(F64(radius), by_hand([(15, -30), (-15, -30)]))
+  }
+
+  var sketch = Sketch()
+  stroke(
+    edit sketch,
+    List.filled_by(track.size + 1 + overshoot, i => track[(start + i).floor_mod(track.size)]),
+  )
+  closed = loop_of(sketch.line).line
+  meant = (Crystal.along(track) else panic("the figure is no loop")).line
+  expect closed.crossings().size == meant.crossings().size
+  for x in -1200..=1200 by 200 {
+    for y in -1200..=1200 by 200 {
+      point = Point { x, y }
+      if track.any(spot => distance(spot, plane.of_point(point)) < 390.0) { continue }
+      expect closed.turns_around(point) == meant.turns_around(point)
+      expect not runs_over(closed, point)
+    }
+  }
 }

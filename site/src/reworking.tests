@@ -6,11 +6,11 @@ import ./helpers/hands {
   drag, draw, hold_along, move_along, open_first_puzzle, pixel_of, slide, tap,
 }
 import ./helpers/paths { circle, in_small_steps }
+import ./helpers/rulers { looks_repeated }
 import ./helpers/sketches { crystal_through, stroke }
 import ./puzzles/figures { by_hand }
 import ./shapes/gems
 import ./shapes/plane { Vector, distance, polar }
-import ./shapes/symmetry
 import ./sketch { Line, Sketch }
 
 with test_tabs
@@ -371,7 +371,7 @@ test "the studio snips in one fold, and more folds call that off or repeat what 
   tab.click("3 folds")
   expect status(tab) == "Add more points, or choose Close loop."
   tab.click("Close loop")
-  expect symmetry.has_folds(saved_loop(tab, puzzle: "The Studio").spots(), 3)
+  expect looks_repeated(saved_loop(tab, puzzle: "The Studio").spots(), 3)
 }
 
 test "How to play lists the three tools' keys" {

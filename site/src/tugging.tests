@@ -1,11 +1,15 @@
-// Reshaping a closed loop, many times over.
+// Reshaping a closed loop, once or many times over.
 import random { Rng }
 import ./helpers/paths { box, in_small_steps, to_and_fro }
-import ./helpers/rulers { gap_from, left_side, lopsidedness, worst_miss }
-import ./helpers/sketches { corners_of, stroke }
+import ./helpers/rulers {
+  gap_from, left_side, looks_repeated, lopsidedness, turns_and_crossings, worst_miss,
+}
+import ./helpers/sketches { circled, corners_of, rosette, stroke }
 import ./notebook { Notebook }
 import ./puzzles/figures { by_hand }
 import ./puzzles/levels { levels }
+import ./rules/disks { runs_over }
+import ./rules/geometry { Point }
 import ./shapes/crystal { Crystal }
 import ./shapes/curve
 import ./shapes/plane { Vector, at, distance, polar }
@@ -182,4 +186,62 @@ test "the line by the hand follows it in a bell curve" {
   bell = [(3000.0, 0.0), (2814.0, 500.0), (2440.0, 1000.0), (2157.0, 1500.0), (2037.0, 2000.0)]
   expect worst_miss(bell.flat_map(((x, y)) => [at(x, y), at(x, -y)]), corners_of(sketch.line))
     < 40.0
+}
+
+test "a closed line can be tugged past a point, in one step that Undo takes back" {
+  var sketch = circled()
+  stroke(edit sketch, [at(0.0, -2100.0), at(0.0, -1000.0), at(0.0, 800.0)])
+  expect turns_and_crossings(sketch.line) == (0, 0)
+  sketch.undo()
+  expect sketch.line == circled().line
+}
+
+test "a tug leaves the far side of the loop where it was" {
+  var sketch = circled()
+  stroke(edit sketch, [at(0.0, -2000.0), at(0.0, -3000.0)])
+  spots = corners_of(sketch.line)
+  expect spots.any(spot => distance(spot, at(0.0, -3000.0)) < 100.0)
+  expect spots.all(spot => spot.y < 0.0 or spot.length().is_near(2000.0, 20.0))
+}
+
+test "a tug elsewhere doesn't bring back a graze that was eased" {
+  (middle, x) = (Point { x: 0, y: 0 }, each(-152.0, -200.0, -265.0))
+  var sketch = Sketch(samples: [middle])
+  stroke(edit sketch, in_small_steps(box(x)))
+  for step in 0..4 {
+    stroke(edit sketch, by_hand([(20 + 5 * step, 0), (25 + 5 * step, 0)]))
+    expect sketch.line is :closed(crystal) and not runs_over(crystal.line, middle)
+  }
+}
+
+test "a tap on the line, or a tug that's interrupted, changes nothing" {
+  var sketch = Sketch(line: circled().line)
+  stroke(edit sketch, [at(0.0, -2000.0)])
+  sketch.press(at(0.0, -2000.0))
+  sketch.move(at(0.0, -3000.0))
+  sketch.cancel()
+  expect sketch.line == circled().line and not sketch.can_undo()
+}
+
+test "a tug on a symmetric line pulls every fold" {
+  var sketch = rosette()
+  stroke(edit sketch, [polar(3500.0, 40.0), polar(4200.0, 30.0)])
+  expect sketch.line != rosette().line and looks_repeated(corners_of(sketch.line), 5)
+}
+
+test "a tug on a reversed rosette pulls every fold, just as it would have before" {
+  folds: Folds = each(2..=8)
+  var forward = Sketch(folds: folds)
+  stroke(edit forward, [
+    polar(1500.0, 0.0), polar(3500.0, 20.0), polar(3500.0, 50.0), polar(1500.0, 70.0),
+  ])
+  var backward = copy forward
+  backward.reverse()
+  expect backward.line != forward.line
+  pull = [polar(3500.0, 20.0), polar(4200.0, 15.0)]
+  stroke(edit forward, pull)
+  stroke(edit backward, pull)
+  (meant, found) = (corners_of(forward.line), corners_of(backward.line).reversed())
+  expect looks_repeated(found, folds) and found.any(spot => distance(spot, pull[1]) < 150.0)
+  expect found.all(spot => meant.any(other => distance(spot, other) < 60.0))
 }

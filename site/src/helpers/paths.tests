@@ -30,3 +30,8 @@ pub fn box(left: F64) -> List<Vector> {
 pub fn to_and_fro(there: [(Int, Int)], tug: Int) -> List<Vector> {
   by_hand(if tug % 2 == 1 { there.list() } else { there.reversed() })
 }
+
+// Part of a circle, which widens as it goes by `drift` for each degree.
+pub fn arc(from: Int, to: Int, drift: F64 = 0.0) -> List<Vector> {
+  List.filled_by((to - from) / 5 + 1, i => polar(2000.0 + drift * F64(5 * i), F64(from + 5 * i)))
+}

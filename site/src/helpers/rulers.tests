@@ -3,7 +3,8 @@
 import ../rules/geometry { Point }
 import ../shapes/crystal { Crystal }
 import ../shapes/plane { Vector, distance, of_point }
-import ../shapes/symmetry { Folds }
+import ../shapes/symmetry { Folds, has_folds }
+import ../sketch { Line }
 
 // How near a path comes to a spot.
 pub fn gap_from(path: [Vector], spot: Vector) -> F64 {
@@ -48,4 +49,15 @@ pub fn passes(crystal: Crystal, sample: Point) -> List<F64> {
   }
 
   found
+}
+
+// The turns around the middle and the number of crossings, if the line is closed.
+pub fn turns_and_crossings(line: Line) -> (Int, Int)? {
+  :closed(crystal) = line else return none
+  (crystal.line.turns_around(Point { x: 0, y: 0 }), crystal.line.crossings().size)
+}
+
+// Whether the loop is its first part repeated, as nearly as the eye can tell.
+pub fn looks_repeated(corners: [Vector], folds: Folds) -> Bool {
+  has_folds(corners, folds, within: 40.0)
 }

@@ -14,8 +14,8 @@ pub fn repeated(spots: [Vector], folds: Folds) -> List<Vector> {
   all
 }
 
-// Whether the curve is its first part repeated, as nearly as the eye can tell.
-pub fn has_folds(spots: [Vector], folds: Folds, within: F64 = 40.0) -> Bool {
+// Whether the curve is its first part repeated, with no spot farther than `within` from its copy.
+pub fn has_folds(spots: [Vector], folds: Folds, within: F64) -> Bool {
   if spots.size % folds != 0 { return false }
   for i, spot in repeated(spots[..spots.size / folds], folds) {
     if distance(spot, spots[i]) > within { return false }
