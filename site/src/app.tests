@@ -2,6 +2,7 @@ import test_tabs { BrowserTab, css, open_blank_tab, open_tab, wait }
 import ./helpers/eyes { color_at, status }
 import ./helpers/hands { draw, open_first_puzzle, pixel_of, slide }
 import ./helpers/paths { circle }
+import ./helpers/words
 import ./puzzles/levels { levels }
 import ./puzzles/wild
 import ./shapes/plane { at }
@@ -103,7 +104,7 @@ test "a phone that's on its side shows the slide, the crossings, the verdict and
   tab.resize(width, height)
   tab.click("1. First Light, unsolved")
   draw(tab, circle(0.0, 0.0, 2000.0))
-  expect status(tab) == "Flawless! No loop could do it with fewer crossings."
+  expect status(tab) == words.flawless
   for target in [slide(), css(crossings), css(".outcome p"), "Next"] {
     expect is_in_sight(tab, target, width, height)
   }

@@ -3,16 +3,13 @@ import test_tabs { BrowserTab }
 import ./helpers/drafts { saved_loop }
 import ./helpers/eyes { color_at, samples, status, tally }
 import ./helpers/hands { draw, hold_along, hold_through, open_first_puzzle, slide }
-import ./helpers/paths { in_small_steps }
+import ./helpers/paths { around_inner_fire, diamond, in_small_steps }
+import ./helpers/words
 import ./puzzles/figures { by_hand }
 import ./shapes/crystal { Crystal }
 import ./shapes/plane { Vector, at }
 
 with test_tabs
-
-const come_back = "Bring the line back to its starting dot to close the loop."
-const let_go = "Let go to close the loop."
-const flawless = "Flawless! No loop could do it with fewer crossings."
 
 // The page's words and its count of crossings.
 fn outcome(tab: BrowserTab) -> (Text, Text) { (status(tab), tally(tab)[2].cut(' ').0) }
@@ -20,15 +17,15 @@ fn outcome(tab: BrowserTab) -> (Text, Text) { (status(tab), tally(tab)[2].cut(' 
 fn tap_and_stay_open(tab: BrowserTab, places: [(Int, Int)]) {
   for place in places {
     hold_along(tab, by_hand([place]))
-    expect status(tab) == come_back
+    expect status(tab) == words.come_back
     tab.pointer_up()
-    expect status(tab) == come_back
+    expect status(tab) == words.come_back
   }
 }
 
 fn tap_and_close(tab: BrowserTab, place: (Int, Int)) {
   hold_along(tab, by_hand([place]))
-  expect status(tab) == let_go
+  expect status(tab) == words.let_go
   tab.pointer_up()
 }
 
@@ -45,7 +42,7 @@ test "a figure of eight stays open when a tap lands on its crossing" {
   ])
   tap_and_stay_open(tab, [(-10, 9), (-27, 17), (-41, 0), (-27, -17)])
   tap_and_close(tab, (-10, -9))
-  expect outcome(tab) == (flawless, "1")
+  expect outcome(tab) == (words.flawless, "1")
 }
 
 test "taps that begin in a curl stay open until they're back at the dot" {
@@ -56,37 +53,31 @@ test "taps that begin in a curl stay open until they're back at the dot" {
     (-9, 8), (0, -1),
   ])
   tap_and_close(tab, (9, 8))
-  expect outcome(tab) == (flawless, "1")
+  expect outcome(tab) == (words.flawless, "1")
 }
 
 test "a drag that begins in a curl and stops short stays open, with its dot unlit" {
   set_time_limit(240s)
   tab = open_first_puzzle()
   tab.click("4. Inner Fire, unsolved")
-  hold_through(tab, [
-    (0, 3), (5, 8), (0, 14), (-22, 24), (-36, 0), (-20, -30), (20, -30), (36, 0), (22, 24), (0, 14),
-    (-5, 8),
-  ])
-  expect status(tab) == come_back and not is_lit(tab, 0.0, 3.0)
+  hold_through(tab, around_inner_fire)
+  expect status(tab) == words.come_back and not is_lit(tab, 0.0, 3.0)
   tab.pointer_up()
-  expect status(tab) == come_back
+  expect status(tab) == words.come_back
   hold_through(tab, [(-5, 8), (0, 3)])
-  expect status(tab) == let_go and is_lit(tab, 0.0, 3.0)
+  expect status(tab) == words.let_go and is_lit(tab, 0.0, 3.0)
   tab.pointer_up()
-  expect outcome(tab) == (flawless, "1")
+  expect outcome(tab) == (words.flawless, "1")
 }
 
 test "a drag that begins in a curl and ends at the edge of the glow keeps the curl" {
   set_time_limit(240s)
   tab = open_first_puzzle()
   tab.click("4. Inner Fire, unsolved")
-  hold_through(tab, [
-    (0, 3), (5, 8), (0, 14), (-22, 24), (-36, 0), (-20, -30), (20, -30), (36, 0), (22, 24), (0, 14),
-    (-5, 8), (-3, 6),
-  ])
-  expect status(tab) == let_go
+  hold_through(tab, around_inner_fire + [(-3, 6)])
+  expect status(tab) == words.let_go
   tab.pointer_up()
-  expect outcome(tab) == (flawless, "1") and samples(tab)[0] == "At 0, 8: wants 3, and has 3"
+  expect outcome(tab) == (words.flawless, "1") and samples(tab)[0] == "At 0, 8: wants 3, and has 3"
 }
 
 const nearly_around: List<(Int, Int)> = [(0, -20), (12, -16), (20, 0), (0, 20), (-20, 0)]
@@ -95,33 +86,33 @@ test "a tap in the glow closes the line" {
   tab = open_first_puzzle()
   tap_and_stay_open(tab, nearly_around)
   tap_and_close(tab, (-4, -20))
-  expect status(tab) == flawless
+  expect status(tab) == words.flawless
 }
 
 test "taps on either side of the glow leave the line for Close loop" {
   tab = open_first_puzzle()
   tap_and_stay_open(tab, nearly_around + [(-10, -17), (12, -17)])
   tab.click("Close loop")
-  expect status(tab) == flawless
+  expect status(tab) == words.flawless
 }
 
 test "a drag that overshoots the dot closes, and loses its tail" {
   set_time_limit(240s)
   tab = open_first_puzzle()
-  hold_through(tab, [(0, -20), (20, 0), (0, 20), (-20, 0), (0, -20), (8, -12)])
-  expect status(tab) == let_go
+  hold_through(tab, diamond + [(8, -12)])
+  expect status(tab) == words.let_go
   tab.pointer_up()
-  expect outcome(tab) == (flawless, "0")
+  expect outcome(tab) == (words.flawless, "0")
 }
 
 test "a drag that only comes back to its first stretch is left for Close loop, which trims that" {
   set_time_limit(240s)
   tab = open_first_puzzle()
-  hold_through(tab, [(-12, -26), (0, -20), (20, 0), (0, 20), (-20, 0), (0, -20)])
+  hold_through(tab, [(-12, -26)] + diamond)
   tab.pointer_up()
-  expect status(tab) == come_back
+  expect status(tab) == words.come_back
   tab.click("Close loop")
-  expect outcome(tab) == (flawless, "0")
+  expect outcome(tab) == (words.flawless, "0")
 }
 
 test "a short press of Space is a tap, which has to land in the glow" {
@@ -129,13 +120,11 @@ test "a short press of Space is a tap, which has to land in the glow" {
   tap_and_stay_open(tab, [(-8, 0), (0, 0), (20, 10), (0, 30), (-20, 20)])
   tab.focus(slide())
   tab.press("space")
-  expect status(tab) == come_back
+  expect status(tab) == words.come_back
   tab.press("left")
   tab.press("space")
   expect tab.is_disabled("Close loop")
 }
-
-const diamond: List<(Int, Int)> = [(0, -20), (20, 0), (0, 20), (-20, 0), (0, -20)]
 
 // One of the diamond's taps slips this far to the right.
 fn tap_out_diamond(tab: BrowserTab, slipping: Size, slip: F64) {
@@ -154,22 +143,22 @@ test "a tap that slips by less than 3 makes the same loop as one that doesn't" {
   steady = saved_loop(tab)
   tab.click("Clear")
   tap_out_diamond(tab, slipping, slip)
-  expect outcome(tab) == (flawless, "0") and saved_loop(tab) == steady
+  expect outcome(tab) == (words.flawless, "0") and saved_loop(tab) == steady
 }
 
 test "a press that gets further is a drag, even among taps" {
   tab = open_first_puzzle()
   tap_out_diamond(tab, 2, 6.0)
-  expect outcome(tab) == ("Every sample is right, but that's 1 crossing too many.", "1")
+  expect outcome(tab) == (words.one_crossing_too_many, "1")
 }
 
 test "a tap that slips into the glow closes the line" {
   tab = open_first_puzzle()
   tap_and_stay_open(tab, diamond[..4])
   hold_through(tab, [(-6, -20), (-4, -20)])
-  expect status(tab) == let_go
+  expect status(tab) == words.let_go
   tab.pointer_up()
-  expect outcome(tab) == (flawless, "0")
+  expect outcome(tab) == (words.flawless, "0")
 }
 
 // The loops that the taps make with a last tap on the dot, and then with one at `last`.
@@ -178,9 +167,9 @@ fn closed_both_ways(taps: [Vector], last: Vector) -> List<Frozen<Crystal>> {
   var loops = List<Frozen<Crystal>>()
   for closing in [taps[0], last] {
     for tap in taps { draw(tab, [tap]) }
-    expect status(tab) == come_back
+    expect status(tab) == words.come_back
     draw(tab, [closing])
-    expect status(tab) == flawless
+    expect status(tab) == words.flawless
     loops.push(saved_loop(tab))
     tab.click("Clear")
   }

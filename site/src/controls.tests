@@ -2,6 +2,7 @@ import test_tabs { BrowserTab, css }
 import ./helpers/eyes { status }
 import ./helpers/hands { hold_along, open_first_puzzle, pixel_of, slide }
 import ./helpers/paths { circle }
+import ./helpers/words
 
 with test_tabs
 
@@ -54,7 +55,7 @@ test "a second finger neither draws nor turns the filter" {
 test "Undo in the middle of a stroke drops the stroke" {
   tab = open_first_puzzle()
   hold_along(tab, circle(0.0, 0.0, 2000.0))
-  expect status(tab) == "Let go to close the loop."
+  expect status(tab) == words.let_go
   tab.press("ctrl+z")
   tab.pointer_up()
   expect tab.is_disabled("Clear") and not tab.is_visible("Next")

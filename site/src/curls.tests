@@ -1,6 +1,6 @@
 // Closing a drag that began in a curl, or that ends in one.
 import random
-import ./helpers/paths { in_small_steps }
+import ./helpers/paths { around_inner_fire, in_small_steps }
 import ./helpers/rulers { gap_from, turns_and_crossings }
 import ./helpers/sketches { loop_of, stroke }
 import ./puzzles/figures { arm, by_hand, spirograph }
@@ -12,11 +12,6 @@ import ./shapes/curve
 import ./shapes/open_line { OpenLine }
 import ./shapes/plane { Vector, at, distance, polar }
 import ./sketch { Sketch }
-
-const around_inner_fire: List<(Int, Int)> = [
-  (0, 3), (5, 8), (0, 14), (-22, 24), (-36, 0), (-20, -30), (20, -30), (36, 0), (22, 24), (0, 14),
-  (-5, 8),
-]
 
 test "Inner Fire's curl is kept, wherever in the glow the drag ends" {
   (puzzle, last) = (levels[3].puzzle, each((-3, 6), (-4, 5), (-2, 5), (0, 3)))

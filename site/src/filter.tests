@@ -1,7 +1,7 @@
 import test_tabs { BrowserTab, css, open_tab, wait }
 import ./helpers/eyes { color_at, status }
 import ./helpers/hands { draw, hold_along, move_along, open_first_puzzle, slide }
-import ./helpers/paths { circle }
+import ./helpers/paths { circle, eight }
 import ./puzzles/figures { by_hand }
 import ./shapes/plane { Vector, at, polar }
 
@@ -67,12 +67,6 @@ fn turn(tab: BrowserTab, way: Turn) {
     :key_back => tab.press_in("Filter", "[")
   }
 }
-
-// This solves Twins.
-const eight: List<Vector> = by_hand([
-  (-10, 10), (-25, 17), (-40, 0), (-25, -17), (-10, -10), (10, 10), (25, 17), (40, 0), (25, -17),
-  (10, -10), (-10, 10),
-])
 
 type Attempt = solution | wrong_way | over_a_sample | left_open
 

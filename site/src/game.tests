@@ -2,6 +2,7 @@ import test_tabs { BrowserTab, css, open_tab, wait }
 import ./helpers/eyes { color_at, samples, status, tally }
 import ./helpers/hands { draw, open_first_puzzle }
 import ./helpers/paths { circle }
+import ./helpers/words
 import ./puzzles/figures { by_hand }
 import ./puzzles/flawless
 
@@ -12,8 +13,7 @@ test "the first puzzle is solved clockwise, and not the other way" {
   expect tally(tab) == ["2 layers", "0 of 1", "0 limit 0"]
   draw(tab, circle(0.0, 0.0, 2000.0).reversed())
   expect samples(tab) == ["At 0, 0: wants 3, and has 1"]
-  expect status(tab) == "The shape is right, but it runs the wrong way. Choose Reverse."
-    and not tab.is_visible("Next")
+  expect status(tab) == words.wrong_way and not tab.is_visible("Next")
   tab.click("Clear")
   draw(tab, circle(2500.0, 0.0, 1500.0))
   expect status(tab)
@@ -21,7 +21,7 @@ test "the first puzzle is solved clockwise, and not the other way" {
   tab.click("Clear")
   draw(tab, circle(0.0, 0.0, 2000.0))
   expect tally(tab) == ["2 layers", "1 of 1", "0 limit 0"] and tab.count(css(".bad")) == 0
-  expect status(tab) == "Flawless! No loop could do it with fewer crossings."
+  expect status(tab) == words.flawless
   tab.click("Next")
   expect tab.texts(css("h2")) == ["Backspin"] and tally(tab) == ["5 layers", "1 of 4", "0 limit 0"]
   expect tab.is_disabled("Undo") and tab.is_disabled("Clear")
@@ -30,7 +30,7 @@ test "the first puzzle is solved clockwise, and not the other way" {
 test "a line that's still open doesn't win" {
   tab = open_first_puzzle()
   draw(tab, circle(0.0, 0.0, 2000.0)[..10])
-  expect status(tab) == "Bring the line back to its starting dot to close the loop."
+  expect status(tab) == words.come_back
   expect not tab.is_visible("Next")
   tab.click("Close loop")
   expect tab.is_visible("Next")
@@ -40,7 +40,7 @@ test "a line that runs over a sample doesn't win until it's dragged clear" {
   tab = open_first_puzzle()
   draw(tab, circle(1400.0, 0.0, 1500.0))
   expect samples(tab) == ["At 0, 0: wants 3, and is under the line"]
-  expect status(tab) == "The line runs over a sample. Drag it clear."
+  expect status(tab) == words.over_a_sample
   draw(tab, by_hand([(-1, 0), (-8, 0), (-14, 0)]))
   expect samples(tab) == ["At 0, 0: wants 3, and has 3"] and tab.is_visible("Next")
 }
@@ -52,7 +52,7 @@ test "a line with a crossing too many doesn't win" {
   ]))
   expect tally(tab) == ["2 layers", "1 of 1", "1 limit 0"]
     and tab.texts(css(".bad dt")) == ["Crossings"]
-  expect status(tab) == "Every sample is right, but that's 1 crossing too many."
+  expect status(tab) == words.one_crossing_too_many
 }
 
 test "solving turns the filter, and the next puzzle begins dim" {
@@ -121,7 +121,7 @@ test "an endless puzzle can be done with the crossings that the page asks for" {
   tab.click("Endless puzzles")
   made = wild.level(1)
   draw(tab, made.answer.chunks(4).map(knots => knots[0]) + [made.answer[0]])
-  expect status(tab) == "Solved! For a flawless jewel, do it with only 1 crossing."
+  expect status(tab) == words.solved
   tab.click("Clear")
   stroke = flawless.stroke_for(made.puzzle) else panic("none was found")
   draw(tab, stroke.chunks(3).map(spots => spots[0]) + [stroke[0]])

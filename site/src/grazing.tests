@@ -6,6 +6,7 @@ import ./helpers/hands { drag, draw, hold_along, open_first_puzzle }
 import ./helpers/paths { box, in_small_steps, to_and_fro }
 import ./helpers/rulers { least_gap, left_side, passes }
 import ./helpers/sketches { open_through }
+import ./helpers/words
 import ./puzzles/figures { by_hand }
 import ./puzzles/levels { levels }
 import ./rules/geometry { Point }
@@ -16,8 +17,6 @@ import ./sketch { Line }
 
 with test_tabs
 
-const flawless = "Flawless! No loop could do it with fewer crossings."
-const runs_over = "The line runs over a sample. Drag it clear."
 const middle = Point { x: 0, y: 0 }
 
 // Whether the line passes between 2.7 and 3.5 from the sample, this many times.
@@ -38,7 +37,7 @@ test "the box at -2 is eased to the left and wins, in one step, and is saved as 
   set_time_limit(480s)
   tab = open_first_puzzle()
   draw(tab, in_small_steps(box(-200.0)))
-  expect status(tab) == flawless and samples(tab) == ["At 0, 0: wants 3, and has 3"]
+  expect status(tab) == words.flawless and samples(tab) == ["At 0, 0: wants 3, and has 3"]
   closed = saved_loop(tab)
   expect is_eased(closed, middle) and beside_the_middle(closed).all(spot => spot.x < 0.0)
   expect [-1200, 1200].all(y => least_gap(closed, Point { x: -200, y }) < 5.0)
@@ -46,7 +45,7 @@ test "the box at -2 is eased to the left and wins, in one step, and is saved as 
   expect tab.is_disabled("Clear") and tab.is_disabled("Undo")
   tab.click("Redo")
   tab.reload()
-  expect status(tab) == flawless and saved_loop(tab) == closed
+  expect status(tab) == words.flawless and saved_loop(tab) == closed
   expect tab.is_visible("1. First Light, flawless")
   expect saved_line(tab, slot: "jewels") == :closed(closed)
 }
@@ -66,10 +65,10 @@ test "the box at 2 is eased to the right, though that doesn't win" {
 
 test "the boxes at -1 and -3 aren't moved" {
   set_time_limit(480s)
-  (x, words) = each((-100.0, runs_over), (-300.0, flawless))
+  (x, remark) = each((-100.0, words.over_a_sample), (-300.0, words.flawless))
   tab = open_first_puzzle()
   draw(tab, in_small_steps(box(x)))
-  expect status(tab) == words
+  expect status(tab) == remark
   expect beside_the_middle(saved_loop(tab)).all(spot => spot.x == x)
 }
 
@@ -82,7 +81,7 @@ test "an open line shows what easing would give, but only wins by Close loop" {
   expect samples(tab) == ["At 0, 0: wants 3, and has 3"] and tally(tab)[1] == "1 of 1"
   expect not tab.is_visible("Next") and tab.stored(:local, "jewels") is none
   tab.click("Close loop")
-  expect status(tab) == flawless and tab.is_visible("Next")
+  expect status(tab) == words.flawless and tab.is_visible("Next")
   tab.click("Undo")
   expect saved_line(tab) == drawn
 }
@@ -101,7 +100,7 @@ test "the box at -2 is eased when it's drawn backward too, and Reverse then wins
   expect samples(tab) == ["At 0, 0: wants 3, and has 1"]
     and status(tab).ends_with("Choose Reverse.")
   tab.click("Reverse")
-  expect status(tab) == flawless
+  expect status(tab) == words.flawless
 }
 
 test "both sides of a waist are eased outward" {
@@ -111,7 +110,7 @@ test "both sides of a waist are eased outward" {
     (0, -30), (20, -30), (2, -12), (2, 12), (20, 30), (-20, 30), (-2, 12), (-2, -12), (-20, -30),
     (0, -30),
   ])
-  expect status(tab) == flawless and tally(tab)[2] == "0 limit 0"
+  expect status(tab) == words.flawless and tally(tab)[2] == "0 limit 0"
   expect is_eased(saved_loop(tab), middle, times: 2)
 }
 
@@ -121,7 +120,7 @@ test "a line is eased off both of the twins" {
   tab.click("3. Twins, unsolved")
   drag(tab, [(-13, -10), (26, 20), (26, -20), (-26, 20), (-26, -20), (-13, -10)])
   expect samples(tab) == ["At -24, 0: wants 5, and has 5", "At 24, 0: wants 3, and has 3"]
-  expect status(tab) == flawless and tally(tab)[2] == "1 limit 1"
+  expect status(tab) == words.flawless and tally(tab)[2] == "1 limit 1"
   expect [-2400, 2400].all(x => is_eased(saved_loop(tab, puzzle: "Twins"), Point { x, y: 0 }))
 }
 
@@ -131,14 +130,14 @@ test "a tug isn't eased, by letting go, by Close loop's key, by Reverse or by a 
   draw(tab, in_small_steps(box(-600.0)))
   drag(tab, [(-6, 0), (-2, 0)])
   tugged = saved_loop(tab)
-  expect status(tab) == runs_over and 150.0 < least_gap(tugged, middle) < 270.0
+  expect status(tab) == words.over_a_sample and 150.0 < least_gap(tugged, middle) < 270.0
   for key in ["c", "r", "r"] {
     tab.press(key)
-    expect status(tab) == runs_over
+    expect status(tab) == words.over_a_sample
   }
 
   tab.reload()
-  expect status(tab) == runs_over and saved_loop(tab) == tugged
+  expect status(tab) == words.over_a_sample and saved_loop(tab) == tugged
 }
 
 test "tugs on the far side of a loop don't bring back a graze" {
@@ -148,7 +147,7 @@ test "tugs on the far side of a loop don't bring back a graze" {
   at_first = left_side(saved_loop(tab).spots())
   for tug in 1..=30 {
     draw(tab, to_and_fro([(20, 0), (23, 0)], tug))
-    expect status(tab) == flawless
+    expect status(tab) == words.flawless
   }
 
   expect left_side(saved_loop(tab).spots()) == at_first
@@ -163,7 +162,9 @@ test "a line that was tapped out in another tab is eased as it closes in this on
 
   expect samples(tab) == ["At 0, 0: wants 3, and has 3"]
   draw(tab, by_hand([(20, 0)]))
-  expect status(tab) == flawless and status(other) == flawless and is_eased(saved_loop(tab), middle)
+  expect status(tab) == words.flawless
+    and status(other) == words.flawless
+    and is_eased(saved_loop(tab), middle)
 }
 
 // Three of its laps pass 2 from the three rings of samples in Four Pearls.

@@ -1,3 +1,4 @@
+import ./helpers/paths { longest_spiral }
 import ./helpers/sketches { crystal_through, open_through }
 import ./puzzles/figures { arm, spirograph }
 import ./shapes/curve
@@ -74,8 +75,7 @@ test "a saved line that's no jewel gives way to one that is, however few its cro
 
 test "the longest line that can be drawn still reads back as a jewel" {
   puzzle = Puzzle { base: 0, samples: [], crossing_limit: 1000 }
-  spiral =
-    crystal_through(List.filled_by(72, i => plane.polar(4800.0 - 25.0 * F64(i), 30.0 * F64(i))))
+  spiral = crystal_through(longest_spiral())
   expect curve.length(spiral.spots()) > 0.98 * crystal.longest_line
   var notebook = Notebook {}
   notebook.keep_best("it", puzzle, :closed(spiral))

@@ -5,9 +5,10 @@ import ./helpers/eyes { color_at, is_striped, samples, status, tally }
 import ./helpers/hands {
   drag, draw, hold_along, move_along, open_first_puzzle, pixel_of, slide, tap,
 }
-import ./helpers/paths { circle, in_small_steps }
+import ./helpers/paths { circle, diamond, in_small_steps, longest_spiral }
 import ./helpers/rulers { looks_repeated }
 import ./helpers/sketches { crystal_through, stroke }
+import ./helpers/words
 import ./puzzles/figures { by_hand }
 import ./shapes/gems
 import ./shapes/plane { Vector, distance, polar }
@@ -15,32 +16,27 @@ import ./sketch { Line, Sketch }
 
 with test_tabs
 
-const flawless = "Flawless! No loop could do it with fewer crossings."
-const wrong_way = "The shape is right, but it runs the wrong way. Choose Reverse."
-const pick_ends = "Tap the two ends of the stretch to cut out."
-const draw_on = "Draw on from the loose end to the dot."
-
 fn is_near(spot: Vector?, x: Int, y: Int, reach: F64 = 100.0) -> Bool {
   spot is some(found) and distance(found, by_hand([(x, y)])[0]) <= reach
 }
 
-const backward_diamond: List<(Int, Int)> = [(0, -20), (-20, 0), (0, 20), (20, 0), (0, -20)]
+const backward_diamond: List<(Int, Int)> = diamond.reversed()
 
 test "Reverse turns a backward loop into a win, whose jewel outlasts Undo" {
   set_time_limit(240s)
   tab = open_first_puzzle()
   drag(tab, backward_diamond)
-  expect samples(tab) == ["At 0, 0: wants 3, and has 1"] and status(tab) == wrong_way
+  expect samples(tab) == ["At 0, 0: wants 3, and has 1"] and status(tab) == words.wrong_way
   expect tab.is_disabled("Back up")
   tab.click("Reverse")
-  expect samples(tab) == ["At 0, 0: wants 3, and has 3"] and status(tab) == flawless
+  expect samples(tab) == ["At 0, 0: wants 3, and has 3"] and status(tab) == words.flawless
   expect tab.is_visible("1. First Light, flawless")
   tab.click("Undo")
   expect samples(tab) == ["At 0, 0: wants 3, and has 1"]
   expect tab.is_visible("1. First Light, flawless")
   tab.click("Redo")
   tab.reload()
-  expect status(tab) == flawless
+  expect status(tab) == words.flawless
 }
 
 test "a loop that loses both ways gets no word of Reverse" {
@@ -67,7 +63,7 @@ test "Reverse is only for a closed loop that isn't being held, and twice over ch
   tab.pointer_up()
   expect saved_line(tab) == closed
   tab.press("r")
-  expect status(tab) == flawless
+  expect status(tab) == words.flawless
   tab.press("r")
   expect saved_line(tab) == closed
 }
@@ -102,7 +98,7 @@ test "Back up takes a long tapped stretch whole, and the line goes on from there
   tab.click("Back up")
   expect is_near(saved_open_line(tab).tip(), 0, 20, reach: 20.0)
   tap(tab, [(-20, 0), (0, -20)])
-  expect status(tab) == flawless
+  expect status(tab) == words.flawless
 }
 
 test "Back up takes about 8 off a drag, and Undo puts it back" {
@@ -167,7 +163,7 @@ fn open_fish() -> BrowserTab { open_with("First Light", "1. First Light, unsolve
 
 fn snip(tab: BrowserTab, ends: [(Int, Int)]) {
   tab.click("Snip")
-  expect status(tab) == pick_ends
+  expect status(tab) == words.pick_ends
   tap(tab, ends)
 }
 
@@ -179,10 +175,10 @@ test "the shield is snipped and redrawn, and Undo goes back a step at a time" {
   snip(tab, [(-10, -25), (10, -25)])
   snipped = saved_line(tab, puzzle: "Backspin")
   drag(tab, [(10, -25), (10, 0), (-10, 0), (-10, -25)])
-  expect status(tab) == flawless and tally(tab)[2] == "0 limit 0"
+  expect status(tab) == words.flawless and tally(tab)[2] == "0 limit 0"
   expect tab.is_visible("2. Backspin, flawless")
   tab.click("Undo")
-  expect saved_line(tab, puzzle: "Backspin") == snipped and status(tab) == draw_on
+  expect saved_line(tab, puzzle: "Backspin") == snipped and status(tab) == words.draw_on
   tab.click("Undo")
   expect saved_line(tab, puzzle: "Backspin") == drawn and tally(tab)[1] == "3 of 4"
 }
@@ -192,7 +188,7 @@ test "a snip leaves a loose end where the gap begins, and a dot where it ends" {
   snip(tab, each([(-10, -25), (10, -25)], [(10, -25), (-10, -25)]))
   open = saved_open_line(tab, puzzle: "Backspin")
   expect is_near(open.tip(), 10, -25) and is_near(open.dot(), -10, -25)
-  expect status(tab) == draw_on and tab.is_disabled("Snip") and tab.is_disabled("Reverse")
+  expect status(tab) == words.draw_on and tab.is_disabled("Snip") and tab.is_disabled("Reverse")
   expect tab.is_enabled("Back up")
 }
 
@@ -205,21 +201,21 @@ test "a snipped line is the same after a reload, or in a second tab" {
   snip(first, [(-10, -25), (10, -25)])
   if is_reloaded { tab.reload() }
   tap(tab, [(10, 0), (-10, 0)])
-  expect status(tab) == draw_on
+  expect status(tab) == words.draw_on
   tap(tab, [(-10, -25)])
-  expect status(tab) == flawless
+  expect status(tab) == words.flawless
   kept = drawn.filter(spot => spot.y > -2000.0 or spot.x.abs() > 1020.0)
   expect saved_loop(tab, puzzle: "Backspin").spots().filter(spot => kept.has(spot)) == kept
 }
 
 test "snipping out a curl wins only once the line is closed" {
   tab = open_fish()
-  expect status(tab) == "Every sample is right, but that's 1 crossing too many."
+  expect status(tab) == words.one_crossing_too_many
   snip(tab, [(-10, -10), (10, -10)])
   expect samples(tab) == ["At 0, 0: wants 3, and has 3"] and tally(tab)[2] == "0 limit 0"
   expect not tab.is_visible("Next") and tab.stored(:local, "jewels") is none
   tab.click("Close loop")
-  expect status(tab) == flawless and tab.is_visible("Next")
+  expect status(tab) == words.flawless and tab.is_visible("Next")
   expect tab.is_visible("1. First Light, flawless")
 }
 
@@ -227,7 +223,7 @@ test "kept ends that cross aren't trimmed as tails" {
   tab = open_fish()
   snip(tab, [(8, -28), (-8, -28)])
   tab.click("Close loop")
-  expect status(tab) == "Every sample is right, but that's 1 crossing too many."
+  expect status(tab) == words.one_crossing_too_many
   crystal = saved_loop(tab)
   expect is_near(crystal.crossing_spots.first(), 0, -20)
   expect crystal.spots().all(spot => spot.y > -3400.0)
@@ -245,10 +241,10 @@ test "misses and drags leave a snip waiting, the filter turns, and Escape calls 
   drawn = saved_line(tab, puzzle: "Backspin")
   snip(tab, [(0, 0)])
   drag(tab, [(0, 0), (15, 5)])
-  expect saved_line(tab, puzzle: "Backspin") == drawn and status(tab) == pick_ends
+  expect saved_line(tab, puzzle: "Backspin") == drawn and status(tab) == words.pick_ends
   expect not is_red(tab, 10.0, -25.0)
   tap(tab, [(10, -25), (9, -25)])
-  expect is_red(tab, 10.0, -25.0) and status(tab) == pick_ends
+  expect is_red(tab, 10.0, -25.0) and status(tab) == words.pick_ends
   draw(tab, [polar(5300.0, 0.0), polar(5300.0, 40.0)])
   expect tab.value("Filter") == "40" and is_red(tab, 10.0, -25.0)
   tab.press("escape")
@@ -299,7 +295,7 @@ test "a finger picks the two ends, and the loose end is marked" {
     tab.finger_up()
   }
 
-  expect status(tab) == draw_on and color_at(tab, 1000.0, -2730.0).r > 180
+  expect status(tab) == words.draw_on and color_at(tab, 1000.0, -2730.0).r > 180
 }
 
 test "Snip again, leaving the puzzle, or a change from either tab calls a snip off" {
@@ -325,23 +321,23 @@ test "Snip again, leaving the puzzle, or a change from either tab calls a snip o
 test "holding R or S down doesn't go back and forth" {
   tab = open_first_puzzle()
   draw(tab, by_hand(backward_diamond))
-  for (key, words) in [("r", flawless), ("s", pick_ends)] {
+  for (key, remark) in [("r", words.flawless), ("s", words.pick_ends)] {
     tab.key_down(key)
     tab.key_repeat(key)
     tab.key_up(key)
-    expect status(tab) == words
+    expect status(tab) == remark
   }
 }
 
 test "the longest loop can be reversed, snipped and closed" {
   set_time_limit(120s)
-  knots = List.filled_by(72, i => polar(4800.0 - 25.0 * F64(i), 30.0 * F64(i)))
+  knots = longest_spiral()
   tab = open_first_puzzle()
   plant_line(tab, :closed(crystal_through(knots)))
   tab.click("Reverse")
   tab.click("Snip")
   for knot in [knots[2], knots[4]] { draw(tab, [knot]) }
-  expect status(tab) == "The line is running out. Close the loop, or undo."
+  expect status(tab) == words.running_out
   kept = saved_open_line(tab).kept
   tab.click("Close loop")
   expect kept.size > 1500 and saved_loop(tab).line.corners()[..kept.size] == kept
@@ -351,9 +347,9 @@ test "a snip doesn't hide that Reverse would win" {
   tab = open_first_puzzle()
   draw(tab, by_hand(backward_diamond))
   tab.click("Snip")
-  expect status(tab) == "{pick_ends} {wrong_way}"
+  expect status(tab) == "{words.pick_ends} {words.wrong_way}"
   tab.click("Reverse")
-  expect status(tab) == flawless
+  expect status(tab) == words.flawless
 }
 
 test "the studio snips in one fold, and more folds call that off or repeat what was kept" {
@@ -367,9 +363,9 @@ test "the studio snips in one fold, and more folds call that off or repeat what 
   expect status(tab).starts_with("1 region") and tab.is_disabled("Snip")
   tab.click("1 fold")
   snip(tab, [(15, 0), (25, 10)])
-  expect status(tab) == draw_on
+  expect status(tab) == words.draw_on
   tab.click("3 folds")
-  expect status(tab) == "Add more points, or choose Close loop."
+  expect status(tab) == words.add_or_close
   tab.click("Close loop")
   expect looks_repeated(saved_loop(tab, puzzle: "The Studio").spots(), 3)
 }

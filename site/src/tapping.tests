@@ -1,6 +1,6 @@
 // What a press does to an open line, whether it's a tap or a drag, and when it's back at the dot.
 import random
-import ./helpers/paths { in_small_steps }
+import ./helpers/paths { diamond, in_small_steps }
 import ./helpers/rulers { gap_from, turns_and_crossings }
 import ./helpers/sketches { corners_of, open_through, stroke, tap_each }
 import ./puzzles/figures { by_hand }
@@ -42,7 +42,7 @@ test "however taps slip by less than 3, outside the glow they make the same line
   }
 }
 
-const diamond: List<Vector> = by_hand([(0, -20), (20, 0), (0, 20), (-20, 0)])
+const open_diamond: List<Vector> = by_hand(diamond[..4])
 
 type FromTheDot = Int where 0 <= it < 780
 
@@ -51,9 +51,9 @@ test "a tap closes the line just if it lands in the glow or slips into it" (
   bearing: Bearing,
   slips: Slips,
 ) {
-  path = slipping(diamond[0] + polar(F64(from_the_dot), F64(bearing)), slips)
-  gap = gap_from(path, diamond[0])
-  var sketch = Sketch(line: open_through(diamond))
+  path = slipping(open_diamond[0] + polar(F64(from_the_dot), F64(bearing)), slips)
+  gap = gap_from(path, open_diamond[0])
+  var sketch = Sketch(line: open_through(open_diamond))
   stroke(edit sketch, path)
   expect (sketch.line is :closed(_)) == (gap < 480.0) or gap.is_near(480.0, 0.01)
 }
@@ -64,7 +64,7 @@ test "a press that gets 3 from where it began is a drag from its start, even if 
 ) {
   start = at(-1000.0, 1000.0)
   path = slipping(start, slips) + [start + at(300.0, 0.0)] + slipping(start, later)
-  var sketch = Sketch(line: open_through(diamond)), knots = copy diamond
+  var sketch = Sketch(line: open_through(open_diamond)), knots = copy open_diamond
   stroke(edit sketch, path)
   for spot in path {
     if distance(knots[knots.size - 1], spot) >= 150.0 { knots.push(spot) }
@@ -106,7 +106,7 @@ fn loop_after(taps: [Vector], closing: [Vector]) -> List<Vector> {
 // tap's corner by more or less, as the line beside it changes.
 test "a drag that ends in the glow keeps every tap that a tap on the dot would" (seed: u32) {
   var rng = random.new(seed)
-  dot = diamond[0]
+  dot = open_diamond[0]
   second = dot + polar(500.0 + 700.0 * rng.float(), 45.0 + 90.0 * rng.float())
   last = dot + polar(800.0 + 400.0 * rng.float(), 200.0 + 140.0 * rng.float())
   taps = [dot, second] + List.filled_by(8, i => polar(3000.0, 50.0 + 36.0 * F64(i))) + [last]

@@ -35,3 +35,23 @@ pub fn to_and_fro(there: [(Int, Int)], tug: Int) -> List<Vector> {
 pub fn arc(from: Int, to: Int, drift: F64 = 0.0) -> List<Vector> {
   List.filled_by((to - from) / 5 + 1, i => polar(2000.0 + drift * F64(5 * i), F64(from + 5 * i)))
 }
+
+// Clockwise around First Light's sample, and back to its start.
+pub const diamond: List<(Int, Int)> = [(0, -20), (20, 0), (0, 20), (-20, 0), (0, -20)]
+
+// It begins in a curl around Inner Fire's inner sample, and stops 7 short of its dot.
+pub const around_inner_fire: List<(Int, Int)> = [
+  (0, 3), (5, 8), (0, 14), (-22, 24), (-36, 0), (-20, -30), (20, -30), (36, 0), (22, 24), (0, 14),
+  (-5, 8),
+]
+
+// This solves Twins.
+pub const eight: List<Vector> = by_hand([
+  (-10, 10), (-25, 17), (-40, 0), (-25, -17), (-10, -10), (10, 10), (25, 17), (40, 0), (25, -17),
+  (10, -10), (-10, 10),
+])
+
+// The knots of a loop that's nearly as long as one can be.
+pub fn longest_spiral() -> List<Vector> {
+  List.filled_by(72, i => polar(4800.0 - 25.0 * F64(i), 30.0 * F64(i)))
+}

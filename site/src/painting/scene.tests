@@ -3,7 +3,7 @@ import test_tabs { BrowserTab, TestColor, css }
 import ../helpers/drafts { saved_line }
 import ../helpers/eyes { brightness, color_at, is_striped, read_figures }
 import ../helpers/hands { draw, open_first_puzzle }
-import ../helpers/paths { circle }
+import ../helpers/paths { circle, eight }
 import ../puzzles/figures { by_hand }
 import ../shapes/regions
 
@@ -74,10 +74,7 @@ test "the crossings are ringed only when there are too many" {
   tab = open_first_puzzle()
   is_over = each(true, false)
   tab.click(if is_over { "2. Backspin, unsolved" } else { "3. Twins, unsolved" })
-  draw(tab, by_hand([
-    (-10, 10), (-25, 17), (-40, 0), (-25, -17), (-10, -10), (10, 10), (25, 17), (40, 0), (25, -17),
-    (10, -10), (-10, 10),
-  ]))
+  draw(tab, eight)
   below = color_at(tab, 0.0, 170.0)
   expect (below.r > 200 and below.g < 140) == is_over
 }

@@ -2,6 +2,7 @@ import test_tabs { BrowserTab, css, open_blank_tab, open_tab }
 import ../helpers/eyes { status, tally }
 import ../helpers/hands { draw, hold_along, open_first_puzzle }
 import ../helpers/paths { circle }
+import ../helpers/words
 import ../puzzles/levels { flawless_answer }
 import ../shapes/plane { at }
 
@@ -14,7 +15,7 @@ test "a solved puzzle's jewel goes in the case, and is still there after a reloa
   draw(tab, circle(0.0, 0.0, 3000.0))
   tab.click("5. Trefoil, unsolved")
   draw(tab, levels[4].answer[..].chunks(4).map(knots => knots[0]) + [levels[4].answer[0]])
-  expect status(tab) == "Solved! For a flawless jewel, do it with only 1 crossing."
+  expect status(tab) == words.solved
   tab.reload()
   expect tab.texts(css("h2")) == ["Trefoil"] and tally(tab) == ["3 layers", "7 of 7", "3 limit 3"]
   expect tab.is_visible("1. First Light, flawless") and tab.is_visible("5. Trefoil, solved")

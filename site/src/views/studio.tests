@@ -4,6 +4,7 @@ import ../helpers/eyes { color_at, status }
 import ../helpers/hands { draw }
 import ../helpers/paths { circle, in_small_steps, to_and_fro }
 import ../helpers/rulers { lopsidedness }
+import ../helpers/words
 import ../puzzles/figures { by_hand }
 import ../shapes/plane { polar }
 
@@ -48,7 +49,7 @@ test "the studio's folds don't carry over to a puzzle" {
   tab.click("Free drawing")
   tab.click("1. First Light, unsolved")
   draw(tab, circle(0.0, 0.0, 2000.0)[..4])
-  expect status(tab) == "Bring the line back to its starting dot to close the loop."
+  expect status(tab) == words.come_back
 }
 
 test "a long line in one fold can still be closed after a reload" {
@@ -101,5 +102,5 @@ test "a line that's too long to close in its folds says so, until there are fewe
   expect tab.is_disabled("Close loop")
   expect status(tab) == "This line is too long or too tangled to close. Undo, or clear the slide."
   tab.click("2 folds")
-  expect tab.is_enabled("Close loop") and status(tab) == "Add more points, or choose Close loop."
+  expect tab.is_enabled("Close loop") and status(tab) == words.add_or_close
 }
