@@ -1,8 +1,8 @@
 // When a line closes by itself, as the page shows it. Places are given in hundreds.
 import test_tabs { BrowserTab }
-import ./helpers/drafts { saved_loop }
+import ./helpers/drafts { saved_line, saved_loop, saved_open_line }
 import ./helpers/eyes { color_at, samples, status, tally }
-import ./helpers/hands { draw, hold_along, hold_through, open_first_puzzle, slide }
+import ./helpers/hands { drag, draw, hold_along, hold_through, open_first_puzzle, slide, tap }
 import ./helpers/paths { around_inner_fire, diamond, in_small_steps }
 import ./helpers/words
 import ./puzzles/figures { by_hand }
@@ -189,4 +189,46 @@ test "a closing tap at the edge of the glow keeps the tap before it" {
 test "a tap in the glow closes the line, even if it's just beside a tap that missed" {
   loops = closed_both_ways(by_hand(diamond[..4]) + [at(-550.0, -2000.0)], at(-430.0, -2000.0))
   expect loops[1] == loops[0]
+}
+
+test "a line warns that it's running out, then takes no more taps, and can still be closed" {
+  set_time_limit(120s)
+  tab = open_first_puzzle()
+  zigzag = List.filled_by(15, i => (if i % 2 == 0 { -40 } else { 40 }, 2 * i - 14))
+  tap(tab, zigzag[..13])
+  expect status(tab) == words.come_back
+  tap(tab, zigzag[13..14])
+  expect status(tab) == words.running_out
+  tap(tab, zigzag[14..])
+  expect saved_open_line(tab).knots == by_hand(zigzag[..14])
+  tab.click("Close loop")
+  expect saved_line(tab) is :closed(_)
+}
+
+test "a very short line stays open when it's back at its dot, and Close loop closes it" {
+  set_time_limit(120s)
+  tab = open_first_puzzle()
+  draw(tab, in_small_steps([
+    at(0.0, -300.0), at(210.0, -210.0), at(300.0, 0.0), at(210.0, 210.0), at(0.0, 300.0),
+    at(-210.0, 210.0), at(-300.0, 0.0), at(-210.0, -210.0), at(0.0, -300.0),
+  ]))
+  expect status(tab) == words.come_back
+  tab.click("Close loop")
+  expect status(tab) == words.flawless
+}
+
+test "Close loop trims a curl from outside the glow, as the tally showed, and Undo brings it back" {
+  set_time_limit(480s)
+  tab = open_first_puzzle()
+  tab.click("4. Inner Fire, unsolved")
+  drag(tab, around_inner_fire)
+  drawn = saved_line(tab, puzzle: "Inner Fire")
+  expect drawn is :open(_) and tally(tab) == ["1 layer", "3 of 4", "0 limit 1"]
+  tab.click("Close loop")
+  expect saved_loop(tab, puzzle: "Inner Fire")
+    .spots()
+    .all(spot => spot.x.abs() > 1000.0 or spot.y.abs() > 1200.0)
+  expect tally(tab) == ["1 layer", "3 of 4", "0 limit 1"]
+  tab.click("Undo")
+  expect saved_line(tab, puzzle: "Inner Fire") == drawn
 }

@@ -1,4 +1,4 @@
-import test_tabs { BrowserTab, css, open_tab, wait }
+import test_tabs { BrowserTab, css, open_blank_tab, open_tab, wait }
 import ./helpers/eyes { color_at, samples, status, tally }
 import ./helpers/hands { draw, open_first_puzzle }
 import ./helpers/paths { circle }
@@ -100,6 +100,16 @@ test "the endless puzzles carry on from the last one that was reached" {
   tab.reload()
   tab.click("Endless puzzles")
   expect tab.texts(css("h2")) == ["Wild Crystal 2"] and samples(tab) == second
+}
+
+test "Skip goes from the last endless puzzle back to the first" {
+  tab = open_blank_tab()
+  tab.store(:local, "wild", "999999")
+  tab.visit("/")
+  tab.click("Endless puzzles")
+  expect tab.texts(css("h2")) == ["Wild Crystal 999999"]
+  tab.click("Skip")
+  expect tab.texts(css("h2")) == ["Wild Crystal 1"]
 }
 
 test "the last puzzle leads to the endless ones, which can be won too" {

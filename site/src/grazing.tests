@@ -186,6 +186,19 @@ test "the longest line is eased off twelve samples at once" {
   expect levels[8].puzzle.samples[1..].all(sample => is_eased(closed, sample.at))
 }
 
+// This is one of README.md's limits. Two strands cross beside the sample, and a bend that keeps
+// their crossing exists, but isn't among those that are tried.
+test "a rare graze is left, and the page says to drag it clear" {
+  set_time_limit(480s)
+  tab = open_first_puzzle()
+  tab.click("6. Ribbon, unsolved")
+  drag(tab, [
+    (-1, -16), (-7, 30), (13, 36), (-14, 1), (-15, -4), (-33, 17), (-17, -12), (-23, 30), (-1, -16),
+  ])
+  expect status(tab) == words.over_a_sample and tally(tab)[2] == "3 limit 3"
+  expect 150.0 < least_gap(saved_loop(tab, puzzle: "Ribbon"), Point { x: -1100, y: 0 }) < 270.0
+}
+
 test "How to play says that a slight graze is forgiven" {
   tab = open_first_puzzle()
   tab.click("How to play")

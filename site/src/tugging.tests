@@ -1,6 +1,9 @@
 // Reshaping a closed loop, once or many times over.
 import random { Rng }
-import ./helpers/paths { box, in_small_steps, to_and_fro }
+import test_tabs
+import ./helpers/drafts { saved_loop, saved_open_line }
+import ./helpers/hands { draw, open_first_puzzle, tap }
+import ./helpers/paths { box, diamond, in_small_steps, to_and_fro }
 import ./helpers/rulers {
   gap_from, left_side, looks_repeated, lopsidedness, turns_and_crossings, worst_miss,
 }
@@ -244,4 +247,24 @@ test "a tug on a reversed rosette pulls every fold, just as it would have before
   (meant, found) = (corners_of(forward.line), corners_of(backward.line).reversed())
   expect looks_repeated(found, folds) and found.any(spot => distance(spot, pull[1]) < 150.0)
   expect found.all(spot => meant.any(other => distance(spot, other) < 60.0))
+}
+
+test "a tug of 0.1 changes nothing, and is no step for Undo" with test_tabs {
+  tab = open_first_puzzle()
+  tap(tab, diamond)
+  closed = saved_loop(tab)
+  draw(tab, [at(2000.0, 0.0), at(2010.0, 0.0)])
+  expect saved_loop(tab) == closed
+  tab.click("Undo")
+  expect saved_open_line(tab).knots == by_hand(diamond[..4])
+}
+
+test "a tug of 0.5 moves the line that far, and Undo gives the loop as it was" with test_tabs {
+  tab = open_first_puzzle()
+  tap(tab, diamond)
+  closed = saved_loop(tab)
+  draw(tab, [at(2000.0, 0.0), at(2050.0, 0.0)])
+  expect worst_miss(saved_loop(tab).spots(), closed.spots()).is_near(50.0, 5.0)
+  tab.click("Undo")
+  expect saved_loop(tab) == closed
 }

@@ -61,3 +61,9 @@ pub fn turns_and_crossings(line: Line) -> (Int, Int)? {
 pub fn looks_repeated(corners: [Vector], folds: Folds) -> Bool {
   has_folds(corners, folds, within: 40.0)
 }
+
+// The least and the greatest x of the corners.
+pub fn sides(corners: [Vector]) -> (F64, F64) {
+  across = corners.map(spot => spot.x).sorted()
+  (across[0], across[across.size - 1])
+}

@@ -1,7 +1,9 @@
 import test_tabs { BrowserTab, css, open_blank_tab, open_tab }
+import ../helpers/drafts { saved_loop }
 import ../helpers/eyes { status, tally }
-import ../helpers/hands { draw, hold_along, open_first_puzzle }
+import ../helpers/hands { draw, hold_along, open_first_puzzle, tap }
 import ../helpers/paths { circle }
+import ../helpers/rulers { sides }
 import ../helpers/words
 import ../puzzles/levels { flawless_answer }
 import ../shapes/plane { at }
@@ -156,4 +158,17 @@ test "a puzzle that's left while the page calls it solved has its jewel in the c
   expect status(tab).starts_with("Flawless!")
   tab.press_in(each("Next", "3. Twins, unsolved", "Endless puzzles", "Free drawing"), "enter")
   expect tab.is_visible("1. First Light, flawless")
+}
+
+test "of two solutions that tie, My best brings back the later" {
+  tab = open_first_puzzle()
+  for size in [20, 30] {
+    tap(tab, [(0, -size), (size, 0), (0, size), (-size, 0), (0, -size)])
+    expect status(tab) == words.flawless
+    tab.click("Clear")
+  }
+
+  tab.click("My best")
+  (_, right) = sides(saved_loop(tab).spots())
+  expect right.is_near(3000.0, 10.0)
 }

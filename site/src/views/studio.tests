@@ -1,9 +1,9 @@
 import test_tabs { BrowserTab, TestColor, css, open_tab }
 import ../helpers/drafts { saved_loop }
 import ../helpers/eyes { color_at, status }
-import ../helpers/hands { draw }
+import ../helpers/hands { drag, draw }
 import ../helpers/paths { circle, in_small_steps, to_and_fro }
-import ../helpers/rulers { lopsidedness }
+import ../helpers/rulers { lopsidedness, sides }
 import ../helpers/words
 import ../puzzles/figures { by_hand }
 import ../shapes/plane { polar }
@@ -103,4 +103,21 @@ test "a line that's too long to close in its folds says so, until there are fewe
   expect status(tab) == "This line is too long or too tangled to close. Undo, or clear the slide."
   tab.click("2 folds")
   expect tab.is_enabled("Close loop") and status(tab) == words.add_or_close
+}
+
+test "a lopsided picture tugs in one place alone, whatever the folds" {
+  set_time_limit(480s)
+  tab = open_tab("/")
+  tab.set_reduced_motion(true)
+  tab.click("Free drawing")
+  tab.click("1 fold")
+  drag(tab, [(10, -20), (30, -20), (30, 20), (-10, 20), (-10, -20), (10, -20)])
+  before = saved_loop(tab, puzzle: "The Studio").spots()
+  tab.click("5 folds")
+  drag(tab, [(30, 0), (40, 0)])
+  after = saved_loop(tab, puzzle: "The Studio").spots()
+  (left, right) = sides(after)
+  expect left.is_near(-1000.0, 20.0) and right.is_near(4000.0, 20.0)
+  expect before.all(spot => spot.x > 0.0 or after.has(spot))
+  expect status(tab).starts_with("1 region and 0 crossings.")
 }
