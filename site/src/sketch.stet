@@ -3,11 +3,11 @@ import extra/undo
 import ./rules/geometry { Point }
 import ./shapes/crystal { Crystal, on_slide }
 import ./shapes/cutting { Cut, Mark }
+import ./shapes/measures { glow_reach, tap_reach }
 import ./shapes/open_line { OpenLine }
 import ./shapes/plane { Vector, distance }
-import ./shapes/stroke { Stroke, tap_reach }
+import ./shapes/stroke { Stroke }
 import ./shapes/symmetry { Folds }
-import ./shapes/trail { glow_reach }
 import ./shapes/tugging
 
 // A press this close to a closed line takes hold of it.

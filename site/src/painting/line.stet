@@ -2,12 +2,12 @@
 import browser
 import ../light { night, white }
 import ../shapes/curve
+import ../shapes/measures { glow_reach }
 import ../shapes/plane { Vector }
 import ../shapes/symmetry { Folds, repeated }
-import ../shapes/trail { glow_reach }
+import ./brushes { Pen, fill, halo, stroke, trace_circle, trace_closed, trace_open }
 import ./jewel { gold, paint_wire }
 import ./samples { alarm }
-import ./brushes { Pen, fill, halo, stroke, trace_circle, trace_closed, trace_open }
 
 // The knots so far are a solid line, and the way that it would close is dotted.
 pub fn paint_open(pen: Pen, knots: [Vector], folds: Folds) {

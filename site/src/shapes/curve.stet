@@ -5,9 +5,6 @@ import ./symmetry { Folds }
 // The distance between neighboring spots on a finished curve. It's short enough to look smooth.
 pub const spacing = 90.0
 
-// A stroke leaves a knot each time that it has gone this far, and anything shorter is a tap.
-pub const knot_gap = 150.0
-
 const smoothing_passes = 24
 const pull_in = 0.6
 const push_out = -0.5

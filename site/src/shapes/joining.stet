@@ -1,18 +1,12 @@
 // Closing a line whose end has come back to its start.
 import ../rules/disks { sample_radius }
-import ./curve { knot_gap }
+import ./curve
+import ./measures { glow_reach, is_in_glow, knot_gap, longest_overshoot, tap_reach }
 import ./plane { Vector, distance }
 import ./regions
-import ./trail { is_in_glow }
-
-// The ends of a line join if they come this close.
-const joining_reach = 480.0
 
 // A line that's shorter than this hasn't been anywhere.
-pub const shortest_joined = 4.0 * joining_reach
-
-// A drag leaves its knots closer together than this, unless it's quick.
-const shortest_hop = 2.0 * knot_gap
+pub const shortest_joined = 4.0 * glow_reach
 
 // Room for a sample is a little less than its radius, since knots cut corners. It's looked for at
 // places that are this far apart.
@@ -24,11 +18,11 @@ const room_step = 25.0
 pub fn joined(knots: [Vector]) -> List<Vector>? {
   total = curve.open_length(knots)
   if total < shortest_joined { return none }
-  slack = min(total / 5.0, 1500.0)
+  slack = min(total / 5.0, longest_overshoot)
   (first_hop, last_hop) = hops_to_keep(knots, slack) else (knots.size, 0)
 
   // The very edge of the glow is near enough.
-  var nearest = joining_reach.nextafter(1e9), ends: (Size, Size)? = none
+  var nearest = glow_reach.nextafter(1e9), ends: (Size, Size)? = none
   for first in 0..min(count_within(knots, slack), first_hop) {
     for last in max(tail_start(knots, slack), last_hop + 1)..knots.size {
       gap = distance(knots[first], knots[last])
@@ -62,7 +56,7 @@ pub fn hops_to_keep(knots: [Vector], tail: F64) -> (Size, Size)? {
   arrival = start + try knots[start..].find_where(knot => is_in_glow(dot, knot))
   hops = List
     .filled_by(arrival, i => Size(i))
-    .filter(i => i > 0 and distance(knots[i - 1], knots[i]) >= shortest_hop)
+    .filter(i => i > 0 and distance(knots[i - 1], knots[i]) >= tap_reach)
   (try hops.first(), try hops.last())
 }
 
@@ -71,7 +65,7 @@ pub fn hops_to_keep(knots: [Vector], tail: F64) -> (Size, Size)? {
 pub fn make_a_curl(leading: [Vector], trailing: [Vector]) -> Bool {
   for first, from in leading {
     for last, to in trailing {
-      if distance(from, to) < joining_reach and is_roomy(leading[first..] + trailing[..=last]) {
+      if distance(from, to) < glow_reach and is_roomy(leading[first..] + trailing[..=last]) {
         return true
       }
     }

@@ -1,8 +1,8 @@
 // Filling the gap in a snipped line. Only the new stretch is trimmed and smoothed.
 import ./curve
 import ./joining { hops_to_keep, make_a_curl }
+import ./measures { glow_reach, longest_overshoot }
 import ./plane { Vector, distance }
-import ./trail { glow_reach, longest_overshoot }
 
 // The spots that lead from the end of what was kept back to its start, by way of the knots.
 pub fn bridge(kept: [Vector], knots: [Vector]) -> List<Vector> {

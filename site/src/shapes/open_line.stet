@@ -3,13 +3,13 @@ import ../rules/disks { is_grazing }
 import ../rules/geometry { Point }
 import ../rules/loops { crossings_among }
 import ./crystal { Crystal, corner_at, longest_line, on_slide }
-import ./curve { knot_gap }
+import ./curve
 import ./easing { eased }
 import ./joining { joined, shortest_joined }
+import ./measures { is_in_glow, knot_gap }
 import ./mending { bridge }
 import ./plane { Vector, distance }
 import ./symmetry { Folds, repeated }
-import ./trail { is_in_glow }
 
 // Backing up takes off at least this much line.
 const least_backed_up = 800.0

@@ -1,13 +1,10 @@
 // One press on an open line, from when it lands until it's let go.
 import ./crystal { on_slide }
-import ./curve { knot_gap }
+import ./measures { is_in_glow, tap_reach }
 import ./open_line { OpenLine }
 import ./plane { Vector, distance }
 import ./symmetry { Folds }
-import ./trail { Trail, is_in_glow }
-
-// A press is a tap until it has been this far from where it began.
-pub const tap_reach = 2.0 * knot_gap
+import ./trail { Trail }
 
 // A tap is back once it has been in the dot's glow, wherever it slips after that.
 data Tap { start: Vector, before: OpenLine, is_back: Bool }

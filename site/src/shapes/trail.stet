@@ -1,13 +1,7 @@
 // Whether a tap or a drag has come back to a line's starting dot. This follows the pointer and not
 // the knots, since a pointer leaves none when it's beside the last, or when the line has run out.
-import ./curve { knot_gap }
+import ./measures { glow_reach, is_in_glow, knot_gap, longest_overshoot }
 import ./plane { Vector, distance }
-
-// The dot's glow reaches this far from it.
-pub const glow_reach = 480.0
-
-// A drag may go on for this much line after it has been through the glow.
-pub const longest_overshoot = 1500.0
 
 // How much line there is from the glow to `mark`. That moves on as a knot does, so that a hand
 // that trembles on the spot adds nothing.
@@ -15,8 +9,6 @@ data Overshoot { mark: Vector, length: F64 = 0.0 }
 
 // There's no overshoot until the pointer has been in the glow.
 pub type Trail { dot: Vector, pointer: Vector, overshoot: Overshoot? }
-
-pub fn is_in_glow(dot: Vector, spot: Vector) -> Bool { distance(dot, spot) <= glow_reach }
 
 pub fn Trail.new(dot: Vector, pointer: Vector) -> Trail {
   Trail {
