@@ -8,6 +8,7 @@ import ./puzzles/levels { levels }
 import ./rules/disks { runs_over }
 import ./rules/geometry { Point }
 import ./shapes/crystal { Crystal }
+import ./shapes/curls { is_a_curl }
 import ./shapes/curve
 import ./shapes/open_line { OpenLine }
 import ./shapes/plane { Vector, at, distance, polar }
@@ -145,4 +146,18 @@ test "wherever a figure is begun and ended, closing it keeps what it circles and
       expect not runs_over(closed, point)
     }
   }
+}
+
+// The trailing tail is the leading one's mirror image.
+fn is_a_curl_with_its_twin(leading: [(Int, Int)]) -> Bool {
+  knots = leading.map(((x, y)) => at(F64(x), F64(y)))
+  is_a_curl(knots, knots.reversed().map(knot => at(-knot.x, knot.y)))
+}
+
+test "tails are a curl if they're plump, or else if they go around room for a sample" {
+  plump_but_narrow = [(0, 0), (200, 200), (200, 1000), (0, 1200)]
+  roomy_but_necked = [(0, 0), (260, 0), (260, 520), (0, 520), (0, 1400)]
+  neither = [(0, 0), (300, 300), (0, 600), (0, 1400)]
+  expect is_a_curl_with_its_twin(plump_but_narrow) and is_a_curl_with_its_twin(roomy_but_necked)
+  expect not is_a_curl_with_its_twin(neither)
 }

@@ -1,17 +1,11 @@
 // Closing a line whose end has come back to its start.
-import ../rules/disks { sample_radius }
+import ./curls { is_a_curl }
 import ./curve
 import ./measures { glow_reach, is_in_glow, knot_gap, longest_overshoot, tap_reach }
 import ./plane { Vector, distance }
-import ./regions
 
 // A line that's shorter than this hasn't been anywhere.
 pub const shortest_joined = 4.0 * glow_reach
-
-// Room for a sample is a little less than its radius, since knots cut corners. It's looked for at
-// places that are this far apart.
-const least_room = 0.9 * F64(sample_radius)
-const room_step = 25.0
 
 // If the line's two ends meet, this is the line between the places where they do. A hand usually
 // overshoots its start, and the tails that are cut off here would cost it a crossing.
@@ -26,7 +20,7 @@ pub fn joined(knots: [Vector]) -> List<Vector>? {
   for first in 0..min(count_within(knots, slack), first_hop) {
     for last in max(tail_start(knots, slack), last_hop + 1)..knots.size {
       gap = distance(knots[first], knots[last])
-      if gap < nearest and not make_a_curl(knots[..=first], knots[last..]) {
+      if gap < nearest and not is_a_curl(knots[..=first], knots[last..]) {
         (nearest, ends) = (gap, (first, last))
       }
     }
@@ -58,50 +52,6 @@ pub fn hops_to_keep(knots: [Vector], tail: F64) -> (Size, Size)? {
     .filled_by(arrival, i => Size(i))
     .filter(i => i > 0 and distance(knots[i - 1], knots[i]) >= tap_reach)
   (try hops.first(), try hops.last())
-}
-
-// Whether the two tails come together again, around enough room for a sample. They're then a curl
-// that the player began in, and no overshoot.
-pub fn make_a_curl(leading: [Vector], trailing: [Vector]) -> Bool {
-  for first, from in leading {
-    for last, to in trailing {
-      if distance(from, to) < glow_reach and is_roomy(leading[first..] + trailing[..=last]) {
-        return true
-      }
-    }
-  }
-
-  // A curl with a neck is too thin on the whole to be roomy, so its room has to be looked for.
-  back = trailing.find_last_where(knot => is_in_glow(leading[0], knot)) else return false
-  go_around_room(leading, trailing[..=back])
-}
-
-fn go_around_room(leading: [Vector], trailing: [Vector]) -> Bool {
-  outline = leading + trailing
-  rows = steps_across(outline.map(knot => knot.y))
-  for x in steps_across(outline.map(knot => knot.x)) {
-    for y in rows {
-      spot = plane.at(x, y)
-      if regions.holds(outline, spot)
-          and min(curve.gap_from(leading, spot), curve.gap_from(trailing, spot)) > least_room {
-        return true
-      }
-    }
-  }
-
-  false
-}
-
-// From the least of the coordinates to the greatest.
-fn steps_across(coordinates: [F64]) -> List<F64> {
-  (some(low), some(high)) = (coordinates.min(), coordinates.max()) else return []
-  List.filled_by(((high - low) / room_step).to_int_clamped(), i => low + F64(i) * room_step)
-}
-
-// A convex outline around a disk has at least half the disk's radius in area for each unit of its
-// length. This asks for a little less, since knots cut corners.
-fn is_roomy(outline: [Vector]) -> Bool {
-  plane.signed_area(outline).abs() > 0.4 * F64(sample_radius) * curve.length(outline)
 }
 
 // Whether the line ends up heading roughly the way that it set out. If not, it bends near the join,

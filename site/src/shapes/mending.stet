@@ -1,6 +1,7 @@
 // Filling the gap in a snipped line. Only the new stretch is trimmed and smoothed.
+import ./curls { is_a_curl }
 import ./curve
-import ./joining { hops_to_keep, make_a_curl }
+import ./joining { hops_to_keep }
 import ./measures { glow_reach, longest_overshoot }
 import ./plane { Vector, distance }
 
@@ -41,7 +42,7 @@ fn without_overshoot(
     if i >= spared
         and gap < min(nearest, reach)
         and distance(passing, knot) + rest <= longest_overshoot + glow_reach
-        and not make_a_curl([goal], [passing] + knots[i..]) {
+        and not is_a_curl([goal], [passing] + knots[i..]) {
       (nearest, count, room) = (gap, i, reach)
     }
   }
