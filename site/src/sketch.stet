@@ -81,7 +81,7 @@ pub fn Line.reversed(self) -> Line? {
 pub fn Sketch.is_joining(self) -> Bool {
   :open(open) = @line else return false
   :stroking(stroke) = @gesture else return false
-  if @folds == 1 { return stroke.is_back() and open.can_join() }
+  if @folds == 1 { return stroke.is_back and open.can_join() }
   open.knots.size >= 3 + if @before is :open(earlier) { earlier.knots.size } else { 0 }
 }
 
@@ -125,9 +125,12 @@ pub fn Sketch.press(edit self, spot: Vector) {
 }
 
 pub fn Sketch.move(edit self, spot: Vector) {
-  match @gesture {
+  match edit @gesture {
     :resting => {}
-    :stroking(stroke) => @draw(stroke.moved_to(spot, @folds))
+    :stroking(stroke) => {
+      stroke.move_to(spot, @folds)
+      @line = :open(stroke.line(@folds))
+    }
     :picking(tap) => if tap is some(start) and distance(start, spot) >= tap_reach {
       @gesture = :picking(none)
     }

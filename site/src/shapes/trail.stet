@@ -1,6 +1,6 @@
-// Whether a tap or a drag has come back to a line's starting dot. This follows the pointer and not
-// the knots, since a pointer leaves none when it's beside the last, or when the line has run out.
-import ./measures { glow_reach, is_in_glow, knot_gap, longest_overshoot }
+// How far a pointer has gone since it was in the glow of a line's starting dot. The knots can't tell
+// that, since a pointer leaves none when it's beside the last, or when the line has run out.
+import ./measures { glow_reach, is_in_glow, knot_gap }
 import ./plane { Vector, distance }
 
 // How much line there is from the glow to `mark`. That moves on as a knot does, so that a hand
@@ -8,7 +8,7 @@ import ./plane { Vector, distance }
 data Overshoot { mark: Vector, length: F64 = 0.0 }
 
 // There's no overshoot until the pointer has been in the glow.
-pub type Trail { dot: Vector, pointer: Vector, overshoot: Overshoot? }
+pub type Trail { pub readonly dot: Vector, pointer: Vector, overshoot: Overshoot? }
 
 pub fn Trail.new(dot: Vector, pointer: Vector) -> Trail {
   Trail {
@@ -18,8 +18,9 @@ pub fn Trail.new(dot: Vector, pointer: Vector) -> Trail {
   }
 }
 
-pub fn Trail.is_back(self) -> Bool {
-  @overshoot is some(past) and past.length + distance(past.mark, @pointer) <= longest_overshoot
+pub fn Trail.since_the_glow(self) -> F64? {
+  past = try @overshoot
+  past.length + distance(past.mark, @pointer)
 }
 
 pub fn Trail.follow(edit self, spot: Vector) {
