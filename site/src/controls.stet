@@ -3,8 +3,7 @@ import ./filter
 import ./game
 import ./painting/scene { reach }
 import ./rules/geometry { slide_radius }
-import ./shapes/crystal { on_slide }
-import ./shapes/plane { Vector, at }
+import ./shapes/plane { Vector, at, on_slide }
 
 type Hand = pointer(id: Int) | keyboard
 

@@ -1,11 +1,11 @@
 // What the player has drawn, and what pressing, moving and letting go do to it.
 import extra/undo
 import ./rules/geometry { Point }
-import ./shapes/crystal { Crystal, on_slide }
+import ./shapes/crystal { Crystal }
 import ./shapes/cutting { Cut, Mark }
 import ./shapes/measures { glow_reach, tap_reach }
 import ./shapes/open_line { OpenLine }
-import ./shapes/plane { Vector, distance }
+import ./shapes/plane { Vector, distance, on_slide }
 import ./shapes/stroke { Stroke }
 import ./shapes/symmetry { Folds }
 import ./shapes/tugging

@@ -1,12 +1,12 @@
 // A crystal is a loop together with its regions. This is where a curve, which is only roughly
 // anywhere, becomes something exact that can be judged.
-import random
-import ../rules/geometry { Edge, Point, slide_radius }
+import ../rules/geometry { Edge, Point }
 import ../rules/loops { Loop, crossings_among }
 import ../rules/mirror
 import ../rules/strands { is_route, strands_crossed }
 import ./curve
-import ./plane { Vector }
+import ./nudging { Corner, nudged_apart, points_of }
+import ./plane { Vector, corner_at }
 import ./regions { Region }
 import ./symmetry { Folds, repeated }
 
@@ -17,8 +17,6 @@ pub const longest_line = 150_000.0
 // Judging a line with as many spots as this could hang the page. Only a saved line that has been
 // tampered with has so many, or a tight zigzag in several folds, which is short once it's smoothed.
 pub const too_many_spots = 2500
-
-const farthest_out = F64(slide_radius) - 40.0
 
 pub type Crystal {
   pub readonly line: Loop,
@@ -101,75 +99,25 @@ pub fn Crystal.through(knots: [Vector], folds: Folds = 1) -> Crystal? {
   Crystal.along(curve.smoothed(curve.respaced(curve.through(repeated(knots, folds)), folds)))
 }
 
-// The loop begins with any corners that were `kept` from another, and goes on through the spots.
+// The loop begins with any corners that a snip `kept`, and goes on through the spots. The kept ones
+// aren't pinned, so they're nudged like any others if the line touches itself.
 pub fn Crystal.along(spots: [Vector], kept: [Point] = []) -> Crystal? {
   if not can_be_a_loop(kept.map(plane.of_point) + spots) { return none }
-  Crystal.nudged(kept + spots.map(corner_at))
+  nudged_apart((kept + spots.map(corner_at)).map(at => Corner { at, is_pinned: false }))
 }
 
-// A pinned corner mustn't move at all.
-pub data Corner { at: Point, is_pinned: Bool = false }
-
+// The loop that a tug leaves. Unlike a snip, a tug pins the corners that it leaves alone.
 pub fn Crystal.reshaped(corners: [Corner]) -> Crystal? {
   claim if result is some(made) {
     every corner in corners { not corner.is_pinned or made.line.corners().has(corner.at) }
   }
 
-  points = corners.map(corner => corner.at)
-  if not can_be_a_loop(points.map(plane.of_point)) { return none }
-  Crystal.nudged(points, pinned: corners.map(corner => corner.is_pinned))
+  if not can_be_a_loop(points_of(corners).map(plane.of_point)) { return none }
+  nudged_apart(corners)
 }
 
 fn can_be_a_loop(spots: [Vector]) -> Bool {
   3 <= spots.size < too_many_spots and curve.length(spots) <= longest_line
-}
-
-pub fn corner_at(spot: Vector) -> Point { plane.nearest_point(on_slide(spot)) }
-
-// Where a curve happens to touch itself exactly, its corners are nudged by less than a pixel, until
-// it either crosses or misses. The same curve is always nudged in the same way.
-fn Crystal.nudged(take corners: List<Point>, pinned: [Bool] = []) -> Crystal? {
-  claim if Crystal.with_corners(old corners) is not none { result?.line.corners() == old corners }
-  claim if result is some(made) { are_pinned_alike(old corners, made.line.corners(), pinned) }
-
-  spec given = corners
-  var rng = random.new(1)
-  for round in 0..24 {
-    invariant if round == 0 { corners == given } else { Crystal.with_corners(given) is none }
-    invariant are_pinned_alike(given, corners, pinned)
-
-    if Crystal.with_corners(corners) is some(crystal) { return crystal }
-    for i in corners_to_nudge(corners, pinned) {
-      invariant are_pinned_alike(given, corners, pinned)
-
-      corners[i] =
-        plane.nearest_point(plane.of_point(corners[i]) + plane.polar(4.0, rng.float() * 360.0))
-    }
-  }
-
-  none
-}
-
-spec fn are_pinned_alike(before: [Point], after: [Point], pinned: [Bool]) -> Bool {
-  after.size == before.size
-    and every i in 0..before.size { pinned.get(i) != true or after[i] == before[i] }
-}
-
-// These are the corners that lie on another edge, and for a pinned one, the start of that edge. If
-// none does, then three strands meet at a point, which is rare enough that it will do to nudge all
-// that aren't pinned.
-fn corners_to_nudge(corners: [Point], pinned: [Bool]) -> List<Size> {
-  edges = loops.edges_through(corners)
-  positions = List.filled_by(corners.size, i => Size(i))
-  touching = positions.filter(i => edges.count(edge => edge.covers(corners[i])) > 2)
-  stuck = touching.filter(i => pinned.get(i) == true)
-  loose = positions.filter(i => pinned.get(i) != true)
-  to_blame = loose.filter(i => touching.has(i) or stuck.any(it => edges[i].covers(corners[it])))
-  if to_blame.is_empty() { loose } else { to_blame }
-}
-
-pub fn on_slide(spot: Vector) -> Vector {
-  if spot.length() <= farthest_out { spot } else { spot * (farthest_out / spot.length()) }
 }
 
 pub fn Crystal.spots(self) -> List<Vector> { @line.corners().map(plane.of_point) }

@@ -1,4 +1,5 @@
 import ../helpers/sketches { crystal_through }
+import ../puzzles/figures { by_hand }
 import ./plane { at, polar }
 
 fn ring(radius: F64, laps: Int) -> List<Vector> {
@@ -70,4 +71,11 @@ test "a pinned corner isn't nudged, whether it's in the way or not" {
   corners = List.filled_by(points.size, i => Corner { at: points[i], is_pinned: i >= 2 })
   made = (Crystal.reshaped(corners) else panic("no crystal")).line.corners()
   expect made[..2] != points[..2] and made[2..] == points[2..]
+}
+
+// The fourth corner lies on the first edge.
+test "a corner that a snip kept is nudged if it's in the way, since it isn't pinned" {
+  kept = by_hand([(-20, 0), (20, 0), (20, 20), (0, 0)]).map(plane.nearest_point)
+  made = (Crystal.along(by_hand([(-20, 20)]), kept: kept) else panic("no crystal")).line.corners()
+  expect made[..3] == kept[..3] and made[3] != kept[3]
 }

@@ -16,8 +16,8 @@ const room_step = 25.0
 // length. This is a little less than that for a sample, since knots cut corners.
 const least_plumpness = 0.4 * F64(sample_radius)
 
-// Whether the two tails that a join would trim come together again, as a curl that the player meant.
-// `leading` runs from the dot to the join, and `trailing` runs on from the join.
+// Whether the two tails that a join would trim come together again, as a curl that the player
+// meant. `leading` runs from the dot to the join, and `trailing` runs on from the join.
 //
 // Each test finds curls that the other misses. A long neck keeps a curl from being plump, and a
 // plump one can be too narrow for a sample, or can close up away from the glow.

@@ -2,9 +2,9 @@
 import ../rules/disks { comes_near, core_radius, enters_disk, grazes, is_grazing, runs_over }
 import ../rules/geometry { Edge, Point }
 import ../rules/loops { crossings_among, edges_through }
-import ./crystal { Crystal, corner_at, longest_line, too_many_spots }
+import ./crystal { Crystal, longest_line, too_many_spots }
 import ./curve
-import ./plane { Vector, distance, of_point }
+import ./plane { Vector, corner_at, distance, of_point }
 
 // Only line that's this close to a sample's middle is moved.
 const easing_reach = 800.0

@@ -19,8 +19,8 @@ const few_knots = 8
 // Two headings are roughly alike if the cosine between them is above this, which is about 45°.
 const alike_headings = 0.7
 
-// The two knots at which a line's ends meet, and the gap between them. The loop keeps the first, and
-// goes back to it in place of the last.
+// The two knots at which a line's ends meet, and the gap between them. The loop keeps the first,
+// and goes back to it in place of the last.
 data Join { first: Size, last: Size, gap: F64 }
 
 // If the line's two ends meet, this is the line between the places where they do. A hand usually

@@ -2,13 +2,13 @@
 import ../rules/disks { is_grazing }
 import ../rules/geometry { Point }
 import ../rules/loops { crossings_among }
-import ./crystal { Crystal, corner_at, longest_line, on_slide }
+import ./crystal { Crystal, longest_line }
 import ./curve
 import ./easing { eased }
 import ./joining { joined, shortest_joined }
 import ./measures { is_in_glow, knot_gap }
 import ./mending { bridge }
-import ./plane { Vector, distance }
+import ./plane { Vector, corner_at, distance, on_slide }
 import ./symmetry { Folds, repeated }
 
 // Backing up takes off at least this much line.

@@ -4,6 +4,9 @@ import ../rules/geometry { Point, slide_radius }
 
 pub type Vector = vectors.Vec2<F64>
 
+// A line keeps a little inside the slide's rim.
+const farthest_out = F64(slide_radius) - 40.0
+
 pub fn at(x: F64, y: F64) -> Vector { vectors.vec2(x, y) }
 
 // An angle is in degrees, clockwise from the top, as on a clock's face.
@@ -29,6 +32,13 @@ pub fn nearest_point(spot: Vector) -> Point {
     y: spot.y.round().to_int_clamped(-slide_radius, slide_radius),
   }
 }
+
+// A spot that strays off the slide is brought back to its rim.
+pub fn on_slide(spot: Vector) -> Vector {
+  if spot.length() <= farthest_out { spot } else { spot * (farthest_out / spot.length()) }
+}
+
+pub fn corner_at(spot: Vector) -> Point { nearest_point(on_slide(spot)) }
 
 // The area inside a closed outline, which is negative if the outline runs counterclockwise.
 pub fn signed_area(outline: [Vector]) -> F64 {

@@ -1,8 +1,7 @@
 // One press on an open line, from when it lands until it's let go.
-import ./crystal { on_slide }
 import ./measures { is_in_glow, longest_overshoot, tap_reach }
 import ./open_line { OpenLine }
-import ./plane { Vector, distance }
+import ./plane { Vector, distance, on_slide }
 import ./symmetry { Folds }
 import ./trail { Trail }
 
@@ -10,15 +9,15 @@ import ./trail { Trail }
 data Tap { start: Vector, before: OpenLine }
 
 // A drag adds knots to `line` as it goes. Closing goes by knots alone, and the tip can lag outside
-// the glow while the pointer is in it. So `closing` is the same line, but is sure to have a knot from
-// the pointer's latest time in the glow.
+// the glow while the pointer is in it. So `closing` is the same line, but is sure to have a knot
+// from the pointer's latest time in the glow.
 data Drag { line: OpenLine, closing: OpenLine, trail: Trail }
 
 // A tap is followed as a drag too, since it may turn out to have been the start of one.
 pub type Stroke { tap: Tap?, drag: Drag, pub readonly is_back: Bool }
 
-// This is the rule for coming back to the dot. A press is back if its pointer is in the glow, or has
-// gone no more than an overshoot since. A tap that was back stays back, wherever it slips.
+// This is the rule for coming back to the dot. A press is back if its pointer is in the glow, or
+// has gone no more than an overshoot since. A tap that was back stays back, wherever it slips.
 fn has_come_back(trail: Trail, is_a_tap_that_was_back: Bool = false) -> Bool {
   is_a_tap_that_was_back or (trail.since_the_glow() is some(length) and length <= longest_overshoot)
 }

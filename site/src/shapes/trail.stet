@@ -1,5 +1,5 @@
-// How far a pointer has gone since it was in the glow of a line's starting dot. The knots can't tell
-// that, since a pointer leaves none when it's beside the last, or when the line has run out.
+// How far a pointer has gone since it was in the glow of a line's starting dot. The knots can't
+// tell that, since a pointer leaves none when it's beside the last, or when the line has run out.
 import ./measures { glow_reach, is_in_glow, knot_gap }
 import ./plane { Vector, distance }
 

@@ -1,8 +1,9 @@
 // Reshaping a loop by pulling one of its corners.
 import ../rules/geometry { Point }
-import ./crystal { Corner, Crystal, corner_at, on_slide }
+import ./crystal { Crystal }
 import ./curve { spacing }
-import ./plane { Vector, turned }
+import ./nudging { Corner }
+import ./plane { Vector, corner_at, on_slide, turned }
 import ./symmetry { Folds, has_folds }
 
 // A pull fades along the line as a bell curve does, and this many slacks away it has all but gone.
@@ -38,7 +39,8 @@ pub fn tugged(crystal: Crystal, held: Size, offset: Vector, folds: Folds) -> Cry
     for spot in stretches[i % tug.size] {
       invariant tug.pins(crystal.line.corners()[..=i], corners)
 
-      corners.push(Corner { at: corner_at(turned(spot, tug.turn * F64(i / tug.size))) })
+      at = corner_at(turned(spot, tug.turn * F64(i / tug.size)))
+      corners.push(Corner { at, is_pinned: false })
     }
   }
 
