@@ -13,6 +13,10 @@ import ./shapes/tugging
 // A press this close to a closed line takes hold of it.
 const holding_reach = 400.0
 
+// A shorter pull than this, of about a pixel, is the tremble of a click on the line. It changes
+// nothing, and so is no step for Undo.
+const least_tug = 20.0
+
 // An open line has no verdict.
 pub type Line = open(OpenLine) | closed(Frozen<Crystal>)
 
@@ -251,7 +255,7 @@ fn Sketch.tug(edit self, held: Size, offset: Vector) {
   proved require @gesture is :tugging(_, _)
 
   :closed(crystal) = @before else return
-  if offset.length() < 20.0 {
+  if offset.length() < least_tug {
     @line = @before
   } else if tugging.tugged(crystal, held, offset, @folds) is some(tugged) {
     @line = :closed(Frozen.of(tugged))
@@ -265,6 +269,4 @@ fn Sketch.draw(edit self, take stroke: Stroke) {
   @gesture = :stroking(stroke)
 }
 
-pub fn Sketch.is_running_out(self) -> Bool {
-  @line is :open(open) and open.share_of_line(@folds) > 0.68
-}
+pub fn Sketch.is_running_out(self) -> Bool { @line is :open(open) and open.is_running_out(@folds) }

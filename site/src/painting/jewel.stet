@@ -3,7 +3,7 @@ import browser
 import ../light { Color, night, white }
 import ../rules/geometry { slide_radius }
 import ../shapes/crystal { Crystal }
-import ../shapes/gems { Cut, Facet, Gem }
+import ../shapes/gems { Facet, FacetKind, Gem }
 import ../shapes/plane { Vector, at }
 import ./brushes { Pen, fill, halo, stroke, trace_circle, trace_closed, trace_open, write }
 
@@ -77,14 +77,14 @@ fn lamp_bearing(filter: F64) -> F64 { 2.0 * filter + 140.0 }
 fn lit(color: Color, filter: F64) -> Color { night.mix(color, 0.3 + 0.7 * light.glow(filter)) }
 
 // How sharply each kind of facet catches the light, and how much lighter it is than the table.
-table sheen(cut: Cut) -> (F64, F64) {
+table sheen(kind: FacetKind) -> (F64, F64) {
   :girdle => (0.42, -0.16)
   :kite   => (0.34, 0.06)
   :star   => (0.16, -0.08)
 }
 
 fn paint_facet(pen: Pen, facet: Facet, number: Int, layers: Int, filter: F64) {
-  (slope, lift) = sheen(facet.cut)
+  (slope, lift) = sheen(facet.kind)
   to_lamp = (facet.facing - lamp_bearing(filter)).to_radians().cos()
   flicker = (F64(number) * 137.5 + 6.0 * filter).to_radians().sin()
   shine = (slope * to_lamp + lift + 0.12 * flicker) * (0.4 + 0.6 * light.glow(filter))

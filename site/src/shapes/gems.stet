@@ -11,10 +11,10 @@ const widest_facet = 16
 // thousands of such gems.
 const least_room = 110.0
 
-pub type Cut = girdle | kite | star
+pub type FacetKind = girdle | kite | star
 
 // `facing` is the bearing toward which the facet slopes down.
-pub data Facet { corners: List<Vector>, cut: Cut, facing: F64 }
+pub data Facet { corners: List<Vector>, kind: FacetKind, facing: F64 }
 
 // The heart is the roomiest place in the region, and `room` is its distance from the outline.
 pub data Gem { region: Region, facets: List<Facet>, heart: Vector, room: F64 }
@@ -59,13 +59,13 @@ fn facets_at(outline: [Vector], stations: [Station], i: Size, band: F64) -> List
   [
     Facet {
       corners: outline_between(outline, here.position, next.position) + [peak],
-      cut: :girdle,
+      kind: :girdle,
       facing,
     },
-    Facet { corners: [peak, next.inset(band), here.inset(band)], cut: :star, facing },
+    Facet { corners: [peak, next.inset(band), here.inset(band)], kind: :star, facing },
     Facet {
       corners: [here.spot, peak, here.inset(band), behind.inset(band * 0.5)],
-      cut: :kite,
+      kind: :kite,
       facing: plane.bearing(-here.inward),
     },
   ]

@@ -11,6 +11,14 @@ import ./mending { bridge }
 import ./plane { Vector, corner_at, distance, on_slide }
 import ./symmetry { Folds, repeated }
 
+// A line takes no more knots at this share of the longest loop's length. That's measured straight
+// from knot to knot, so the rest is left for the curve through them, which is longer.
+const share_to_stop_at = 0.75
+
+// The page warns a little sooner, while there's still about one slide's width of line to draw.
+const share_to_warn_at = 0.68
+expect share_to_warn_at < share_to_stop_at
+
 // Backing up takes off at least this much line.
 const least_backed_up = 800.0
 
@@ -31,12 +39,15 @@ pub fn OpenLine.with_knot(take self, pointer: Vector, folds: Folds) -> OpenLine 
   spot = on_slide(pointer)
   if @tip() is some(tip) and distance(tip, spot) < knot_gap { return self }
   @knots.push(spot)
-  if @share_of_line(folds) > 0.75 { _ = @knots.pop() }
+  if @share_of_line(folds) > share_to_stop_at { _ = @knots.pop() }
   self
 }
 
-// This measures straight from knot to knot. The curve is longer, so it can't be allowed to reach 1.
-pub fn OpenLine.share_of_line(self, folds: Folds) -> F64 {
+pub fn OpenLine.is_running_out(self, folds: Folds) -> Bool {
+  @share_of_line(folds) > share_to_warn_at
+}
+
+fn OpenLine.share_of_line(self, folds: Folds) -> F64 {
   curve.length(repeated(@spots(), folds)) / longest_line
 }
 

@@ -6,8 +6,15 @@ import ./nudging { Corner }
 import ./plane { Vector, corner_at, on_slide, turned }
 import ./symmetry { Folds, has_folds }
 
-// A pull fades along the line as a bell curve does, and this many slacks away it has all but gone.
-const slacks_reached = 4.0
+// A tug changes at most 21 of line each way, plus 1.2 times as far as the hand has moved. Its pull
+// stops two edges short of that, since the edge after the last corner that it moves is redrawn too,
+// and an edge is only roughly `spacing` long.
+const least_reach = 2100.0 - 2.0 * spacing
+const reach_per_pull = 1.2
+
+// A pull fades along the line as a bell curve does. Its reach is this many standard deviations, by
+// when it has all but gone.
+const deviations_reached = 4.0
 
 // A corner may be this far from its copy in another fold. Rounding needs far less, but a rosette
 // may have been saved with its corners slid along the line.
@@ -60,13 +67,12 @@ fn Tug.of(spots: [Vector], held: Size, offset: Vector, wanted: Folds) -> Tug {
   Tug { held, offset, folds, size: spots.size / folds, turn }
 }
 
-// How far a corner is along the line from the held one, in slacks, when it's this many corners
-// away.
-fn Tug.slacks(self, corners: Int) -> F64 {
-  F64(corners) * spacing / (480.0 + 0.3 * @offset.length())
+// How much of the tug's reach this many edges take up.
+fn Tug.share_of_reach(self, edges: Int) -> F64 {
+  F64(edges) * spacing / (least_reach + reach_per_pull * @offset.length())
 }
 
-fn Tug.reaches(self, corner: Size) -> Bool { @slacks(apart(corner, @held, @size)) < slacks_reached }
+fn Tug.reaches(self, corner: Size) -> Bool { @share_of_reach(apart(corner, @held, @size)) < 1.0 }
 
 // How many steps there are between two places in a ring of this size.
 fn apart(a: Int, b: Int, size: Size) -> Int {
@@ -77,9 +83,10 @@ fn Tug.pulled(self, spots: [Vector]) -> List<Vector> {
   List.filled_by(spots.size, i => {
     var spot = spots[i]
     for fold in 0..@folds {
-      slacks = @slacks(apart(i, @held + fold * @size, spots.size))
-      if slacks >= slacks_reached { continue }
-      spot += turned(@offset, @turn * F64(fold)) * (-slacks.powi(2) / 2.0).exp()
+      share = @share_of_reach(apart(i, @held + fold * @size, spots.size))
+      if share >= 1.0 { continue }
+      bell = (-(share * deviations_reached).powi(2) / 2.0).exp()
+      spot += turned(@offset, @turn * F64(fold)) * bell
     }
 
     on_slide(spot)
