@@ -1,5 +1,5 @@
-// The proof that reversing a loop negates its turns, and changes nothing else that a puzzle asks.
-import ./disks { enters_disk }
+// The proof that reversing a loop negates its turns, and keeps its crossings. That it runs over the
+// same samples is `disks.either_way`.
 import ./geometry { Edge, Point }
 import ./loops { Loop, crossings_among }
 
@@ -15,12 +15,6 @@ pub proof fn crossings_stay(line: Loop) {
   claim crossings_among(line.reversed().edges) == crossings_among(line.edges)
 
   crossings_along(line.edges)
-}
-
-pub proof fn disks_stay(line: Loop, center: Point) {
-  claim enters_disk(line.reversed(), center) == enters_disk(line, center)
-
-  disks.either_way(line, center)
 }
 
 spec fn backward(edges: [Edge]) -> [Edge] { edges.reversed().map(edge => edge.reversed()) }

@@ -85,7 +85,7 @@ pub proof fn Puzzle.mirroring_is_reversing(self, line: Loop) {
       and enters_disk(line.reversed(), sample.at) == enters_disk(line, sample.at)
   } by {
     mirror.turns_are_negated(line, sample.at)
-    mirror.disks_stay(line, sample.at)
+    disks.either_way(line, sample.at)
   }
 }
 

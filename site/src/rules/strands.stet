@@ -30,23 +30,6 @@ pub proof fn turns_change_by_the_strands_crossed(line: Loop, step: Edge) {
   along_a_path(line.edges, step)
 }
 
-pub proof fn a_region_has_one_count(line: Loop, step: Edge) {
-  require is_clear(line, step)
-  require every edge in line.edges { not edge.crosses(step) }
-  claim line.turns_around(step.to) == line.turns_around(step.from)
-
-  turns_change_by_the_strands_crossed(line, step)
-}
-
-pub proof fn one_strand_is_one_turn(line: Loop, step: Edge) {
-  require is_clear(line, step)
-  require line.edges.count(edge => edge.crosses(step)) == 1
-  claim (line.turns_around(step.to) - line.turns_around(step.from)).abs() == 1
-
-  turns_change_by_the_strands_crossed(line, step)
-  with_few_crossed(line.edges, step)
-}
-
 // A way from one point to another in clear steps, which can follow a region around its bends.
 pub spec fn is_route(line: Loop, steps: [Edge], from: Point, to: Point) -> Bool {
   steps.size >= 1
@@ -62,6 +45,7 @@ pub spec fn strands_crossed(line: Loop, steps: [Edge]) -> Int {
   steps.sum(step => line.edges.count(edge => edge.crosses(step)))
 }
 
+// The count stays the same on a route that crosses no strand, and changes by one if it crosses one.
 pub proof fn along_a_route(line: Loop, steps: [Edge], from: Point, to: Point) {
   require is_route(line, steps, from, to), strands_crossed(line, steps) <= 1
   claim (line.turns_around(to) - line.turns_around(from)).abs() == strands_crossed(line, steps)
