@@ -148,6 +148,13 @@ test "from a loose end that's in the glow, setting out doesn't close, and making
   expect loop_of(after_stroke(open, [dot])).crossing_spots.is_empty()
 }
 
+test "a drag from the dot to the loose end leaves the line open, unless it's a mere overshoot" {
+  (gap, stays_open) = each((1900.0, false), (2100.0, true))
+  open = ring_with_gap(gap)
+  (loose_end, dot) = ends(open)
+  expect (after_drag(open, [dot, loose_end]) is :open(_)) == stays_open
+}
+
 test "a small bump across a short gap isn't taken for an overshoot" {
   open = ring_with_gap(500.0)
   (loose_end, dot) = ends(open)

@@ -1,7 +1,8 @@
 import test_tabs { css, open_tab, role, wait }
-import ../helpers/eyes { brightness, color_at }
-import ../helpers/hands { draw, open_first_puzzle }
+import ../helpers/eyes { brightness, color_at, samples, status, tally }
+import ../helpers/hands { draw, open_first_puzzle, tap }
 import ../helpers/paths { circle }
+import ../helpers/words
 
 with test_tabs
 
@@ -14,6 +15,15 @@ test "a newcomer sees a jewel light up, and doesn't see the welcome again after 
   tab.click("Play the first puzzle")
   tab.reload()
   expect tab.texts(css("h2")) == ["First Light"] and tab.is_disabled("Clear")
+}
+
+test "README.md's example wins First Light" {
+  tab = open_tab("/")
+  tab.set_reduced_motion(true)
+  tab.click("Play the first puzzle")
+  expect tally(tab)[0] == "2 layers" and samples(tab) == ["At 0, 0: wants 3, and has 2"]
+  tap(tab, [(0, -25), (25, 0), (0, 25), (-25, 0), (0, -25)])
+  expect status(tab) == words.flawless
 }
 
 test "the help opens by its button or its key, and keeps the keys from the slide" {
